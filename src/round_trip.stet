@@ -1,0 +1,160 @@
+// A proof that escaped text is never split: whatever values a sender writes into a segment, the
+// same values are read back, in the same places. Nothing here is built into the program.
+import ./escapes { first_bare, parts_of, text_of }
+import ./segment { Segment, Separators }
+
+// How ISO 9735 has a sender write a value.
+pub spec fn escaped(text: [u8], separators: Separators) -> [u8] {
+  if text.size == 0 { return [] }
+  release = separators.release else return text
+  byte = text[0]
+  is_special = byte == separators.component
+    or byte == separators.element
+    or byte == separators.terminator
+    or byte == release
+  (if is_special { [release, byte] } else { [byte] }) + escaped(text[1..], separators)
+}
+
+pub spec fn joined(parts: [[u8]], separator: u8) -> [u8] {
+  if parts.size == 0 { return [] }
+  if parts.size == 1 { parts[0] } else { parts[0] + [separator] + joined(parts[1..], separator) }
+}
+
+pub spec fn written_element(components: [[u8]], separators: Separators) -> [u8] {
+  joined(components.map(text => escaped(text, separators)), separators.component)
+}
+
+pub spec fn written(elements: [[[u8]]], separators: Separators) -> [u8] {
+  joined(elements.map(element => written_element(element, separators)), separators.element)
+}
+
+pub proof fn reads_back(
+  input: [u8],
+  offset: Size,
+  separators: Separators,
+  elements: [[[u8]]],
+  rest: [u8],
+) {
+  require separators.are_distinct(), separators.release is not none
+  require elements.size > 0, every element in elements { element.size > 0 }
+  require offset <= input.size
+  require input[offset..] == written(elements, separators) + [separators.terminator] + rest
+
+  // The segment ends at its own terminator, so the number of segments doesn't change either.
+  claim Segment.at(input, offset, separators).raw == written(elements, separators)
+  claim Segment.at(input, offset, separators).elements() == elements
+
+  spec release = separators.release
+  spec parts = elements.map(element => written_element(element, separators))
+  prove every i in 0..elements.size {
+    is_whole(parts[i], separators.element, release)
+      and is_whole(parts[i], separators.terminator, release)
+  } by {
+    element_is_whole(elements[i], separators, separators.element)
+    element_is_whole(elements[i], separators, separators.terminator)
+  }
+
+  join_is_whole(parts, separators.element, separators.terminator, release)
+  passes_over(
+    written(elements, separators),
+    [separators.terminator] + rest,
+    separators.terminator,
+    release,
+  )
+  split_undoes_join(parts, separators.element, release)
+  prove every i in 0..elements.size {
+    segment.components_of(parts[i], separators) == elements[i]
+  } by {
+    element_reads_back(elements[i], separators)
+  }
+}
+
+// There's no bare separator in these bytes, and they don't end halfway through an escape.
+spec fn is_whole(bytes: [u8], separator: u8, release: u8?) -> Bool {
+  if bytes.size == 0 { return true }
+  if bytes[0] == release {
+    return bytes.size > 1 and is_whole(bytes[2..], separator, release)
+  }
+
+  bytes[0] != separator and is_whole(bytes[1..], separator, release)
+}
+
+proof fn passes_over(front: [u8], back: [u8], separator: u8, release: u8?) {
+  require is_whole(front, separator, release)
+
+  claim first_bare(front + back, separator, release)
+    == front.size + first_bare(back, separator, release)
+  claim is_whole(front + back, separator, release) == is_whole(back, separator, release)
+
+  if front.size > 0 {
+    passes_over(front[if front[0] == release { 2 } else { 1 }..], back, separator, release)
+  }
+}
+
+proof fn join_is_whole(parts: [[u8]], joiner: u8, separator: u8, release: u8?) {
+  require joiner != separator, release != joiner
+  require every part in parts { is_whole(part, separator, release) }
+
+  claim is_whole(joined(parts, joiner), separator, release)
+
+  if parts.size > 1 {
+    join_is_whole(parts[1..], joiner, separator, release)
+    passes_over(parts[0], [joiner] + joined(parts[1..], joiner), separator, release)
+  }
+}
+
+proof fn split_undoes_join(parts: [[u8]], separator: u8, release: u8?) {
+  require parts.size > 0, release != separator
+  require every part in parts { is_whole(part, separator, release) }
+
+  claim parts_of(joined(parts, separator), separator, release) == parts
+
+  if parts.size == 1 {
+    passes_over(parts[0], [], separator, release)
+  } else {
+    split_undoes_join(parts[1..], separator, release)
+    passes_over(parts[0], [separator] + joined(parts[1..], separator), separator, release)
+  }
+}
+
+proof fn value_reads_back(text: [u8], separators: Separators, separator: u8) {
+  require separators.release is not none
+  require separator == separators.component
+    or separator == separators.element
+    or separator == separators.terminator
+
+  claim is_whole(escaped(text, separators), separator, separators.release)
+  claim text_of(escaped(text, separators), separators.release) == text
+
+  if text.size > 0 { value_reads_back(text[1..], separators, separator) }
+}
+
+proof fn element_is_whole(components: [[u8]], separators: Separators, separator: u8) {
+  require separators.are_distinct(), separators.release is not none
+  require separator == separators.element or separator == separators.terminator
+
+  claim is_whole(written_element(components, separators), separator, separators.release)
+
+  spec parts = components.map(text => escaped(text, separators))
+  prove every i in 0..parts.size { is_whole(parts[i], separator, separators.release) } by {
+    value_reads_back(components[i], separators, separator)
+  }
+
+  join_is_whole(parts, separators.component, separator, separators.release)
+}
+
+proof fn element_reads_back(components: [[u8]], separators: Separators) {
+  require separators.are_distinct(), separators.release is not none, components.size > 0
+
+  claim segment.components_of(written_element(components, separators), separators) == components
+
+  spec parts = components.map(text => escaped(text, separators))
+  prove every i in 0..parts.size {
+    is_whole(parts[i], separators.component, separators.release)
+      and text_of(parts[i], separators.release) == components[i]
+  } by {
+    value_reads_back(components[i], separators, separators.component)
+  }
+
+  split_undoes_join(parts, separators.component, separators.release)
+}

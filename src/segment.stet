@@ -1,0 +1,66 @@
+// One segment, and its division into elements and components. The tag is element 0.
+import ./escapes
+
+pub data Separators { component: u8, element: u8, release: u8?, terminator: u8 }
+
+pub const default_separators = Separators {
+  component: ':',
+  element: '+',
+  release: '?',
+  terminator: '\'',
+}
+
+pub fn Separators.are_distinct(self) -> Bool {
+  @component != @element
+    and @component != @terminator
+    and @element != @terminator
+    and @release != @component
+    and @release != @element
+    and @release != @terminator
+}
+
+// `raw` is the segment as it's written in the file, without its terminator. It's only split on
+// demand, since a large file would take many times its size as lists of values.
+pub data Segment { offset: Size, raw: [u8], separators: Separators, tag: [u8] }
+
+// Reads the segment that starts at `offset`. It ends at its terminator, or else with the input.
+pub fn Segment.at(input: [u8], offset: Size, separators: Separators) -> Segment {
+  require offset <= input.size
+
+  rest = input[offset..]
+  raw = rest[..escapes.find_bare(rest, separators.terminator, separators.release)]
+  first = raw[..escapes.find_bare(raw, separators.element, separators.release)]
+  tag = first[..escapes.find_bare(first, separators.component, separators.release)]
+  Segment { offset, raw, separators, tag }
+}
+
+// Each element's components, as ordinary text.
+pub fn Segment.elements(self) -> List<List<List<u8>>> {
+  claim result == escapes.parts_of(@raw, @separators.element, @separators.release)
+    .map(element => components_of(element, @separators))
+
+  escapes.split(@raw, @separators.element, @separators.release)
+    .map(element => components(element, @separators))
+}
+
+pub spec fn components_of(element: [u8], separators: Separators) -> [[u8]] {
+  escapes.parts_of(element, separators.component, separators.release)
+    .map(component => escapes.text_of(component, separators.release))
+}
+
+fn components(element: [u8], separators: Separators) -> List<List<u8>> {
+  claim result == components_of(element, separators)
+
+  escapes.split(element, separators.component, separators.release)
+    .map(component => escapes.unescape(component, separators.release))
+}
+
+// A value that's left out is the same as an empty one. Components are numbered from 0.
+pub fn Segment.value(self, element: Size, component: Size = 0) -> List<u8> {
+  elements = @elements()
+  if element < elements.size and component < elements[element].size {
+    elements[element][component]
+  } else {
+    []
+  }
+}
