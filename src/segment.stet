@@ -19,6 +19,11 @@ pub fn Separators.are_distinct(self) -> Bool {
     and @release != @terminator
 }
 
+// The release character counts as one of them.
+pub fn Separators.has(self, byte: u8) -> Bool {
+  byte == @component or byte == @element or byte == @release or byte == @terminator
+}
+
 // `raw` is the segment as it's written in the file, without its terminator. It's only split on
 // demand, since a large file would take many times its size as lists of values.
 pub data Segment { offset: Size, raw: [u8], separators: Separators, tag: [u8] }
@@ -33,6 +38,9 @@ pub fn Segment.at(input: [u8], offset: Size, separators: Separators) -> Segment 
   tag = first[..escapes.find_bare(first, separators.component, separators.release)]
   Segment { offset, raw, separators, tag }
 }
+
+// Where its terminator is, or should have been.
+pub fn Segment.end(self) -> Int { @offset + @raw.size }
 
 // Each element's components, as ordinary text.
 pub fn Segment.elements(self) -> List<List<List<u8>>> {
