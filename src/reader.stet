@@ -1,9 +1,13 @@
 // Cuts a file into segments, with the separators that each interchange chooses.
+import ./charset { Charset }
 import ./problem { Problem }
-import ./segment { Segment, Separators, default_separators }
+import ./segment { Dialect, Segment, Separators, default_separators }
 
 // A UNA isn't a segment, and isn't among these.
 pub data Contents { segments: List<Segment> = [], problems: List<Problem> = [] }
+
+// What a UNA says.
+data Advice { offset: Size, separators: Separators, decimal_mark: u8, reserved: u8 }
 
 // Syntax level B's default, which is the control characters IS1, IS3 and IS4.
 const level_b_separators = Separators {
@@ -25,7 +29,8 @@ pub fn read_segments(input: [u8]) -> Contents {
   claim every each in result.segments {
     each.offset <= input.size
       and each.separators.are_distinct()
-      and each == Segment.at(input, each.offset, each.separators)
+      and each
+        == Segment { ..Segment.at(input, each.offset, each.separators), dialect: each.dialect }
   }
 
   claim every i in 1..result.segments.size {
@@ -33,7 +38,7 @@ pub fn read_segments(input: [u8]) -> Contents {
   }
 
   var segments = List<Segment>(), problems = List<Problem>()
-  var separators = default_separators, at = 0
+  var separators = default_separators, dialect = Dialect {}, at = 0
   if input.starts_with(byte_order_mark) {
     problems.push(Problem { offset: 0, message: "the file starts with a byte order mark" })
     at = byte_order_mark.size
@@ -41,12 +46,18 @@ pub fn read_segments(input: [u8]) -> Contents {
 
   at = skip_gap(input, at, edit problems)
   while at < input.size {
+    invariant separators.are_distinct()
+    invariant every each in segments { each.end() < at }
+
+    var advice: Advice? = none
     if input[at..].starts_with("UNA") {
-      separators = read_advice(input, at) catch problem {
+      given = read_advice(input, at) catch problem {
         problems.push(problem)
         break
       }
 
+      advice = given
+      separators = given.separators
       next = skip_gap(input, at + advice_size, edit problems)
       if not input[next..].starts_with("UNB") {
         problems.push(Problem { offset: at, message: "UNA has to be followed by UNB" })
@@ -61,7 +72,8 @@ pub fn read_segments(input: [u8]) -> Contents {
     }
 
     found = Segment.at(input, at, separators)
-    segments.push(found)
+    if found.tag == "UNB".bytes { dialect = read_dialect(found, advice, edit problems) }
+    segments.push(Segment { ..found, dialect })
     if found.end() == input.size {
       problems.push(Problem {
         offset: at,
@@ -93,9 +105,11 @@ fn skip_gap(input: [u8], from: Size, edit problems: List<Problem>) -> Size {
 }
 
 // Reads the UNA that's at `offset`. Its six characters are taken as they are, with no escapes.
-fn read_advice(input: [u8], offset: Size) -> Separators {
+fn read_advice(input: [u8], offset: Size) -> Advice {
   require offset <= input.size
-  claim if succeeds { result.are_distinct() and offset + advice_size <= input.size }
+  claim if succeeds {
+    result.separators.are_distinct() and offset + advice_size <= input.size
+  }
 
   [_, _, _, component, element, decimal_mark, release, reserved, terminator, ..] =
     input[offset..] else fail unusable_advice(offset, "has fewer than six characters")
@@ -115,11 +129,52 @@ fn read_advice(input: [u8], offset: Size) -> Separators {
     fail unusable_advice(offset, "makes a letter, a digit or a space a separator")
   }
 
-  separators
+  Advice { offset, separators, decimal_mark, reserved }
 }
 
 fn is_alphanumeric(byte: u8) -> Bool { byte.is_letter() or byte.is_digit() }
 
 fn unusable_advice(offset: Size, reason: Str) -> Problem {
   Problem { offset, message: "UNA {reason}, so the rest of the file can't be read" }
+}
+
+fn read_dialect(header: Segment, advice: Advice?, edit problems: List<Problem>) -> Dialect {
+  identifier = header.value(1, 0)
+  known = Charset.named(identifier)
+  if known is none {
+    message = "the character set {header.quote(identifier)} isn't one of UNOA to UNOK, UNOW or UNOY"
+    problems.push(Problem { offset: header.offset, message })
+  }
+
+  version = header.value(1, 1)
+  if version is not ['1'..='4'] {
+    message = "the syntax version is {header.quote(version)}, and has to be 1, 2, 3 or 4"
+    problems.push(Problem { offset: header.offset, message })
+  }
+
+  charset = known else Charset.eight_bit
+  if version is ['4'] {
+    repetition: u8 = advice?.reserved else '*'
+    return Dialect {
+      charset,
+      is_version_4: true,
+      repetition: if repetition == ' ' { none } else { repetition },
+    }
+  }
+
+  if advice is some(given) { check_old_advice(given, edit problems) }
+  Dialect { charset }
+}
+
+// Version 4 ignores the decimal mark, and gives the reserved character a job.
+fn check_old_advice(advice: Advice, edit problems: List<Problem>) {
+  if advice.decimal_mark is not '.' | ',' {
+    message = "UNA's decimal mark has to be a point or a comma"
+    problems.push(Problem { offset: advice.offset, message })
+  }
+
+  if advice.reserved != ' ' {
+    message = "UNA's fifth character has to be a space before syntax version 4"
+    problems.push(Problem { offset: advice.offset, message })
+  }
 }

@@ -17,19 +17,35 @@ test values {
 }
 
 test "each interchange has its own separators" {
-  input = "UNA|*,# ~UNB*A~UNZ*B~UNB+C*'UNZ+D'UNA;=.! $UNB=E+$"
-  expect values(input) == ["A", "B", "C*", "D", "E+"]
+  input = "UNA|*,# ~UNB*UNOA|3~UNZ*B+~UNB+UNOB:3'UNZ+D*'UNA;=.! $UNB=UNOC;3$"
+  expect values(input) == ["UNOA", "B+", "UNOB", "D*", "UNOC"]
   expect problems_in(input).is_empty()
 }
 
+test "each interchange has its own dialect" {
+  input = "BGM'UNB+UNOY:4'BGM'UNA:+.?^'UNB+UNOC:4'UNA:+.? 'UNB+UNOB:4'UNB+UNOA:3'"
+  expect read_segments(input).segments.map(each => each.dialect) == [
+    Dialect {},
+    Dialect { charset: :utf8, is_version_4: true, repetition: '*' },
+    Dialect { charset: :utf8, is_version_4: true, repetition: '*' },
+    Dialect { charset: :latin_1, is_version_4: true, repetition: '^' },
+    Dialect { charset: :level_b, is_version_4: true },
+    Dialect { charset: :level_a },
+  ]
+}
+
 test problems_in {
-  "UNB+A'UNZ+B"      => ["6: the file ends before this segment's terminator"]
-  "UNB+A'UNZ+B?'"    => ["6: the file ends before this segment's terminator"]
-  "UNB+A'UNZ+B?"     => ["6: the file ends before this segment's terminator"]
-  "UNB+A'\n  UNZ+B'" => ["7: only line breaks may come between segments"]
-  "\u{feff}UNB+A'"   => ["0: the file starts with a byte order mark"]
-  "UNA:+.? '"        => ["0: UNA has to be followed by UNB"]
-  "UNA:+.? 'UNH+1'"  => ["0: UNA has to be followed by UNB"]
+  "BGM+A'UNZ+B"          => ["6: the file ends before this segment's terminator"]
+  "BGM+A'UNZ+B?'"        => ["6: the file ends before this segment's terminator"]
+  "BGM+A'UNZ+B?"         => ["6: the file ends before this segment's terminator"]
+  "BGM+A'\n  UNZ+B'"     => ["7: only line breaks may come between segments"]
+  "\u{feff}BGM+A'"       => ["0: the file starts with a byte order mark"]
+  "UNA:+.? '"            => ["0: UNA has to be followed by UNB"]
+  "UNA:+.? 'UNH+1'"      => ["0: UNA has to be followed by UNB"]
+  "UNA:+;? 'UNB+UNOA:3'" => ["0: UNA's decimal mark has to be a point or a comma"]
+  "UNA:+.?*'UNB+UNOA:3'" => ["0: UNA's fifth character has to be a space before syntax version 4"]
+  "UNB+UNOA:5'"          => [`0: the syntax version is "5", and has to be 1, 2, 3 or 4`]
+  "UNB+UNOX:3'"          => [`0: the character set "UNOX" isn't one of UNOA to UNOK, UNOW or UNOY`]
 }
 
 test "a UNA that can't be used ends the reading" {

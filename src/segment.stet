@@ -1,4 +1,5 @@
 // One segment, and its division into elements and components. The tag is element 0.
+import ./charset { Charset }
 import ./escapes
 
 pub data Separators { component: u8, element: u8, release: u8?, terminator: u8 }
@@ -24,9 +25,23 @@ pub fn Separators.has(self, byte: u8) -> Bool {
   byte == @component or byte == @element or byte == @release or byte == @terminator
 }
 
+// What an interchange's UNB says about how to read it. Only version 4 of the syntax has a
+// repetition separator.
+pub data Dialect {
+  charset: Charset = :eight_bit,
+  is_version_4: Bool = false,
+  repetition: u8? = none,
+}
+
 // `raw` is the segment as it's written in the file, without its terminator. It's only split on
 // demand, since a large file would take many times its size as lists of values.
-pub data Segment { offset: Size, raw: [u8], separators: Separators, tag: [u8] }
+pub data Segment {
+  offset: Size,
+  raw: [u8],
+  separators: Separators,
+  tag: [u8],
+  dialect: Dialect = Dialect {},
+}
 
 // Reads the segment that starts at `offset`. It ends at its terminator, or else with the input.
 pub fn Segment.at(input: [u8], offset: Size, separators: Separators) -> Segment {
@@ -72,3 +87,6 @@ pub fn Segment.value(self, element: Size, component: Size = 0) -> List<u8> {
     []
   }
 }
+
+// Puts one of this segment's values in quotes, safely for a terminal.
+pub fn Segment.quote(self, value: [u8]) -> Text { @dialect.charset.quote(value) }
