@@ -13,3 +13,7 @@ pub fn opened_by(tag: [u8]) -> Envelope? {
 pub fn closed_by(tag: [u8]) -> Envelope? {
   Envelope.all.first_where(kind => kind.trailer.bytes == tag)
 }
+
+pub fn is_header_or_trailer(tag: [u8]) -> Bool {
+  opened_by(tag) is not none or closed_by(tag) is not none
+}

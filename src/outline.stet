@@ -1,0 +1,134 @@
+// Works out which envelopes each segment is in, and reports those that aren't properly nested.
+import ./envelope { Envelope }
+import ./problem { Problem }
+import ./segment { Segment }
+
+// Where one segment stands.
+pub data Row {
+  depth: Size,            // how many envelopes and segment groups it's in
+  heading: Text? = none,  // the name of the innermost of those, if this segment opens it
+  number: Size? = none,   // its position in its message, where UNH is 1
+}
+
+// The segments `start..end`, which begin with UNH, and end with UNT unless that's missing.
+pub data Message { start: Size, end: Size }
+
+// There's one row for each segment.
+pub data Outline {
+  rows: List<Row> = [],
+  messages: List<Message> = [],
+  problems: List<Problem> = [],
+}
+
+// An envelope whose trailer hasn't come yet.
+data Open {
+  kind: Envelope,
+  start: Size,
+  heading: Text,
+  holds: Envelope? = none,            // the kind of the first envelope in it
+  references: Set<List<u8>> = Set(),  // those of the envelopes directly in it
+}
+
+type Builder { segments: [Segment], open: List<Open> = [], outline: Outline = Outline {} }
+
+// A header closes whatever it can't be inside, and a trailer closes whatever is inside its
+// envelope. So a missing trailer is one error, and what follows it is still checked.
+pub fn outline_of(segments: [Segment]) -> Outline {
+  var builder = Builder { segments }
+  for at, each in segments {
+    if envelope.opened_by(each.tag) is some(kind) {
+      builder.add_header(at, kind)
+    } else if envelope.closed_by(each.tag) is some(kind) {
+      builder.add_trailer(at, kind)
+    } else {
+      builder.add_content(at)
+    }
+  }
+
+  builder.abandon_while(segments.size, _ => true)
+  take builder.outline
+}
+
+fn Builder.add_header(edit self, at: Size, kind: Envelope) {
+  @abandon_while(at, open => Int(open) >= Int(kind))
+  header = @segments[at]
+  reference = header.value(kind.reference_at)
+  heading = "{kind.noun} {header.quote(reference)}"
+  if @open.is_empty() {
+    if kind is not :interchange {
+      @report(at, "{heading} isn't in an interchange: UNB is missing")
+    }
+  } else if @open[@open.size - 1].admit(kind, reference) is some(reason) {
+    @report(at, "{heading} {reason}")
+  }
+
+  @open.push(Open { kind, start: at, heading })
+  @add_row(at, heading)
+}
+
+// Records an envelope that's directly in this one, and returns what's wrong with it being there.
+fn Open.admit(edit self, kind: Envelope, reference: [u8]) -> Text? {
+  first = @holds else kind
+  @holds = first
+  if kind != first {
+    return "can't be beside a {first.noun}: an interchange has either groups or ungrouped messages"
+  }
+
+  if @references.has(reference) {
+    return "has the same reference as an earlier one in {@heading}"
+  }
+
+  @references.add(copy reference)
+  none
+}
+
+fn Builder.add_trailer(edit self, at: Size, kind: Envelope) {
+  // A trailer with nothing to close isn't reported here. Either its header was abandoned, which is
+  // already an error, or it has none, which the check of its count reports.
+  if not @open.any(open => open.kind == kind) { return @add_row(at, none) }
+
+  @abandon_while(at, open => open != kind)
+  @add_row(at, none)
+  closed = @close(at + 1)
+  if kind is not :message and closed.holds is none {
+    @report(at, "{closed.heading} has no messages")
+  }
+}
+
+fn Builder.add_content(edit self, at: Size) {
+  @add_row(at, none)
+  if @outline.rows[at].number is not none { return }
+
+  // One missing UNH would otherwise be an error at each segment of its message.
+  if at == 0 or envelope.is_header_or_trailer(@segments[at - 1].tag) {
+    @report(at, "this segment isn't in a message: UNH has to come first")
+  }
+}
+
+fn Builder.add_row(edit self, at: Size, take heading: Text?) {
+  number: Size? = if @open.last() is some(open) and open.kind is :message {
+    at - open.start + 1
+  } else {
+    none
+  }
+
+  @outline.rows.push(Row { depth: @open.size, heading, number })
+}
+
+// Closes envelopes whose trailers should have come before the segment `end`.
+fn Builder.abandon_while(edit self, end: Size, should_close: fn(Envelope) -> Bool) {
+  while @open.last() is some(innermost) and should_close(innermost.kind) {
+    closed = @close(end)
+    @report(end - 1, "{closed.heading} ends here without its {closed.kind.trailer}")
+  }
+}
+
+fn Builder.close(edit self, end: Size) -> Open {
+  closed = @open.pop() else panic("only an open envelope is closed")
+  if closed.kind is :message { @outline.messages.push(Message { start: closed.start, end }) }
+  closed
+}
+
+fn Builder.report(edit self, at: Size, take message: Text) {
+  @outline.problems.push(Problem { offset: @segments[at].offset, message })
+}
