@@ -88,5 +88,15 @@ pub fn Segment.value(self, element: Size, component: Size = 0) -> List<u8> {
   }
 }
 
-// Puts one of this segment's values in quotes, safely for a terminal.
-pub fn Segment.quote(self, value: [u8]) -> Text { @dialect.charset.quote(value) }
+// No valid value that a message quotes is this long, and a damaged one may be repeated in many.
+const max_quoted_bytes = 80
+
+// Puts one of this segment's values in quotes, for a heading or an error message.
+pub fn Segment.quote(self, value: [u8]) -> Text {
+  quoted = @dialect.charset.quote(value.first_items(max_quoted_bytes))
+  if value.size > max_quoted_bytes { "{quoted}..." } else { quoted }
+}
+
+pub fn is_tag(text: [u8]) -> Bool {
+  text.size == 3 and text.all(byte => byte is 'A'..='Z' | '0'..='9')
+}

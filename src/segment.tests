@@ -23,3 +23,9 @@ test "a value that's left out is empty" {
   expect segment.value(1, 1) == "NL".bytes
   expect segment.value(1, 2).is_empty() and segment.value(2).is_empty()
 }
+
+test "a very long value is cut short in a message" {
+  segment = Segment.at("UNH'", 0, default_separators)
+  expect segment.quote("A".repeat(80)) == "\"{"A".repeat(80)}\""
+  expect segment.quote("A".repeat(81)) == "\"{"A".repeat(80)}\"..."
+}

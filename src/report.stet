@@ -1,0 +1,93 @@
+// Words what was found in a file, for the terminal.
+import ./outline { Row }
+import ./segment { Segment }
+import ./validation { Findings }
+
+// One line for each segment, under a heading for each envelope and group. The margin has the
+// segment's number in its message, after a ! if it has an error.
+pub fn structure(findings: Findings) -> Text {
+  var is_faulty = List.filled(findings.segments.size, false), text = ""
+  for problem in findings.problems {
+    if segment_at(findings.segments, problem.offset) is some(at) { is_faulty[at] = true }
+  }
+
+  for at, row in findings.rows {
+    if row.heading is some(heading) { text.add(line(false, none, row.depth - 1, heading)) }
+    text.add(line(is_faulty[at], row.number, row.depth, shown(findings.segments[at])))
+  }
+
+  text
+}
+
+fn line(is_faulty: Bool, number: Size?, depth: Int, content: Str) -> Text {
+  margin = if number is some(n) { "{n}" } else { "" }
+  "{if is_faulty { "!" } else { " " }}{margin.pad_start(6)}  {"  ".repeat(depth)}{content}\n"
+}
+
+// Every value is in quotes, so that a separator can't be mistaken for text.
+fn shown(each: Segment) -> Text {
+  var elements =
+    each.elements().map(element => element.map(value => each.dialect.charset.quote(value)))
+  if segment.is_tag(each.tag) { elements[0][0] = each.tag.utf8_lossy() }
+  elements.map(element => element.join(":")).join(" ")
+}
+
+// Each error with its line and column, and then the verdict.
+pub fn errors_and_verdict(name: Str, input: [u8], findings: Findings) -> Text {
+  var text = "", position = Position {}, trail = Trail {}
+  for problem in findings.problems {
+    position.advance(input, problem.offset)
+    text.add("{name}:{position.line}:{position.column()}: error: {problem.message}\n")
+    at = segment_at(findings.segments, problem.offset) else continue
+    trail.advance(findings.rows, at)
+    if trail.headings.is_empty() { continue }
+    number = if findings.rows[at].number is some(n) { ", segment {n}" } else { "" }
+    text.add("  in {trail.headings.join(" > ")}{number}\n")
+  }
+
+  verdict = if findings.is_valid() {
+    "valid, {findings.message_count.with_noun("declaration", "declarations")}"
+  } else {
+    "invalid, {findings.problems.size.with_noun("error", "errors")}"
+  }
+
+  text + "{name}: {verdict}\n"
+}
+
+// The segment that this byte is in, if any.
+fn segment_at(segments: [Segment], offset: Size) -> Size? {
+  at = try Size.of(segments.partition_point(each => each.offset <= offset) - 1)
+  if offset <= segments[at].end() { at } else { none }
+}
+
+// A place in the file, which only moves forward.
+type Position { offset: Size = 0, line: Int = 1, line_start: Size = 0 }
+
+fn Position.advance(edit self, input: [u8], to: Size) {
+  for at in @offset..to {
+    if input[at] == '\n' {
+      @line += 1
+      @line_start = at + 1
+    }
+  }
+
+  @offset = to
+}
+
+fn Position.column(self) -> Int { @offset - @line_start + 1 }
+
+// The headings that a segment is under, which also only moves forward.
+type Trail { next_row: Size = 0, headings: List<Text> = [] }
+
+fn Trail.advance(edit self, rows: [Row], to: Size) {
+  for row in rows[@next_row..=to] {
+    if row.heading is some(heading) {
+      @headings.truncate(row.depth - 1)
+      @headings.push(heading)
+    } else {
+      @headings.truncate(row.depth)
+    }
+  }
+
+  @next_row = to + 1
+}

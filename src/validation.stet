@@ -1,0 +1,37 @@
+// Runs every check on one file.
+import ./controls
+import ./outline { Row }
+import ./problem { Problem }
+import ./reader
+import ./segment { Segment }
+
+// There's one row for each segment, and the problems are in the order of the file.
+pub data Findings {
+  segments: List<Segment>,
+  rows: List<Row>,
+  message_count: Size,
+  problems: List<Problem>,
+}
+
+pub fn Findings.is_valid(self) -> Bool { @problems.is_empty() }
+
+pub fn validate(input: [u8]) -> Findings {
+  // In a valid file, every closing count and reference agrees with the contents.
+  claim result.segments == reader.read_segments(input).segments
+  claim if result.is_valid() {
+    every end in 0..result.segments.size { controls.agrees_with_contents(result.segments, end) }
+  }
+
+  contents = reader.read_segments(input)
+  segments = contents.segments
+  var problems = contents.problems
+  if segments.is_empty() and problems.is_empty() {
+    problems.push(Problem { offset: 0, message: "the file is empty" })
+  }
+
+  envelopes = outline.outline_of(segments)
+  problems.extend(envelopes.problems)
+  problems.append(controls.check_controls(segments))
+  problems.sort_by_int(each => each.offset)
+  Findings { segments, rows: envelopes.rows, message_count: envelopes.messages.size, problems }
+}
