@@ -77,7 +77,7 @@ fn check_trailer(segments: [Segment], end: Size) -> List<Problem> {
   kind = envelope.closed_by(trailer.tag) else return []
   start = find_header(segments[..end], kind) else {
     message = "{kind.trailer} closes no {kind.noun}: there's no {kind.header} for it"
-    return [Problem { offset: trailer.offset, message }]
+    return [trailer.problem_at(0, message)]
   }
 
   var problems = List<Problem>()
@@ -85,14 +85,14 @@ fn check_trailer(segments: [Segment], end: Size) -> List<Problem> {
   if trailer.value(1).parse_digits(10) != counted.number {
     message = "{kind.trailer}'s count is {trailer.quote(trailer.value(1))}, "
       + "but the {kind.noun} has {counted.number.with_noun(counted.noun, "{counted.noun}s")}"
-    problems.push(Problem { offset: trailer.offset, message })
+    problems.push(trailer.problem_at(0, message))
   }
 
   reference = segments[start].value(kind.reference_at)
   if trailer.value(2) != reference {
     message = "{kind.trailer}'s reference is {trailer.quote(trailer.value(2))}, "
       + "but {kind.header}'s is {trailer.quote(reference)}"
-    problems.push(Problem { offset: trailer.offset, message })
+    problems.push(trailer.problem_at(0, message))
   }
 
   problems

@@ -130,5 +130,5 @@ fn Builder.close(edit self, end: Size) -> Open {
 }
 
 fn Builder.report(edit self, at: Size, take message: Text) {
-  @outline.problems.push(Problem { offset: @segments[at].offset, message })
+  @outline.problems.push(@segments[at].problem_at(0, message))
 }

@@ -143,13 +143,13 @@ fn read_dialect(header: Segment, advice: Advice?, edit problems: List<Problem>) 
   known = Charset.named(identifier)
   if known is none {
     message = "the character set {header.quote(identifier)} isn't one of UNOA to UNOK, UNOW or UNOY"
-    problems.push(Problem { offset: header.offset, message })
+    problems.push(header.problem_at(0, message))
   }
 
   version = header.value(1, 1)
   if version is not ['1'..='4'] {
     message = "the syntax version is {header.quote(version)}, and has to be 1, 2, 3 or 4"
-    problems.push(Problem { offset: header.offset, message })
+    problems.push(header.problem_at(0, message))
   }
 
   charset = known else Charset.eight_bit

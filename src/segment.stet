@@ -1,6 +1,7 @@
 // One segment, and its division into elements and components. The tag is element 0.
 import ./charset { Charset }
 import ./escapes
+import ./problem { Problem }
 
 pub data Separators { component: u8, element: u8, release: u8?, terminator: u8 }
 
@@ -86,6 +87,11 @@ pub fn Segment.value(self, element: Size, component: Size = 0) -> List<u8> {
   } else {
     []
   }
+}
+
+// `at` counts bytes from the start of the segment.
+pub fn Segment.problem_at(self, at: Size, take message: Text) -> Problem {
+  Problem { offset: @offset + at, message }
 }
 
 // No valid value that a message quotes is this long, and a damaged one may be repeated in many.

@@ -4,6 +4,7 @@ import ./outline { Row }
 import ./problem { Problem }
 import ./reader
 import ./segment { Segment }
+import ./syntax
 
 // There's one row for each segment, and the problems are in the order of the file.
 pub data Findings {
@@ -28,6 +29,8 @@ pub fn validate(input: [u8]) -> Findings {
   if segments.is_empty() and problems.is_empty() {
     problems.push(Problem { offset: 0, message: "the file is empty" })
   }
+
+  for each in segments { problems.append(syntax.check_syntax(each)) }
 
   envelopes = outline.outline_of(segments)
   problems.extend(envelopes.problems)
