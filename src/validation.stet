@@ -4,6 +4,7 @@ import ./outline { Row }
 import ./problem { Problem }
 import ./reader
 import ./segment { Segment }
+import ./service
 import ./syntax
 
 // There's one row for each segment, and the problems are in the order of the file.
@@ -30,7 +31,10 @@ pub fn validate(input: [u8]) -> Findings {
     problems.push(Problem { offset: 0, message: "the file is empty" })
   }
 
-  for each in segments { problems.append(syntax.check_syntax(each)) }
+  for each in segments {
+    problems.append(syntax.check_syntax(each))
+    problems.append(service.check_layout(each))
+  }
 
   envelopes = outline.outline_of(segments)
   problems.extend(envelopes.problems)
