@@ -1,0 +1,123 @@
+// The broker's table of segment order, nesting, required entries and repeat limits. README.md
+// describes its format.
+import ./envelope
+import ./segment
+
+pub type Limit = Int where it >= 1
+
+// A segment, or a group of them. A group's `tag` is that of its first segment, which opens it.
+pub data Entry { name: Text, tag: Text, is_required: Bool, limit: Limit, group: Size? = none }
+
+// The first entry is always a segment that's required exactly once.
+pub data Group { name: Text, entries: List<Entry> = [] }
+
+// Entries refer to groups by their index here. Group 0 is the message, from UNH to UNT.
+pub type Grammar { pub readonly groups: List<Group> }
+
+pub data TableError { line: Int, message: Text }
+
+// A group that's still being read. `indent` is that of its entries, and is unknown until the first.
+data Level { group: Size, line: Int, indent: Size? }
+
+type Parser { groups: List<Group>, levels: List<Level>, line: Int = 1, is_finished: Bool = false }
+
+pub fn parse(text: Str) -> Grammar {
+  var parser = Parser {
+    groups: [Group { name: "the message" }],
+    levels: [Level { group: 0, line: 1, indent: 0 }],
+  }
+
+  for index, line in text.trim_prefix("\u{feff}").lines() {
+    (content, _) = line.cut('#')
+    if content.is_blank() { continue }
+    parser.line = index + 1
+    parser.add_line(content)
+  }
+
+  if not parser.is_finished { parser.refuse("the table has to end with UNT M 1") }
+  Grammar { groups: take parser.groups }
+}
+
+fn Parser.refuse(self, message: Str) -> never { fail TableError { line: @line, message } }
+
+fn Parser.add_line(edit self, content: Str) {
+  if @is_finished { @refuse("nothing can follow UNT") }
+  indent = content.skip(0, " ")
+  if content[indent] == '\t' { @refuse("indent with spaces, and not with tabs") }
+  parent = @parent_at(indent)
+  match content.words().list() {
+    ["group", name, status, limit] => @add_group(parent, @entry(name, status, limit))
+    [tag, status, limit] if tag != "group" => @add_segment(parent, @entry(tag, status, limit))
+    else => @refuse(`expected a line such as "DTM C 5" or "group SG1 M 99"`)
+  }
+}
+
+// Returns the group that a line with this indent is in, and leaves any that are deeper.
+fn Parser.parent_at(edit self, indent: Size) -> Size {
+  last = @levels.size - 1
+  if @levels[last].indent is none {
+    if @levels[last - 1].indent is some(outer) and indent <= outer {
+      fail TableError { line: @levels[last].line, message: "a group needs indented lines below it" }
+    }
+
+    @levels[last].indent = indent
+  }
+
+  depth = @levels.find_where(level => level.indent == indent)
+    else @refuse("this line's indent doesn't match any group that's open")
+  @levels.truncate(depth + 1)
+  @levels[depth].group
+}
+
+fn Parser.entry(self, name: Str, status: Str, limit: Str) -> Entry {
+  if status is not "M" | "C" {
+    @refuse("the status has to be M (required) or C (conditional)")
+  }
+
+  number = parse_limit(limit) else @refuse("the repeat limit has to be a whole number, from 1 up")
+  Entry { name, tag: name, is_required: status == "M", limit: number }
+}
+
+fn parse_limit(text: Str) -> Limit? { Limit.of(try text.parse_digits(10)) }
+
+fn Parser.add_group(edit self, parent: Size, entry: Entry) {
+  if @groups[parent].entries.is_empty() { @refuse_start(parent) }
+  if not entry.name.bytes.all(byte => byte.is_letter() or byte.is_digit() or byte is '_' | '-') {
+    @refuse("a group's name can only have letters, digits, _ and -")
+  }
+
+  if @groups.any(group => group.name == entry.name) {
+    @refuse("there's already a group {entry.name}")
+  }
+
+  group = @groups.size
+  @groups[parent].entries.push(Entry { ..entry, group })
+  @groups.push(Group { name: entry.name })
+  @levels.push(Level { group, line: @line, indent: none })
+}
+
+fn Parser.add_segment(edit self, parent: Size, entry: Entry) {
+  if not segment.is_tag(entry.tag) { @refuse("a tag has to be three capital letters or digits") }
+  is_first = @groups[parent].entries.is_empty()
+  is_once = entry.is_required and entry.limit == 1
+  if is_first and (not is_once or (parent == 0 and entry.tag != "UNH")) { @refuse_start(parent) }
+
+  if entry.tag == "UNT" {
+    if parent != 0 or not is_once { @refuse("UNT has to be UNT M 1, outside every group") }
+    @is_finished = true
+  } else if (envelope.is_header_or_trailer(entry.tag) or entry.tag == "UNA")
+      and not (is_first and parent == 0) {
+    @refuse("{entry.tag} can't be inside a message")
+  }
+
+  @groups[parent].entries.push(entry)
+  if is_first and parent != 0 {
+    edit siblings = @groups[@levels[@levels.size - 2].group].entries
+    siblings[siblings.size - 1].tag = entry.tag
+  }
+}
+
+fn Parser.refuse_start(self, group: Size) -> never {
+  if group == 0 { @refuse("the table has to start with UNH M 1") }
+  @refuse("a group has to start with a segment that's M 1")
+}
