@@ -1,0 +1,41 @@
+import ./helpers { table_of }
+
+const lines: Str = "group A C 2/ RFF M 1/ DTM C 1/ group B M 1/  PAC M 1/ DTM C 1/BGM M 1/DTM C 1"
+
+// Makes each tag's first move.
+fn cursor_after(tags: Str) -> Cursor {
+  table = table_of(lines)
+  var cursor = Cursor()
+  for tag in tags.words() { cursor.apply(table, cursor.moves(table, tag)[0]) }
+  cursor
+}
+
+// Each move's depth and index, and its faults.
+fn options(tags: Str, next: Str) -> List<Text> {
+  (table, cursor) = (table_of(lines), cursor_after(tags))
+  cursor.moves(table, next).map(move => {
+    faults = cursor.faults(table, move).map(fault => match fault {
+      :missing(depth, entry) => " no {entry.name} in {cursor.label(table, depth)}"
+      :too_many(_, entry) => " too many {entry.name}"
+    })
+
+    "{move.depth}.{move.index}{faults.join(",")}"
+  })
+}
+
+test options {
+  "RFF", "DTM"                     => ["1.1", "1.3 no B in A[1]", "0.3 no B in A[1], no BGM in the message"]
+  "RFF PAC", "DTM"                 => ["1.3", "0.3 no BGM in the message"]
+  "RFF PAC", "PAC"                 => ["1.2 too many B"]
+  "RFF PAC", "RFF"                 => ["0.1"]
+  "RFF PAC RFF", "RFF"             => ["0.1 no B in A[2], too many A"]
+  "RFF PAC RFF PAC RFF PAC", "RFF" => ["0.1"]
+  "", "PAC"                        => []
+  "BGM", "RFF"                     => []
+}
+
+test "a cursor that has used fewer repeats has as much room" {
+  (first, second) = (cursor_after("RFF PAC"), cursor_after("RFF PAC RFF PAC"))
+  expect first.has_as_much_room(second) and not second.has_as_much_room(first)
+  expect not cursor_after("RFF").has_as_much_room(second)
+}
