@@ -1,0 +1,159 @@
+import random
+import ./helpers { table_of }
+
+// Each segment's groups and tag, with ! if it breaks a rule there, or ? if it's left out.
+fn places(table: Grammar, tags: [Text]) -> List<Text> {
+  all_tags = tags + ["UNT"]
+  var cursor = Cursor(), found = List<Text>()
+  for at, chosen in best_moves(table, all_tags.map(tag => tag.bytes)) {
+    move = chosen else {
+      found.push("?{all_tags[at]}")
+      continue
+    }
+
+    var place = if cursor.faults(table, move).is_empty() { "" } else { "!" }
+    cursor.apply(table, move)
+    for depth in 1..cursor.frames.size { place.add("{cursor.label(table, depth)}/") }
+    found.push(place + cursor.entry(table).tag)
+  }
+
+  found
+}
+
+fn placed(lines: Str, tags: Str) -> Text {
+  places(table_of(lines), tags.words().map(tag => copy tag)).join(" ")
+}
+
+test "a tag that's allowed at three depths moves outward as each fills up" {
+  lines = "group A C 9/ RFF M 1/ group B C 9/  PAC M 1/  DTM C 1/ DTM C 1/DTM C 1"
+  expect placed(lines, "RFF PAC DTM DTM DTM")
+    == "A[1]/RFF A[1]/B[1]/PAC A[1]/B[1]/DTM A[1]/DTM DTM UNT"
+  expect placed(lines, "RFF DTM RFF DTM") == "A[1]/RFF A[1]/DTM A[2]/RFF A[2]/DTM UNT"
+  expect placed(lines, "DTM") == "DTM UNT"
+}
+
+test "what follows a segment can decide its group" {
+  lines = "group A C 9/ RFF M 1/ DTM C 5/DTM M 1"
+  expect placed(lines, "RFF DTM") == "A[1]/RFF DTM UNT"
+  expect placed(lines, "RFF DTM DTM") == "A[1]/RFF A[1]/DTM DTM UNT"
+  expect placed(lines, "RFF DTM RFF DTM") == "A[1]/RFF A[1]/DTM A[2]/RFF DTM UNT"
+}
+
+test "the segment that decides can be any distance away" {
+  lines = "group A C 1/ RFF M 1/ DTM C 999/group B C 1/ RFF M 1/ DTM C 999/ LOC M 1"
+  dates = " DTM".repeat(999)
+  expect placed(lines, "RFF{dates}") == "A[1]/RFF{" A[1]/DTM".repeat(999)} UNT"
+  expect placed(lines, "RFF{dates} LOC") == "B[1]/RFF{" B[1]/DTM".repeat(999)} B[1]/LOC UNT"
+}
+
+test "one mistake is blamed on one segment" {
+  lines = "BGM M 1/LOC C 2/DTM C 2/FTX C 2/UNS M 1/CNT C 1"
+  expect placed(lines, "LOC DTM UNS") == "!LOC DTM UNS UNT"
+  expect placed(lines, "BGM XYZ LOC UNS") == "BGM ?XYZ LOC UNS UNT"
+  expect placed(lines, "BGM FTX LOC DTM UNS") == "BGM ?FTX LOC DTM UNS UNT"
+  expect placed(lines, "BGM DTM LOC UNS") == "BGM DTM ?LOC UNS UNT"
+  expect placed(lines, "BGM CNT LOC UNS") == "BGM ?CNT LOC UNS UNT"
+  expect placed(lines, "BGM LOC LOC LOC LOC LOC UNS") == "BGM LOC LOC !LOC LOC LOC UNS UNT"
+  expect placed(lines, "") == "!UNT"
+}
+
+// The model keeps a table as a tree, and tries every reading by backtracking. A segment has no
+// children, and a group has no tag.
+data Node { name: Text, least: Int, most: Int, children: List<Node> = [] }
+
+const model_tags: List<Text> = ["AAA", "BBB", "CCC"]
+
+fn random_nodes(edit rng: random.Rng, name: Str, depth: Int) -> List<Node> {
+  var nodes = List<Node>()
+  for at in 0..1 + rng.below(3) {
+    var node = Node {
+      name: model_tags[rng.below(3)],
+      least: rng.below(3) / 2,
+      most: 1 + rng.below(3),
+    }
+
+    if depth > 0 and rng.below(2) == 0 {
+      node.children = [Node { name: node.name, least: 1, most: 1 }]
+        + random_nodes(edit rng, "{name}{at}", depth - 1)
+      node.name = "{name}{at}"
+    }
+
+    nodes.push(node)
+  }
+
+  nodes
+}
+
+fn table_lines(nodes: [Node], indent: Str) -> Text {
+  nodes
+    .map(node => {
+      line = "{node.name} {if node.least == 1 { "M" } else { "C" }} {node.most}/"
+      if node.children.is_empty() { return indent + line }
+      "{indent}group {line}{table_lines(node.children, "{indent} ")}"
+    })
+    .join("")
+}
+
+// Every way that the nodes can match a prefix of the tags, in order of preference, given that the
+// first has already been used `used` times.
+fn matches(nodes: [Node], used: Int, tags: [Text], path: Str) -> List<List<Text>> {
+  node = nodes.first() else return [[]]
+  var heads = List<List<Text>>(), found = List<List<Text>>()
+  if used < node.most {
+    if not node.children.is_empty() {
+      heads = matches(node.children, 0, tags, "{path}{node.name}[{used + 1}]/")
+    } else if tags.size > 0 and tags[0] == node.name {
+      heads = [[path + node.name]]
+    }
+  }
+
+  for head in heads {
+    for tail in matches(nodes, used + 1, tags[head.size..], path) { found.push(head + tail) }
+  }
+
+  if used >= node.least { found.append(matches(nodes[1..], 0, tags, path)) }
+  found
+}
+
+fn random_message(edit rng: random.Rng, nodes: [Node]) -> List<Text> {
+  var tags = List<Text>()
+  for node in nodes {
+    for _ in 0..node.least + rng.below(node.most - node.least + 1) {
+      if node.children.is_empty() {
+        tags.push(node.name)
+      } else {
+        tags.append(random_message(edit rng, node.children))
+      }
+    }
+  }
+
+  tags
+}
+
+fn expect_model_agrees(nodes: [Node], table: Grammar, tags: [Text]) {
+  found = places(table, tags)
+  if matches(nodes, 0, tags, "").first_where(reading => reading.size == tags.size) is some(first) {
+    expect found == first + ["UNT"]
+  } else {
+    expect found.any(place => place.starts_with("!") or place.starts_with("?"))
+    expect found[found.size - 1] is "UNT" | "!UNT"
+  }
+}
+
+test "a message fits just if the model finds a reading, and gets the model's first" (seed: u64) {
+  var rng = random.new(seed)
+  for _ in 0..5 {
+    nodes = random_nodes(edit rng, "G", 2)
+    table = table_of(table_lines(nodes, ""))
+    for _ in 0..5 {
+      // The model takes exponential time.
+      var tags = random_message(edit rng, nodes)
+      tags.truncate(10)
+      expect_model_agrees(nodes, table, tags)
+      tags.insert(rng.below(tags.size + 1), model_tags[rng.below(3)])
+      expect_model_agrees(nodes, table, tags)
+      tags.remove(rng.below(tags.size))
+      expect_model_agrees(nodes, table, tags)
+    }
+  }
+}
