@@ -8,6 +8,10 @@ pub type Limit = Int where it >= 1
 // A segment, or a group of them. A group's `tag` is that of its first segment, which opens it.
 pub data Entry { name: Text, tag: Text, is_required: Bool, limit: Limit, group: Size? = none }
 
+pub fn Entry.title(self) -> Text {
+  if @group is none { "segment {@tag}" } else { "group {@name} ({@tag})" }
+}
+
 // The first entry is always a segment that's required exactly once.
 pub data Group { name: Text, entries: List<Entry> = [] }
 

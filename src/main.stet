@@ -2,19 +2,23 @@
 import cli
 import io
 import printf
+import ./grammar { Grammar }
 import ./report
 import ./validation
 
 // Checks UN/EDIFACT D.96B CUSDEC declarations. Exits with 0 if all are valid, 1 if any isn't, and 2
 // if something couldn't be checked.
 data Options {
-  quiet: Bool,   // print only the errors and the verdicts
-  files: Files,  // the files to check, or - for standard input
+  table: cli.File,  // the table of segment order, nesting, required entries and repeat limits
+  quiet: Bool,      // print only the errors and the verdicts
+  files: Files,     // the files to check, or - for standard input
 }
 
 type Files = List<cli.FileOrDash> where it.size > 0
 
-Options is cli.Cli { quiet as "-q --quiet", files as "FILE" }
+Options is cli.Cli {
+  table as "-t --table TABLE", quiet as "-q --quiet", files as "FILE"
+}
 
 // A run exits with the highest code of any of its files.
 table Outcome | exit_code: u8 {
@@ -23,15 +27,27 @@ table Outcome | exit_code: u8 {
   not_checked | 2
 }
 
+// Says why on standard error if there's none. A comment in the table may be in any encoding.
+fn load_table(file: cli.File) -> Grammar? {
+  grammar.parse(io.reader(file.path()).read_all().utf8_lossy()) catch e {
+    io.print_error(match e {
+      io.Error(reason) => "cusdec: {reason.unquoted()}"
+      grammar.TableError(mistake) => "cusdec: {file.text()}:{mistake.line}: {mistake.message}"
+    })
+
+    return none
+  }
+}
+
 // Fails only if the output can't be written.
-fn check_file(file: cli.FileOrDash, is_quiet: Bool) -> Outcome {
+fn check_file(table: Grammar, file: cli.FileOrDash, is_quiet: Bool) -> Outcome {
   input = io.reader_or_stdin(file.path()).read_all() catch e {
     io.print_error("cusdec: {e.unquoted()}")
     return :not_checked
   }
 
   name = printf.replace_control_chars(file.text())
-  findings = validation.validate(input)
+  findings = validation.validate(table, input)
   if not is_quiet { io.write_stdout("{name}\n{report.structure(findings)}") }
   io.write_stdout(report.errors_and_verdict(name, input, findings))
   if findings.is_valid() { :valid } else { :invalid }
@@ -39,9 +55,10 @@ fn check_file(file: cli.FileOrDash, is_quiet: Bool) -> Outcome {
 
 fn main() -> u8 {
   options = cli.read<Options>("cusdec") catch e { return cli.report(e) }
+  table = load_table(options.table) else return Outcome.not_checked.exit_code
   var exit_code = Outcome.valid.exit_code
   for file in options.files {
-    outcome = check_file(file, options.quiet) catch e {
+    outcome = check_file(table, file, options.quiet) catch e {
       return io.report(Outcome.not_checked.exit_code, "cusdec: the report is incomplete: {e}")
     }
 

@@ -1,5 +1,5 @@
 // These tests run the real main on a simulated machine.
-import server/scenarios { CommandResult, run_command, start_command }
+import server/scenarios { CommandResult, run_command, start_command, write_file }
 
 const good: Str = """
   UNA:+.? '
@@ -12,9 +12,16 @@ const good: Str = """
 
   """
 
+const item_table: Str = "UNH M 1\ngroup ITEM M 9\n  CST M 1\n  FTX C 1\nUNT M 1\n"
+
 fn with_tool(scene: fn()) {
   bad = good.replace("UNT+4", "UNT+5")
-  scenarios.run(main, autostart: false, files: [("good", good), ("bad", bad[..])], scene)
+  scenarios.run(
+    main,
+    autostart: false,
+    files: [("table", item_table), ("good", good), ("bad", bad[..])],
+    scene,
+  )
 }
 
 const bad_errors: Str = """
@@ -31,19 +38,22 @@ test "a valid file's structure is printed" with scenarios {
                UNB "UNOA":"3" "BROKER" "CUSTOMS" "270106":"0900" "I1"
                message "M1"
           1      UNH "M1" "CUSDEC":"D":"96B":"UN"
-          2      CST "1"
-          3      FTX "AAA" "" "" "NUTS + BOLTS":"MEN'S"
+                 ITEM[1]
+          2        CST "1"
+          3        FTX "AAA" "" "" "NUTS + BOLTS":"MEN'S"
           4      UNT "4" "M1"
                UNZ "1" "I1"
     good: valid, 1 declaration
 
     """
-  with_tool(() => { expect run_command("good") == CommandResult { stdout } })
+  with_tool(() => {
+    expect run_command("-t table good") == CommandResult { stdout }
+  })
 }
 
 test "an error is marked in the structure, and then located" with scenarios {
   with_tool(() => {
-    result = run_command("bad")
+    result = run_command("-t table bad")
     expect result.exit_code == 1 and result.stdout.ends_with(bad_errors)
     expect result.stdout.lines().filter(line => line.starts_with("!"))
       == [`!     4      UNT "5" "M1"`]
@@ -60,30 +70,54 @@ test "errors on one line are told apart by their columns" with scenarios {
     """
   input = "\u{feff}" + good.replace("\n", "").replace("UNZ+1+I1", "UNZ+1+I2")
   with_tool(() => {
-    expect run_command("-q -", input: input) == CommandResult { exit_code: 1, stdout }
+    expect run_command("-t table -q -", input: input) == CommandResult { exit_code: 1, stdout }
   })
 }
 
 test "every file is checked, and the worst decides the exit code" with scenarios {
   with_tool(() => {
     stdout = "{bad_errors}good: valid, 1 declaration\n"
-    expect run_command("-q bad good") == CommandResult { exit_code: 1, stdout }
-    expect run_command("-q lost bad good")
+    expect run_command("-t table -q bad good") == CommandResult { exit_code: 1, stdout }
+    expect run_command("-t table -q lost bad good")
       == CommandResult { exit_code: 2, stdout, stderr: "cusdec: lost: no such file or folder\n" }
-    expect run_command("-q").exit_code == 2
+    expect run_command("-t table -q").exit_code == 2
+  })
+}
+
+test "an error in a group names the group" with scenarios {
+  stdout = """
+    -:7:1: error: XYZ isn't in the table
+      in interchange "I1" > message "M1" > ITEM[2], segment 5
+    -: invalid, 1 error
+
+    """
+  input = good.replace("UNT+4", "CST+2'\nXYZ'\nUNT+6")
+  with_tool(() => {
+    expect run_command("-t table -q -", input: input) == CommandResult { exit_code: 1, stdout }
+  })
+}
+
+test "nothing is checked without a usable table" with scenarios {
+  with_tool(() => {
+    write_file("broken", "UNH M 1\nBGM M 0\n")
+    stderr = "cusdec: broken:2: the repeat limit has to be a whole number, from 1 up\n"
+    expect run_command("-t broken good") == CommandResult { exit_code: 2, stderr }
+    expect run_command("-t lost good")
+      == CommandResult { exit_code: 2, stderr: "cusdec: lost: no such file or folder\n" }
+    expect run_command("good").exit_code == 2
   })
 }
 
 test "an empty file isn't valid" with scenarios {
   stdout = "-:1:1: error: the file is empty\n-: invalid, 1 error\n"
   with_tool(() => {
-    expect run_command("-q -") == CommandResult { exit_code: 1, stdout }
+    expect run_command("-t table -q -") == CommandResult { exit_code: 1, stdout }
   })
 }
 
 test "a report that can't be written isn't a pass" with scenarios {
   with_tool(() => {
-    process = start_command("good")
+    process = start_command("-t table good")
     process.close_output()
     expect process.wait_for_exit(1m) == 2
   })

@@ -1,5 +1,7 @@
 // Runs every check on one file.
 import ./controls
+import ./declaration
+import ./grammar { Grammar }
 import ./outline { Row }
 import ./problem { Problem }
 import ./reader
@@ -17,7 +19,7 @@ pub data Findings {
 
 pub fn Findings.is_valid(self) -> Bool { @problems.is_empty() }
 
-pub fn validate(input: [u8]) -> Findings {
+pub fn validate(table: Grammar, input: [u8]) -> Findings {
   // In a valid file, every closing count and reference agrees with the contents.
   claim result.segments == reader.read_segments(input).segments
   claim if result.is_valid() {
@@ -34,11 +36,20 @@ pub fn validate(input: [u8]) -> Findings {
   for each in segments {
     problems.append(syntax.check_syntax(each))
     problems.append(service.check_layout(each))
+    problems.append(declaration.check_group_header(each))
   }
 
   envelopes = outline.outline_of(segments)
   problems.extend(envelopes.problems)
+  var rows = envelopes.rows
+  for message in envelopes.messages {
+    (start, end) = (message.start, message.end)
+    problems.append(
+      declaration.check_declaration(table, segments[start..end], edit rows[start..end])
+    )
+  }
+
   problems.append(controls.check_controls(segments))
   problems.sort_by_int(each => each.offset)
-  Findings { segments, rows: envelopes.rows, message_count: envelopes.messages.size, problems }
+  Findings { segments, rows, message_count: envelopes.messages.size, problems }
 }

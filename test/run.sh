@@ -19,15 +19,16 @@ expect_text() {
   grep -qF -- "$2" "$1" || { echo "expected '$2' in $1, but got: $(cat "$1")"; exit 1; }
 }
 
+printf 'UNH M 1\nUNT M 1\n' > table
 printf "%s'" UNB+UNOA:3+A+B+270106:0900+I UNH+M+CUSDEC:D:96B:UN UNT+2+M UNZ+1+I > good
-expect_exit 0 "$PROGRAM" good
+expect_exit 0 "$PROGRAM" --table table good
 expect_text out 'good: valid, 1 declaration'
 
 sed 's/UNT+2/UNT+3/' good > bad
-expect_exit 1 "$PROGRAM" bad
+expect_exit 1 "$PROGRAM" --table table bad
 expect_text out "bad:1:52: error: UNT's count"
 
-expect_exit 2 "$PROGRAM" missing
+expect_exit 2 "$PROGRAM" --table table missing
 expect_text err 'no such file or folder'
 
 expect_exit 0 "$PROGRAM" --help
