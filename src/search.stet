@@ -5,7 +5,7 @@
 // message is followed at once, and the choice is made at its end. Errors are treated in the same
 // way: leaving a segment out, and placing it against the rules, are two more readings.
 import ./grammar { Grammar }
-import ./walk { Cursor, Move }
+import ./walk { Cursor, Move, TagCounts }
 
 // One way to read the message so far. `faults` counts the segments at which it broke a rule.
 data Reading { cursor: Cursor, faults: Size = 0, last: Frozen<Step>? = none }
@@ -23,9 +23,15 @@ const hopeless_gap = 3
 // `tags` are those after UNH. Returns a move for each, or none for one that's best left out. If any
 // reading breaks no rule, this is the one that has the earlier segments as far in as they can be.
 pub fn best_moves(table: Grammar, tags: [[u8]]) -> List<Move?> {
+  var to_come: TagCounts = Map()
+  for tag in tags { to_come.increment(tag) }
+
   // These are always in order of preference.
   var readings: List<Reading> = [Reading { cursor: Cursor() }]
-  for tag in tags { readings = advance(table, readings, tag) }
+  for tag in tags {
+    to_come.get_or_insert(tag, 0) -= 1
+    readings = advance(table, readings, tag, to_come)
+  }
 
   best = readings.min_by(reading => reading.faults) else panic("the best reading is always kept")
   var moves = List<Move?>(), next = best.last
@@ -38,7 +44,7 @@ pub fn best_moves(table: Grammar, tags: [[u8]]) -> List<Move?> {
   moves
 }
 
-fn advance(table: Grammar, readings: [Reading], tag: [u8]) -> List<Reading> {
+fn advance(table: Grammar, readings: [Reading], tag: [u8], to_come: TagCounts) -> List<Reading> {
   choices = choices_for(table, readings, tag)
   best = choices.min_by(choice => choice.faults) else panic("a segment can always be left out")
   var kept = List<Reading>()
@@ -47,7 +53,7 @@ fn advance(table: Grammar, readings: [Reading], tag: [u8]) -> List<Reading> {
     from = readings[choice.reading]
     var next = Reading { cursor: from.cursor, faults: choice.faults }
     if choice.move is some(move) { next.cursor.apply(table, move) }
-    if kept.any(earlier => earlier.outdoes(next)) { continue }
+    if kept.any(earlier => earlier.outdoes(next, table, to_come)) { continue }
 
     kept.retain(earlier => not next.has_fewer_faults_here(earlier))
     next.last = Frozen.of(Step { move: choice.move, previous: from.last })
@@ -74,10 +80,15 @@ fn choices_for(table: Grammar, readings: [Reading], tag: [u8]) -> List<Choice> {
   choices
 }
 
-// Whether a reading that's less preferred can be dropped in favor of this one.
-fn Reading.outdoes(self, later: Reading) -> Bool {
-  @has_fewer_faults_here(later)
-    or (@faults == later.faults and @cursor.has_as_much_room(later.cursor))
+// Whether a reading that's less preferred can be dropped in favor of this one. One with no faults
+// is kept if it has more room, since it may be the only one that fits. Doing that for the others
+// too would add a reading for each error in the message.
+fn Reading.outdoes(self, later: Reading, table: Grammar, to_come: TagCounts) -> Bool {
+  if later.faults == 0 {
+    return @faults == 0 and @cursor.has_as_much_room(later.cursor, table, to_come)
+  }
+
+  @faults <= later.faults and @cursor.is_at_same_entry(later.cursor)
 }
 
 fn Reading.has_fewer_faults_here(self, other: Reading) -> Bool {

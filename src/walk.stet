@@ -84,11 +84,16 @@ pub fn Cursor.is_at_same_entry(self, other: Cursor) -> Bool {
   mine.group == theirs.group and mine.index == theirs.index
 }
 
-// If so, whatever can follow `other` can follow this one.
-pub fn Cursor.has_as_much_room(self, other: Cursor) -> Bool {
+// How many times each tag occurs in the rest of a message.
+pub type TagCounts = Map<List<u8>, Int>
+
+// If so, the rest of the message can follow this cursor in any way that it can follow `other`.
+pub fn Cursor.has_as_much_room(self, other: Cursor, table: Grammar, to_come: TagCounts) -> Bool {
   if not @is_at_same_entry(other) { return false }
   for depth, frame in @frames {
-    if frame.count > other.frames[depth].count { return false }
+    if frame.count <= other.frames[depth].count { continue }
+    entry = table.groups[frame.group].entries[frame.index]
+    if frame.count + (to_come.get(entry.tag.bytes) else 0) > entry.limit { return false }
   }
 
   true

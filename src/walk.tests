@@ -34,8 +34,12 @@ test options {
   "BGM", "RFF"                     => []
 }
 
-test "a cursor that has used fewer repeats has as much room" {
+test "a repeat that's been used only takes up room if the limit can still be reached" {
+  table = table_of(lines)
   (first, second) = (cursor_after("RFF PAC"), cursor_after("RFF PAC RFF PAC"))
-  expect first.has_as_much_room(second) and not second.has_as_much_room(first)
-  expect not cursor_after("RFF").has_as_much_room(second)
+  one_more = Map.of_pairs([(copy "RFF".bytes, 1)])
+  expect first.has_as_much_room(second, table, one_more)
+  expect not second.has_as_much_room(first, table, one_more)
+  expect second.has_as_much_room(first, table, Map())
+  expect not cursor_after("RFF").has_as_much_room(second, table, Map())
 }
