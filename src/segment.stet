@@ -81,12 +81,18 @@ fn components(element: [u8], separators: Separators) -> List<List<u8>> {
 
 // A value that's left out is the same as an empty one. Components are numbered from 0.
 pub fn Segment.value(self, element: Size, component: Size = 0) -> List<u8> {
-  elements = @elements()
-  if element < elements.size and component < elements[element].size {
-    elements[element][component]
-  } else {
-    []
-  }
+  claim result
+    == if element < @elements().size and component < @elements()[element].size {
+      @elements()[element][component]
+    } else {
+      []
+    }
+
+  elements = escapes.split(@raw, @separators.element, @separators.release)
+  if element >= elements.size { return [] }
+  parts = escapes.split(elements[element], @separators.component, @separators.release)
+  if component >= parts.size { return [] }
+  escapes.unescape(parts[component], @separators.release)
 }
 
 // `at` counts bytes from the start of the segment.
