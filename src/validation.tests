@@ -1,0 +1,144 @@
+// Whole files, against the sample table.
+import ./report
+
+const table_bytes: [u8] = embed "../samples/cusdec.table"
+const valid: [u8] = embed "../samples/valid.edi"
+const with_errors: [u8] = embed "../samples/errors.edi"
+
+fn sample_table() -> Grammar { grammar.parse(table_bytes.utf8_lossy()) }
+fn is_accepted(table: Grammar, input: [u8]) -> Bool { validate(table, input).is_valid() }
+
+fn headings(findings: Findings) -> Text { findings.rows.filter_map(row => row.heading).join(" ") }
+
+test "the valid sample's segments land in their groups" {
+  findings = validate(sample_table(), valid)
+  expect findings.is_valid()
+  expect headings(findings)
+    == `interchange "IC1001" message "DEC1" SG1[1] SG6[1] SG8[1] SG9[1] `
+      + "SG30[1] SG31[1] SG32[1] SG33[1] SG41[1] SG30[2] SG33[1] SG49[1]"
+
+  for (tag, depths) in [("DTM", "2 3 4"), ("FTX", "3 5 3"), ("MOA", "3 4 4 4 3")] {
+    var found = List<Text>()
+    for at, row in findings.rows {
+      if findings.segments[at].tag == tag.bytes { found.push("{row.depth}") }
+    }
+
+    expect found.join(" ") == depths
+  }
+}
+
+test "the faulty sample's errors are all found" {
+  findings = validate(sample_table(), with_errors)
+  expect report.errors_and_verdict("f", with_errors, findings) == """
+    f:6:19: error: the tag "s wrenches" isn't three capital letters or digits
+      in interchange "IC1002" > message "DEC2" > SG30[1], segment 6
+    f:8:1: error: SG30[2] is missing its required segment FTX before this segment
+      in interchange "IC1002" > message "DEC2" > SG30[2] > SG33[1], segment 8
+    f:10:1: error: UNT's count is "9", but the message has 10 segments
+      in interchange "IC1002" > message "DEC2", segment 10
+    f:11:1: error: UNZ's reference is "IC1020", but UNB's is "IC1002"
+      in interchange "IC1002"
+    f: invalid, 4 errors
+
+    """
+}
+
+test "each kind of check can fail a file by itself" {
+  (from, to) = each(
+    ("? '\n", "?*'\n"),
+    ("Keep dry", "Keep\tdry"),
+    ("0900", "900"),
+    ("UNS+S", "UNS+D"),
+    ("DTM+137", "DTX+137"),
+  )
+  expect validate(sample_table(), valid.replace(from, to)).problems.size == 1
+}
+
+test "a group isn't opened without its first segment" {
+  expect validate(sample_table(), valid.replace("PCI", "PCX")).problems.map(each => each.message)
+    == ["PCX isn't in the table", "FTX is out of place after PAC"]
+}
+
+test "several interchanges, with or without functional groups, can share a file" {
+  group = "UNG+CUSDEC+A+B+270106:0900+G1+UN+D:96B'"
+  grouped = valid.replace("UNH", "{group}UNH").replace("UNZ", "UNE+1+G1'UNZ")
+  input = concat([valid, grouped])
+  findings = validate(sample_table(), input)
+  expect findings.is_valid() and findings.message_count == 2
+  expect not is_accepted(sample_table(), input.replace("UNG+CUSDEC", "UNG+INVOIC"))
+}
+
+test "a file that's cut short anywhere fails" {
+  table = sample_table()
+  for size in 0..valid.trim_end().size { expect not is_accepted(table, valid[..size]) }
+}
+
+test "a file fails if any segment is lost or doubled" {
+  (table, lines) = (sample_table(), valid.lines())
+  for at in 1..lines.size {
+    expect not is_accepted(table, concat(lines[..at] + lines[at + 1..]))
+    expect not is_accepted(table, concat(lines[..=at] + lines[at..]))
+  }
+}
+
+table Piece  | text: Str {
+  word       | "TEA"
+  plus       | "+"
+  colon      | ":"
+  apostrophe | "'"
+  question   | "?"
+  bar        | "|"
+  hash       | "#"
+  tilde      | "~"
+  trailer    | "'UNT+25+DEC1'"
+  advice     | "UNA:+.? '"
+}
+
+test "no description changes the structure" (pieces: List<Piece>, has_own_separators: Bool) {
+  description = pieces.map(piece => piece.text).join("")
+  special: Str = if has_own_separators { "|^#~" } else { ":+?'" }
+  var escaped = List<u8>(), file = copy valid
+  for byte in description.bytes {
+    if special.has(byte) { escaped.push(special[2]) }
+    escaped.push(byte)
+  }
+
+  for edit byte in file {
+    if ":+?'".find(byte) is some(at) { byte = special[at] }
+  }
+
+  input = file.replace("Keep dry", escaped)
+  (findings, before) = (validate(sample_table(), input), validate(sample_table(), valid))
+  expect findings.is_valid() and findings.rows == before.rows
+  expect findings.segments[15].elements()[4] == [copy description.bytes]
+}
+
+type Damage =
+  | overwrite(at: u16, byte: u8)
+  | insert(at: u16, piece: Piece)
+  | move_line(from: u8, to: u8)
+
+test "any damaged file gets a report" (damages: List<Damage>) {
+  var input = copy valid
+  for damage in damages {
+    match damage {
+      :overwrite(at, byte) => input[Int(at) % input.size] = byte
+      :insert(at, piece) => {
+        place = Int(at) % input.size
+        input.replace_range(place, place, copy piece.text.bytes)
+      }
+      :move_line(from, to) => {
+        var lines = input.split_inclusive('\n')
+        line = lines.remove(Int(from) % lines.size)
+        lines.insert(Int(to) % (lines.size + 1), line)
+        input = concat(lines)
+      }
+    }
+  }
+
+  findings = validate(sample_table(), input)
+  expect report.structure(findings).lines().size >= findings.segments.size
+  errors = report.errors_and_verdict("f", input, findings).lines()
+  expect errors.count(line => line.starts_with("f:") and line.contains(": error: "))
+    == findings.problems.size
+}
