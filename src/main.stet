@@ -49,7 +49,7 @@ fn check_file(table: Grammar, file: cli.FileOrDash, is_quiet: Bool) -> Outcome {
   name = printf.replace_control_chars(file.text())
   findings = validation.validate(table, input)
   if not is_quiet { io.write_stdout("{name}\n{report.structure(findings)}") }
-  io.write_stdout(report.errors_and_verdict(name, input, findings))
+  io.write_stdout(report.errors_and_verdict(name, findings))
   if findings.is_valid() { :valid } else { :invalid }
 }
 

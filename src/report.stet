@@ -33,10 +33,10 @@ fn shown(each: Segment) -> Text {
 }
 
 // Each error with its line and column, and then the verdict.
-pub fn errors_and_verdict(name: Str, input: [u8], findings: Findings) -> Text {
+pub fn errors_and_verdict(name: Str, findings: Findings) -> Text {
   var text = "", position = Position {}, trail = Trail {}
   for problem in findings.problems {
-    position.advance(input, problem.offset)
+    position.advance(findings.input, problem.offset)
     text.add("{name}:{position.line}:{position.column()}: error: {problem.message}\n")
     at = segment_at(findings.segments, problem.offset) else continue
     trail.advance(findings.rows, at)

@@ -11,6 +11,7 @@ import ./syntax
 
 // There's one row for each segment, and the problems are in the order of the file.
 pub data Findings {
+  input: [u8],
   segments: List<Segment>,
   rows: List<Row>,
   message_count: Size,
@@ -51,5 +52,5 @@ pub fn validate(table: Grammar, input: [u8]) -> Findings {
 
   problems.append(controls.check_controls(segments))
   problems.sort_by_int(each => each.offset)
-  Findings { segments, rows, message_count: envelopes.messages.size, problems }
+  Findings { input, segments, rows, message_count: envelopes.messages.size, problems }
 }

@@ -29,7 +29,7 @@ test "the valid sample's segments land in their groups" {
 
 test "the faulty sample's errors are all found" {
   findings = validate(sample_table(), with_errors)
-  expect report.errors_and_verdict("f", with_errors, findings) == """
+  expect report.errors_and_verdict("f", findings) == """
     f:6:19: error: the tag "s wrenches" isn't three capital letters or digits
       in interchange "IC1002" > message "DEC2" > SG30[1], segment 6
     f:8:1: error: SG30[2] is missing its required segment FTX before this segment
@@ -138,7 +138,7 @@ test "any damaged file gets a report" (damages: List<Damage>) {
 
   findings = validate(sample_table(), input)
   expect report.structure(findings).lines().size >= findings.segments.size
-  errors = report.errors_and_verdict("f", input, findings).lines()
+  errors = report.errors_and_verdict("f", findings).lines()
   expect errors.count(line => line.starts_with("f:") and line.contains(": error: "))
     == findings.problems.size
 }
