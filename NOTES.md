@@ -15,3 +15,35 @@
    one that keeps them is never blamed for its structure.
 5. A file that was cut short, or whose envelopes aren't properly nested, never passes.
 6. However damaged a file is, I get a report that says where, and no crash.
+
+## Other rules
+Syntax
+- Syntax versions 1 to 4 are read. In version 4 the repetition separator has to be released, since no
+  element in D.96B repeats. Before version 4, UNA's fifth character has to be a space.
+- A UNA applies only to the interchange that follows it. Without one, the separators are `:+?'`, or
+  level B's control characters if IS3 follows UNB. A space in place of the release character means
+  that there's none.
+- Line breaks between segments are ignored. One inside a segment is an error, so a file that's
+  wrapped at 80 columns fails. Other blanks between segments, and a byte order mark, are errors too.
+- Text has to be in the character set that UNB names, so UNOA allows no small letters. A released
+  separator is always allowed. UNOD to UNOK allow any printable byte, and UNOX isn't supported.
+- Empty elements and components at the end of a segment are allowed. Components in a tag aren't.
+- Only UNB, UNG, UNH, UNS, UNT, UNE and UNZ have their elements checked, for presence, length and kind
+  of character. A date isn't checked against the calendar.
+
+Envelopes
+- A file has one interchange or more, and every message has to be in one. No envelope may be empty.
+- An interchange has either functional groups or ungrouped messages, and UNZ counts whichever it has.
+- A count may have leading zeros. References are compared exactly, once their escapes are undone.
+- Two messages or groups that are directly in the same envelope can't have the same reference.
+- Every message has to be CUSDEC:D:96B:UN, and a UNG mustn't name another type, version or release.
+- A message has at most one UNS+D and one UNS+S, in that order, and no other UNS.
+
+Errors
+- Checking goes on after every error, except a UNA that can't be used.
+- In a message that doesn't fit the table, the reading that blames the fewest segments is looked for,
+  though not exhaustively. A segment that fits nowhere is left out, but still counts toward UNT.
+- A group is never opened without its first segment. If that's lost, the others are out of place.
+- A run of repeats over the limit is one error, and so is a run of segments outside any message.
+- A message with no UNT isn't also blamed for the required entries after its last segment.
+- Columns count bytes, from 1. A byte that can't be shown safely is written as `\xNN`.
