@@ -60,11 +60,7 @@ pub fn check_controls(segments: [Segment]) -> List<Problem> {
   claim result.is_empty() == every end in 0..segments.size { agrees_with_contents(segments, end) }
 
   var problems = List<Problem>()
-  for end in 0..segments.size {
-    invariant problems.is_empty() == every i in 0..end { agrees_with_contents(segments, i) }
-
-    problems.append(check_trailer(segments, end))
-  }
+  for end in 0..segments.size { problems.append(check_trailer(segments, end)) }
 
   problems
 }

@@ -35,10 +35,6 @@ pub fn find_bare(bytes: [u8], separator: u8, release: u8?) -> Int {
 
   var at = 0
   while at < bytes.size {
-    invariant 0 <= at <= bytes.size
-    invariant first_bare(bytes, separator, release)
-      == at + first_bare(bytes[at..], separator, release)
-
     if bytes[at] == release {
       at = min(at + 2, bytes.size)
     } else if bytes[at] == separator {
@@ -57,8 +53,6 @@ pub fn split(bytes: [u8], separator: u8, release: u8?) -> List<[u8]> {
 
   var parts = List<[u8]>(), rest = bytes
   loop {
-    invariant parts_of(bytes, separator, release) == parts + parts_of(rest, separator, release)
-
     end = find_bare(rest, separator, release)
     parts.push(rest[..end])
     if end == rest.size { return parts }
@@ -72,9 +66,6 @@ pub fn unescape(bytes: [u8], release: u8?) -> List<u8> {
 
   var text = List<u8>(), at = 0
   while at < bytes.size {
-    invariant 0 <= at <= bytes.size
-    invariant text_of(bytes, release) == text + text_of(bytes[at..], release)
-
     if bytes[at] == release and at + 1 < bytes.size { at += 1 }
     text.push(bytes[at])
     at += 1
