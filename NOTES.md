@@ -13,7 +13,7 @@
 3. A closing count or reference that disagrees with the contents always fails validation.
 4. A declaration that breaks my table's order, required entries or repeat limits never passes, and
    one that keeps them is never blamed for its structure.
-5. A file that was cut short, or whose envelopes aren't properly nested, never passes.
+5. An interchange that was cut short, or whose envelopes aren't properly nested, never passes.
 6. However damaged a file is, I get a report that says where, and no crash.
 
 ## Other rules

@@ -46,7 +46,7 @@ starts with a segment that's `M 1`. A tag may be in any number of places.
 - **Escaped text is never split.** If a segment's values are written with their separators and
   release characters escaped, that segment ends at its own terminator, and exactly those values are
   read back, in the same elements and components. This holds for any distinct separators. Choosing
-  them from UNA, and stepping from one segment to the next, are only tested.
+  them from UNA, stepping from one segment to the next, and picking out tags are only tested.
 - **A wrong closing count or reference never passes.** A file is only found valid if each UNT, UNE
   and UNZ that was read has its own header, repeats that header's reference, and gives the true
   number of segments, messages or groups. Trailers that all do so get no such error. Turning that
