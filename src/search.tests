@@ -1,5 +1,6 @@
 import random
 import ./helpers { table_of }
+import ./trees { Node, model_tags, random_message, random_nodes, table_lines }
 
 // Each segment's groups and tag, with ! if it breaks a rule there, or ? if it's left out.
 fn places(table: Grammar, tags: [Text]) -> List<Text> {
@@ -57,43 +58,8 @@ test "one mistake is blamed on one segment" {
   expect placed(lines, "") == "!UNT"
 }
 
-// The model keeps a table as a tree, and tries every reading by backtracking. A segment has no
-// children, and a group has no tag.
-data Node { name: Text, least: Int, most: Int, children: List<Node> = [] }
-
-const model_tags: List<Text> = ["AAA", "BBB", "CCC"]
-
-fn random_nodes(edit rng: random.Rng, name: Str, depth: Int) -> List<Node> {
-  var nodes = List<Node>()
-  for at in 0..1 + rng.below(3) {
-    var node = Node {
-      name: model_tags[rng.below(3)],
-      least: rng.below(3) / 2,
-      most: 1 + rng.below(3),
-    }
-
-    if depth > 0 and rng.below(2) == 0 {
-      node.children = [Node { name: node.name, least: 1, most: 1 }]
-        + random_nodes(edit rng, "{name}{at}", depth - 1)
-      node.name = "{name}{at}"
-    }
-
-    nodes.push(node)
-  }
-
-  nodes
-}
-
-fn table_lines(nodes: [Node], indent: Str) -> Text {
-  nodes
-    .map(node => {
-      line = "{node.name} {if node.least == 1 { "M" } else { "C" }} {node.most}/"
-      if node.children.is_empty() { return indent + line }
-      "{indent}group {line}{table_lines(node.children, "{indent} ")}"
-    })
-    .join("")
-}
-
+// The model tries every reading by backtracking.
+//
 // Every way that the nodes can match a prefix of the tags, in order of preference, given that the
 // first has already been used `used` times.
 fn matches(nodes: [Node], used: Int, tags: [Text], path: Str) -> List<List<Text>> {
@@ -113,21 +79,6 @@ fn matches(nodes: [Node], used: Int, tags: [Text], path: Str) -> List<List<Text>
 
   if used >= node.least { found.append(matches(nodes[1..], 0, tags, path)) }
   found
-}
-
-fn random_message(edit rng: random.Rng, nodes: [Node]) -> List<Text> {
-  var tags = List<Text>()
-  for node in nodes {
-    for _ in 0..node.least + rng.below(node.most - node.least + 1) {
-      if node.children.is_empty() {
-        tags.push(node.name)
-      } else {
-        tags.append(random_message(edit rng, node.children))
-      }
-    }
-  }
-
-  tags
 }
 
 fn expect_model_agrees(nodes: [Node], table: Grammar, tags: [Text]) {
