@@ -1,50 +1,40 @@
 // Chooses a place in the table for each segment of a message.
 //
-// A tag alone doesn't always settle that. In a table where DTM may end a group and is also required
-// after it, the right place for a DTM depends on whether another follows. So every reading of the
-// message is followed at once, and the choice is made at its end. Errors are treated in the same
-// way: leaving a segment out, and placing it against the rules, are two more readings.
+// If the message doesn't fit, the segments to blame depend on what follows them. So many readings
+// of it are followed at once, as in fit.stet, and the choice is made at its end. Leaving a segment
+// out, and placing it against the rules, are two more readings.
+import ./fit
 import ./grammar { Grammar }
-import ./walk { Cursor, Move, TagCounts }
+import ./history { History }
+import ./walk { Cursor, Move }
 
 // One way to read the message so far. `faults` counts the segments at which it broke a rule.
-data Reading { cursor: Cursor, faults: Size = 0, last: Frozen<Step>? = none }
-
-// Readings share the steps that they have in common.
-data Step { move: Move?, previous: Frozen<Step>? }
+data Reading { cursor: Cursor, faults: Size = 0, history: History<Move?> = History() }
 
 // A way to extend a reading by one segment, and the faults that it would then have.
 data Choice { reading: Size, move: Move?, faults: Size }
 
 // A reading is given up once it has this many more faults than the best, or else every entry in the
-// table would be tried for every segment. One with no faults is never given up.
+// table would be tried for every segment.
 const hopeless_gap = 3
+
+// The most readings that are kept at one entry, where there can be one for each count of repeats.
+const max_rivals = 4
 
 // `tags` are those after UNH. Returns a move for each, or none for one that's best left out. If any
 // reading breaks no rule, this is the one that has the earlier segments as far in as they can be.
 pub fn best_moves(table: Grammar, tags: [[u8]]) -> List<Move?> {
-  var to_come: TagCounts = Map()
-  for tag in tags { to_come.increment(tag) }
+  if fit.first_fit(table, tags) is some(moves) { return moves.map(move => some(move)) }
 
   // These are always in order of preference.
   var readings: List<Reading> = [Reading { cursor: Cursor() }]
-  for tag in tags {
-    to_come.get_or_insert(tag, 0) -= 1
-    readings = advance(table, readings, tag, to_come)
-  }
+  for tag in tags { readings = advance(table, readings, tag) }
 
   best = readings.min_by(reading => reading.faults) else panic("the best reading is always kept")
-  var moves = List<Move?>(), next = best.last
-  while next is some(step) {
-    moves.push(step.move)
-    next = step.previous
-  }
-
-  moves.reverse()
-  moves
+  best.history.list()
 }
 
-fn advance(table: Grammar, readings: [Reading], tag: [u8], to_come: TagCounts) -> List<Reading> {
+fn advance(table: Grammar, readings: [Reading], tag: [u8]) -> List<Reading> {
   choices = choices_for(table, readings, tag)
   best = choices.min_by(choice => choice.faults) else panic("a segment can always be left out")
   var kept = List<Reading>()
@@ -53,15 +43,30 @@ fn advance(table: Grammar, readings: [Reading], tag: [u8], to_come: TagCounts) -
     from = readings[choice.reading]
     var next = Reading { cursor: from.cursor, faults: choice.faults }
     if choice.move is some(move) { next.cursor.apply(table, move) }
-    if kept.any(earlier => earlier.outdoes(next, table, to_come)) { continue }
+    if kept.any(earlier => earlier.outdoes(next)) { continue }
 
     kept.retain(earlier => not next.has_fewer_faults_here(earlier))
-    next.last = Frozen.of(Step { move: choice.move, previous: from.last })
+    if not make_room(edit kept, next) { continue }
+
+    next.history = from.history.then(choice.move)
     kept.push(next)
   }
 
   kept
 }
+
+// The last place at a crowded entry goes to the reading that has used the fewest repeats, from the
+// outside in, since it's the least likely to be blamed later for going over a limit.
+fn make_room(edit kept: List<Reading>, next: Reading) -> Bool {
+  if kept.count(each => each.cursor.is_at_same_entry(next.cursor)) < max_rivals { return true }
+  last = kept.find_last_where(each => each.cursor.is_at_same_entry(next.cursor))
+    else panic("the entry has readings")
+  if kept[last].repeats() <= next.repeats() { return false }
+  _ = kept.remove(last)
+  true
+}
+
+fn Reading.repeats(self) -> List<Int> { @cursor.frames.map(frame => Int(frame.count)) }
 
 // Each reading's choices, with those that keep the rules first, and leaving the segment out last.
 fn choices_for(table: Grammar, readings: [Reading], tag: [u8]) -> List<Choice> {
@@ -81,12 +86,10 @@ fn choices_for(table: Grammar, readings: [Reading], tag: [u8]) -> List<Choice> {
 }
 
 // Whether a reading that's less preferred can be dropped in favor of this one. One with no faults
-// is kept if it has more room, since it may be the only one that fits. Doing that for the others
+// is kept if it has more room, since it may get further without one. Doing that for the others
 // too would add a reading for each error in the message.
-fn Reading.outdoes(self, later: Reading, table: Grammar, to_come: TagCounts) -> Bool {
-  if later.faults == 0 {
-    return @faults == 0 and @cursor.has_as_much_room(later.cursor, table, to_come)
-  }
+fn Reading.outdoes(self, later: Reading) -> Bool {
+  if later.faults == 0 { return @faults == 0 and @cursor.is_within(later.cursor) }
 
   @faults <= later.faults and @cursor.is_at_same_entry(later.cursor)
 }

@@ -47,6 +47,25 @@ test "the segment that decides can be any distance away" {
   expect placed(lines, "RFF{dates} LOC") == "B[1]/RFF{" B[1]/DTM".repeat(999)} B[1]/LOC UNT"
 }
 
+// NAD DTM NAD DTM can be one party or two.
+const parties: Str = "group P C 99/ NAD M 1/ DTM C 5/ group V C 1/  DTM M 1/  NAD C 1/  DTM C 1"
+
+test "a limit can decide the groups of segments that are long before it's reached" {
+  var expected = ""
+  for n in 1..=50 { expected.add("P[{n}]/NAD P[{n}]/DTM ") }
+  for n in 51..=99 {
+    expected.add("P[{n}]/NAD P[{n}]/V[1]/DTM P[{n}]/V[1]/NAD P[{n}]/V[1]/DTM ")
+  }
+
+  expect placed(parties, "NAD DTM ".repeat(148)) == "{expected}UNT"
+}
+
+test "a run that can be read within its limit isn't blamed for a later mistake" {
+  found = placed(parties, "{"NAD DTM ".repeat(198)}XYZ")
+  expect found.ends_with(" ?XYZ UNT") and found.count("?") == 1 and not found.contains("!")
+  expect placed(parties, "NAD DTM ".repeat(199)).count("!") == 1
+}
+
 test "one mistake is blamed on one segment" {
   lines = "BGM M 1/LOC C 2/DTM C 2/FTX C 2/UNS M 1/CNT C 1"
   expect placed(lines, "LOC DTM UNS") == "!LOC DTM UNS UNT"

@@ -2,8 +2,10 @@
 // breaks.
 import ./grammar { Entry, Grammar }
 
+pub type Count = Int where it >= 1
+
 // The entry of one group that was used last, and how many times in a row.
-pub data Frame { group: Size, index: Size = 0, count: Size = 1 }
+pub data Frame { group: Size, index: Size = 0, count: Count = 1 }
 
 // The groups that are open, from the message in. A new cursor is just after UNH.
 pub type Cursor { pub readonly frames: List<Frame> }
@@ -52,6 +54,28 @@ pub fn Cursor.faults(self, table: Grammar, move: Move) -> List<Fault> {
   found
 }
 
+// Those of `moves` that have no faults, in the same order.
+pub fn Cursor.legal_moves(self, table: Grammar, tag: [u8]) -> List<Move> {
+  var found = List<Move>()
+  for depth, frame in reverse @frames {
+    entries = table.groups[frame.group].entries
+    for index in max(frame.index, 1)..entries.size {
+      entry = entries[index]
+      used = if index == frame.index { frame.count } else { 0 }
+      if entry.tag.bytes == tag and used < entry.limit { found.push(Move { depth, index }) }
+      if entry.is_required and used == 0 { return found }
+    }
+  }
+
+  found
+}
+
+pub fn Cursor.after(self, table: Grammar, move: Move) -> Cursor {
+  var next = self
+  next.apply(table, move)
+  next
+}
+
 pub fn Cursor.apply(edit self, table: Grammar, move: Move) {
   @frames.truncate(move.depth + 1)
   Frame { group, index, count } = @frames[move.depth]
@@ -84,17 +108,40 @@ pub fn Cursor.is_at_same_entry(self, other: Cursor) -> Bool {
   mine.group == theirs.group and mine.index == theirs.index
 }
 
-// How many times each tag occurs in the rest of a message.
-pub type TagCounts = Map<List<u8>, Int>
-
-// If so, the rest of the message can follow this cursor in any way that it can follow `other`.
-pub fn Cursor.has_as_much_room(self, other: Cursor, table: Grammar, to_come: TagCounts) -> Bool {
-  if not @is_at_same_entry(other) { return false }
-  for depth, frame in @frames {
-    if frame.count <= other.frames[depth].count { continue }
-    entry = table.groups[frame.group].entries[frame.index]
-    if frame.count + (to_come.get(entry.tag.bytes) else 0) > entry.limit { return false }
+// If so, the rest of a message can follow this cursor in any way that it can follow `other`.
+pub fn Cursor.is_within(self, other: Cursor) -> Bool {
+  if @frames.size != other.frames.size { return false }
+  for depth, mine in @frames {
+    theirs = other.frames[depth]
+    if mine.group != theirs.group or mine.index != theirs.index or mine.count > theirs.count {
+      return false
+    }
   }
 
   true
+}
+
+pub fn Cursor.with_counts(self, count: Count) -> Cursor {
+  Cursor { frames: @frames.map(frame => Frame { ..frame, count }) }
+}
+
+// A cursor that both are within. They have to be at the same entry.
+pub fn Cursor.with_room_for(self, other: Cursor) -> Cursor {
+  var frames = @frames
+  for depth, edit frame in frames { frame.count = max(frame.count, other.frames[depth].count) }
+  Cursor { frames }
+}
+
+// The fullest cursor at this entry that can make the move, and then be within `goal`.
+pub fn Cursor.fullest_before(self, table: Grammar, move: Move, goal: Cursor) -> Cursor {
+  var fullest = @with_counts(Int.max_value())
+  for depth in 0..move.depth { fullest.frames[depth].count = goal.frames[depth].count }
+
+  edit frame = fullest.frames[move.depth]
+  if frame.index == move.index {
+    limit = table.groups[frame.group].entries[frame.index].limit
+    frame.count = min(goal.frames[move.depth].count, limit) - 1
+  }
+
+  fullest
 }

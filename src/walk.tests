@@ -34,12 +34,9 @@ test options {
   "BGM", "RFF"                     => []
 }
 
-test "a repeat that's been used only takes up room if the limit can still be reached" {
-  table = table_of(lines)
+test "a cursor is within one at the same entry that has used as many repeats" {
   (first, second) = (cursor_after("RFF PAC"), cursor_after("RFF PAC RFF PAC"))
-  one_more = Map.of_pairs([(copy "RFF".bytes, 1)])
-  expect first.has_as_much_room(second, table, one_more)
-  expect not second.has_as_much_room(first, table, one_more)
-  expect second.has_as_much_room(first, table, Map())
-  expect not cursor_after("RFF").has_as_much_room(second, table, Map())
+  expect first.is_within(first) and first.is_within(second)
+  expect not second.is_within(first)
+  expect not cursor_after("RFF").is_within(second)
 }

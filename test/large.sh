@@ -55,6 +55,43 @@ grep -q ' 999999 *UNT' out
 # many. Each of these errors can be read in more than one way.
 items | sed 's/^FTX.*/CST+0/' | wrap | expect_verdict '1 -: invalid, 19,999 errors'
 
-awk 'BEGIN { print "CST"; print "FTX"; for (n = 0; n < 9999; n++) print "NAD\nDTM" }' \
-  | wrap | expect_verdict '0 -: valid, 1 declaration'
+# One item, and then this many pairs of NAD and DTM.
+parties() {
+  awk -v pairs="$1" 'BEGIN { print "CST\nFTX"; for (n = 0; n < pairs; n++) print "NAD\nDTM" }'
+}
+
+parties 9999 | wrap | expect_verdict '0 -: valid, 1 declaration'
 grep -qF 'PARTY[9999]' out
+
+# With more pairs than the limit, there's a reading for each number of parties that have a visit.
+# Following them all would take hours.
+parties 14998 | wrap | expect_verdict '0 -: valid, 1 declaration'
+[ "$(grep -c VISIT out)" = 4999 ]
+parties 19998 | wrap | expect_verdict '0 -: valid, 1 declaration'
+parties 19999 | wrap | expect_verdict '1 -: invalid, 1 error'
+{ parties 14998; echo XYZ; } | wrap | expect_verdict '1 -: invalid, 1 error'
+
+# Here each NAD can be a new party or a new contact. Working back from the end, there's a ceiling
+# for each way to divide them, so this is slow if all of those are kept.
+cat > table <<'END'
+UNH M 1
+CST M 1
+FTX M 1
+group PARTY C 9999
+  NAD M 1
+  group CONTACTS C 1
+    DTM M 1
+    group CONTACT C 9999
+      NAD M 1
+      DTM C 1
+group STOP C 9999
+  LOC M 1
+  DTM C 1
+  group VISIT C 1
+    DTM M 1
+    LOC C 1
+    DTM C 1
+UNT M 1
+END
+{ parties 5000; yes NAD | head -n 12000; parties 14998 | sed '1,2d; s/NAD/LOC/'; } \
+  | wrap | expect_verdict '0 -: valid, 1 declaration'

@@ -1,0 +1,21 @@
+import random
+import ./helpers { table_of }
+import ./trees { model_tags, raise_limits, random_message, random_nodes, table_lines }
+
+// Few generated messages need the ceilings at the usual width. At these, most do.
+test "the width doesn't change the answer" (seed: u64) {
+  set_time_limit(120s)
+  var rng = random.new(seed)
+  var nodes = random_nodes(edit rng, "G", 3)
+  raise_limits(edit rng, edit nodes, 40)
+  table = table_of(table_lines(nodes, ""))
+  var words = random_message(edit rng, nodes)
+  words.truncate(300)
+  for _ in 0..3 {
+    all_words = words + ["UNT"]
+    tags = all_words.map(word => word.bytes)
+    expected = first_fit(table, tags, 100_000)
+    for width in [0, 1] { expect first_fit(table, tags, width) == expected }
+    words.insert(rng.below(words.size + 1), model_tags[rng.below(3)])
+  }
+}
