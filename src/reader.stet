@@ -22,6 +22,47 @@ const byte_order_mark: [u8] = [0xef, 0xbb, 0xbf]
 const line_breaks = ascii_set("\r\n")
 const blanks = ascii_set(" \t\r\n")
 
+// Where the reading goes on after these segments: the first byte after them that isn't blank.
+pub spec fn resumes_at(input: [u8], before: [Segment]) -> Int {
+  claim 0 <= result <= input.size
+
+  if before.size > 0 { return past_blanks(input, before[before.size - 1].end() + 1) }
+  past_blanks(input, if input.starts_with(byte_order_mark) { 3 } else { 0 })
+}
+
+pub spec fn past_blanks(input: [u8], from: Int) -> Int {
+  claim 0 <= result <= input.size
+
+  if 0 <= from <= input.size { input.skip(from, blanks) } else { input.size }
+}
+
+// Whether `next` is the very next segment. Only blanks and one UNA can be passed over. It has that
+// UNA's separators, or the standard's if it starts an interchange, or else those of the one before.
+pub spec fn comes_next(input: [u8], before: [Segment], next: Segment) -> Bool {
+  at = resumes_at(input, before)
+  rest = input[at..]
+  if rest.starts_with("UNA") {
+    return rest.size >= 9
+      and next.offset == past_blanks(input, at + 9)
+      and next.separators == Separators {
+        component: rest[3],
+        element: rest[4],
+        release: if rest[6] == ' ' { none } else { rest[6] },
+        terminator: rest[8],
+      }
+  }
+
+  separators = if rest.starts_with("UNB") {
+    if rest.get(3) == 0x1d { level_b_separators } else { default_separators }
+  } else if before.size > 0 {
+    before[before.size - 1].separators
+  } else {
+    default_separators
+  }
+
+  next.offset == at and next.separators == separators
+}
+
 pub fn read_segments(input: [u8]) -> Contents {
   claim terminates
 
@@ -37,6 +78,20 @@ pub fn read_segments(input: [u8]) -> Contents {
     result.segments[i - 1].end() < result.segments[i].offset
   }
 
+  // None is skipped, and the reading only stops early at a UNA, with an error.
+  claim every i in 0..result.segments.size {
+    comes_next(input, result.segments[..i], result.segments[i])
+  }
+
+  claim resumes_at(input, result.segments) == input.size
+    or (input[resumes_at(input, result.segments)..].starts_with("UNA")
+      and not result.problems.is_empty())
+
+  // A segment that was cut short is an error.
+  claim if result.problems.is_empty() {
+    every each in result.segments { each.end() < input.size }
+  }
+
   var segments = List<Segment>(), problems = List<Problem>()
   var separators = default_separators, dialect = Dialect {}, at = 0
   if input.starts_with(byte_order_mark) {
@@ -48,6 +103,10 @@ pub fn read_segments(input: [u8]) -> Contents {
   while at < input.size {
     invariant separators.are_distinct()
     invariant every each in segments { each.end() < at }
+    invariant at == resumes_at(input, segments)
+    invariant separators
+      == if segments.size > 0 { segments[segments.size - 1].separators } else { default_separators }
+    invariant every i in 0..segments.size { comes_next(input, segments[..i], segments[i]) }
 
     var advice: Advice? = none
     if input[at..].starts_with("UNA") {
@@ -94,6 +153,7 @@ pub fn read_segments(input: [u8]) -> Contents {
 fn skip_gap(input: [u8], from: Size, edit problems: List<Problem>) -> Size {
   require from <= input.size
   claim from <= result <= input.size
+  claim result == input.skip(from, blanks)
 
   at = input.skip(from, line_breaks)
   end = input.skip(at, blanks)

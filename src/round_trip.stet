@@ -43,6 +43,7 @@ pub proof fn reads_back(
   // The segment ends at its own terminator, so the number of segments doesn't change either.
   claim Segment.at(input, offset, separators).raw == written(elements, separators)
   claim Segment.at(input, offset, separators).elements() == elements
+  claim Segment.at(input, offset, separators).tag == escaped(elements[0][0], separators)
 
   spec release = separators.release
   spec parts = elements.map(element => written_element(element, separators))
@@ -67,6 +68,8 @@ pub proof fn reads_back(
   } by {
     element_reads_back(elements[i], separators)
   }
+
+  element_reads_back(elements[0], separators)
 }
 
 // There's no bare separator in these bytes, and they don't end halfway through an escape.
@@ -147,6 +150,11 @@ proof fn element_reads_back(components: [[u8]], separators: Separators) {
   require separators.are_distinct(), separators.release is not none, components.size > 0
 
   claim segment.components_of(written_element(components, separators), separators) == components
+  claim parts_of(
+    written_element(components, separators),
+    separators.component,
+    separators.release,
+  )[0] == escaped(components[0], separators)
 
   spec parts = components.map(text => escaped(text, separators))
   prove every i in 0..parts.size {
