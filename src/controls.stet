@@ -56,8 +56,12 @@ pub spec fn groups_or_messages(segments: [Segment]) -> Int {
   if tagged(segments, "UNG") > 0 { tagged(segments, "UNG") } else { tagged(segments, "UNH") }
 }
 
+pub spec fn all_agree(segments: [Segment]) -> Bool {
+  every end in 0..segments.size { agrees_with_contents(segments, end) }
+}
+
 pub fn check_controls(segments: [Segment]) -> List<Problem> {
-  claim result.is_empty() == every end in 0..segments.size { agrees_with_contents(segments, end) }
+  claim result.is_empty() == all_agree(segments)
 
   var problems = List<Problem>()
   for end in 0..segments.size { problems.append(check_trailer(segments, end)) }

@@ -1,5 +1,9 @@
 // Works out which envelopes each segment is in, and reports those that aren't properly nested.
+part proofs/outline
+
+import ./controls { all_agree, are_paired }
 import ./envelope { Envelope }
+import ./nesting { Role, Stage, role_of, siblings, stage_after }
 import ./problem { Problem }
 import ./segment { Segment }
 
@@ -31,11 +35,43 @@ data Open {
 
 type Builder { segments: [Segment], open: List<Open> = [], outline: Outline = Outline {} }
 
+// Whether `messages` are those that end in the first `count` segments, in order.
+pub spec fn lists_messages(segments: [Segment], count: Int, messages: [Message]) -> Bool {
+  0 <= count <= segments.size
+    and every each in messages {
+      each.start + 1 < each.end <= count
+        and segments[each.end - 1].tag == "UNT".bytes
+        and are_paired(segments, each.start, each.end - 1, "UNH", "UNT")
+    }
+    and every j in 0..messages.size {
+      every i in 0..j { messages[i].end <= messages[j].start }
+    }
+    and every end in 0..count {
+      if segments[end].tag == "UNT".bytes {
+        any each in messages { each.end == end + 1 }
+      }
+    }
+}
+
 // A header closes whatever it can't be inside, and a trailer closes whatever is inside its
 // envelope. So a missing trailer is one error, and what follows it is still checked.
 pub fn outline_of(segments: [Segment]) -> Outline {
+  // A trailer that has no header is left to the check of its count.
+  claim if all_agree(segments) {
+    result.problems.is_empty() == nesting.is_well_nested(segments)
+  }
+
+  claim if all_agree(segments) and nesting.is_well_nested(segments) {
+    lists_messages(segments, segments.size, result.messages)
+  }
+
+  claim result.rows.size == segments.size
+
   var builder = Builder { segments }
   for at, each in segments {
+    invariant identical(builder.segments, segments) and builder.outline.rows.size == at
+    invariant if all_agree(segments) { builder.mirrors(at) }
+
     if envelope.opened_by(each.tag) is some(kind) {
       builder.add_header(at, kind)
     } else if envelope.closed_by(each.tag) is some(kind) {
@@ -50,6 +86,10 @@ pub fn outline_of(segments: [Segment]) -> Outline {
 }
 
 fn Builder.add_header(edit self, at: Size, kind: Envelope) {
+  proved require at < @segments.size and @segments[at].tag == kind.header.bytes
+  claim identical(@segments, old @segments) and @outline.rows.size == old @outline.rows.size + 1
+  claim if (old self).mirrors(at) { @mirrors(at + 1) }
+
   @abandon_while(at, open => Int(open) >= Int(kind))
   header = @segments[at]
   reference = header.value(kind.reference_at)
@@ -83,6 +123,14 @@ fn Open.admit(edit self, kind: Envelope, reference: [u8]) -> Text? {
 }
 
 fn Builder.add_trailer(edit self, at: Size, kind: Envelope) {
+  proved require at < @segments.size and @segments[at].tag == kind.trailer.bytes
+  claim identical(@segments, old @segments) and @outline.rows.size == old @outline.rows.size + 1
+  claim if (old self).mirrors(at) and all_agree(@segments) { @mirrors(at + 1) }
+
+  proof if @mirrors(at) and all_agree(@segments) and @outline.problems.is_empty() {
+    nesting.closes_something(@segments, at)
+  }
+
   // A trailer with nothing to close isn't reported here. Either its header was abandoned, which is
   // already an error, or it has none, which the check of its count reports.
   if not @open.any(open => open.kind == kind) { return @add_row(at, none) }
@@ -96,6 +144,11 @@ fn Builder.add_trailer(edit self, at: Size, kind: Envelope) {
 }
 
 fn Builder.add_content(edit self, at: Size) {
+  proved require at < @segments.size and role_of(@segments[at].tag) is :content
+  proved require @outline.rows.size == at
+  claim identical(@segments, old @segments) and @outline.rows.size == old @outline.rows.size + 1
+  claim if (old self).mirrors(at) { @mirrors(at + 1) }
+
   @add_row(at, none)
   if @outline.rows[at].number is not none { return }
 
@@ -117,6 +170,13 @@ fn Builder.add_row(edit self, at: Size, take heading: Text?) {
 
 // Closes envelopes whose trailers should have come before the segment `end`.
 fn Builder.abandon_while(edit self, end: Size, should_close: fn(Envelope) -> Bool) {
+  claim identical(@segments, old @segments) and @outline.rows == old @outline.rows
+  claim if (old @open).last() is some(innermost) and should_close(innermost.kind) {
+    not @outline.problems.is_empty()
+  } else {
+    identical(self, old self)
+  }
+
   while @open.last() is some(innermost) and should_close(innermost.kind) {
     closed = @close(end)
     @report(end - 1, "{closed.heading} ends here without its {closed.kind.trailer}")

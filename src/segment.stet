@@ -79,8 +79,15 @@ fn components(element: [u8], separators: Separators) -> List<List<u8>> {
     .map(component => escapes.unescape(component, separators.release))
 }
 
+pub spec fn value_of(each: Segment, element: Int, component: Int) -> [u8] {
+  elements = escapes.parts_of(each.raw, each.separators.element, each.separators.release)
+  raw = elements.get(element) else return []
+  components_of(raw, each.separators).get(component) else []
+}
+
 // A value that's left out is the same as an empty one. Components are numbered from 0.
 pub fn Segment.value(self, element: Size, component: Size = 0) -> List<u8> {
+  claim result == value_of(self, element, component)
   claim result
     == if element < @elements().size and component < @elements()[element].size {
       @elements()[element][component]

@@ -2,6 +2,7 @@
 import ./controls
 import ./declaration
 import ./grammar { Grammar }
+import ./nesting
 import ./outline { Row }
 import ./problem { Problem }
 import ./reader
@@ -25,6 +26,11 @@ pub fn validate(table: Grammar, input: [u8]) -> Findings {
   claim result.segments == reader.read_segments(input).segments
   claim if result.is_valid() {
     every end in 0..result.segments.size { controls.agrees_with_contents(result.segments, end) }
+  }
+
+  // No trailer is missing from a valid file, and its envelopes are properly nested.
+  claim if result.is_valid() {
+    nesting.is_well_nested(result.segments) and nesting.is_every_header_closed(result.segments)
   }
 
   contents = reader.read_segments(input)
@@ -51,6 +57,7 @@ pub fn validate(table: Grammar, input: [u8]) -> Findings {
   }
 
   problems.append(controls.check_controls(segments))
+  proof if problems.is_empty() { nesting.no_trailer_is_missing(segments) }
   problems.sort_by_int(each => each.offset)
   Findings { input, segments, rows, message_count: envelopes.messages.size, problems }
 }
