@@ -1,6 +1,7 @@
 // A place in the table, the moves that a segment can make from there, and the rules that each
 // breaks.
 import ./grammar { Entry, Grammar }
+import ./readings { frames_after, legal, legal_from, next_index }
 
 pub type Count = Int where it >= 1
 
@@ -35,12 +36,33 @@ pub fn Cursor.moves(self, table: Grammar, tag: [u8]) -> List<Move> {
 
 // A run of repeats that goes over its limit is at fault only once, however far it goes.
 pub fn Cursor.faults(self, table: Grammar, move: Move) -> List<Fault> {
+  claim if readings.keeps_limits(table, @frames)
+      and move.depth < @frames.size
+      and move.index < readings.entries_of(table, @frames[move.depth].group).size {
+    result.is_empty()
+      == (readings.has_room(table, @frames, move) and readings.misses_none(table, @frames, move))
+  }
+
   var found = List<Fault>()
   for depth in reverse move.depth..@frames.size {
+    invariant if readings.keeps_limits(table, @frames)
+        and move.depth < @frames.size
+        and move.index < readings.entries_of(table, @frames[move.depth].group).size {
+      found.is_empty()
+        == ((depth > move.depth or readings.has_room(table, @frames, move))
+          and every inner in depth..@frames.size {
+            readings.misses_none_at(table, @frames, move, inner, 0)
+          })
+    }
+
+    spec was_empty = found.is_empty()
     frame = @frames[depth]
     entries = table.groups[frame.group].entries
     passed_until = if depth == move.depth { move.index } else { entries.size }
     for index in frame.index + 1..passed_until {
+      invariant found.is_empty()
+        == (was_empty and every i in frame.index + 1..index { not entries[i].is_required })
+
       if entries[index].is_required { found.push(:missing(depth, entries[index])) }
     }
 
@@ -56,10 +78,22 @@ pub fn Cursor.faults(self, table: Grammar, move: Move) -> List<Fault> {
 
 // Those of `moves` that have no faults, in the same order.
 pub fn Cursor.legal_moves(self, table: Grammar, tag: [u8]) -> List<Move> {
+  claim result == legal(table, @frames, tag)
+
   var found = List<Move>()
   for depth, frame in reverse @frames {
+    invariant legal(table, @frames, tag)
+      == found
+        + if depth == 0 {
+          []
+        } else {
+          legal_from(table, @frames, tag, depth - 1, next_index(@frames[depth - 1]))
+        }
+
     entries = table.groups[frame.group].entries
     for index in max(frame.index, 1)..entries.size {
+      invariant legal(table, @frames, tag) == found + legal_from(table, @frames, tag, depth, index)
+
       entry = entries[index]
       used = if index == frame.index { frame.count } else { 0 }
       if entry.tag.bytes == tag and used < entry.limit { found.push(Move { depth, index }) }
@@ -71,12 +105,16 @@ pub fn Cursor.legal_moves(self, table: Grammar, tag: [u8]) -> List<Move> {
 }
 
 pub fn Cursor.after(self, table: Grammar, move: Move) -> Cursor {
+  claim result.frames == frames_after(table, @frames, move)
+
   var next = self
   next.apply(table, move)
   next
 }
 
 pub fn Cursor.apply(edit self, table: Grammar, move: Move) {
+  claim @frames == frames_after(table, old @frames, move)
+
   @frames.truncate(move.depth + 1)
   Frame { group, index, count } = @frames[move.depth]
   @frames[move.depth] = Frame {
@@ -102,20 +140,25 @@ pub fn Cursor.label(self, table: Grammar, depth: Size) -> Text {
   if depth == 0 { name } else { "{name}[{@frames[depth - 1].count}]" }
 }
 
-// A group has only one place in the table, so the innermost frame decides the others' entries.
 pub fn Cursor.is_at_same_entry(self, other: Cursor) -> Bool {
-  (mine, theirs) = (@frames[@frames.size - 1], other.frames[other.frames.size - 1])
-  mine.group == theirs.group and mine.index == theirs.index
+  claim result == readings.is_same_entry(@frames, other.frames)
+
+  if @frames.size != other.frames.size { return false }
+  for depth, mine in reverse @frames {
+    theirs = other.frames[depth]
+    if mine.group != theirs.group or mine.index != theirs.index { return false }
+  }
+
+  true
 }
 
 // If so, the rest of a message can follow this cursor in any way that it can follow `other`.
 pub fn Cursor.is_within(self, other: Cursor) -> Bool {
-  if @frames.size != other.frames.size { return false }
-  for depth, mine in @frames {
-    theirs = other.frames[depth]
-    if mine.group != theirs.group or mine.index != theirs.index or mine.count > theirs.count {
-      return false
-    }
+  claim result == readings.is_within(@frames, other.frames)
+
+  if not @is_at_same_entry(other) { return false }
+  for depth, frame in @frames {
+    if frame.count > other.frames[depth].count { return false }
   }
 
   true

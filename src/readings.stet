@@ -1,0 +1,139 @@
+// The table's rules, one segment at a time. Only proofs use this.
+import ./grammar { Entry, Grammar }
+import ./walk { Frame, Move }
+
+pub spec fn entries_of(table: Grammar, group: Int) -> [Entry] {
+  if 0 <= group < table.groups.size { table.groups[group].entries } else { [] }
+}
+
+pub spec fn times_used(frame: Frame, index: Int) -> Int {
+  if index == frame.index { frame.count } else { 0 }
+}
+
+// A group's first segment doesn't repeat, since that opens the group again.
+pub spec fn next_index(frame: Frame) -> Size { max(frame.index, 1) }
+
+// The moves that a tag can make without breaking a rule, innermost and then earliest first.
+pub spec fn legal(table: Grammar, frames: [Frame], tag: [u8]) -> [Move] {
+  depth = Size.of(frames.size - 1) else return []
+  legal_from(table, frames, tag, depth, next_index(frames[depth]))
+}
+
+pub spec fn legal_from(
+  table: Grammar,
+  frames: [Frame],
+  tag: [u8],
+  depth: Size,
+  index: Size,
+) -> [Move] {
+  require depth < frames.size
+  decreases (depth, max(entries_of(table, frames[depth].group).size - index, 0))
+
+  entry = entries_of(table, frames[depth].group).get(index) else {
+    if depth == 0 { return [] }
+    return legal_from(table, frames, tag, depth - 1, next_index(frames[depth - 1]))
+  }
+
+  used = times_used(frames[depth], index)
+  here = if entry.tag.bytes == tag and used < entry.limit { [Move { depth, index }] } else { [] }
+  if entry.is_required and used == 0 {
+    here
+  } else {
+    here + legal_from(table, frames, tag, depth, index + 1)
+  }
+}
+
+pub spec fn frames_after(table: Grammar, frames: [Frame], move: Move) -> [Frame] {
+  frame = frames.get(move.depth) else return frames
+  count = min(times_used(frame, move.index) + 1, Int.max_value())
+  kept = frames[..move.depth] + [Frame { group: frame.group, index: move.index, count }]
+  entry = entries_of(table, frame.group).get(move.index) else return kept
+  if entry.group is some(inner) { kept + [Frame { group: inner }] } else { kept }
+}
+
+// The move is to an entry that has this tag, and isn't behind the frames.
+pub spec fn is_offered(table: Grammar, frames: [Frame], tag: [u8], move: Move) -> Bool {
+  frame = frames.get(move.depth) else return false
+  entry = entries_of(table, frame.group).get(move.index) else return false
+  move.index >= next_index(frame) and entry.tag.bytes == tag
+}
+
+pub spec fn has_room(table: Grammar, frames: [Frame], move: Move) -> Bool {
+  frame = frames.get(move.depth) else return false
+  entry = entries_of(table, frame.group).get(move.index) else return false
+  times_used(frame, move.index) < entry.limit
+}
+
+// The move passes over no required entry of the group at this depth, from the entry `from` on.
+pub spec fn misses_none_at(
+  table: Grammar,
+  frames: [Frame],
+  move: Move,
+  depth: Int,
+  from: Int,
+) -> Bool {
+  frame = frames.get(depth) else return true
+  every index, entry in entries_of(table, frame.group) {
+    if from <= index and frame.index < index and (depth > move.depth or index < move.index) {
+      not entry.is_required
+    }
+  }
+}
+
+pub spec fn misses_none(table: Grammar, frames: [Frame], move: Move) -> Bool {
+  every depth in move.depth..frames.size { misses_none_at(table, frames, move, depth, 0) }
+}
+
+pub proof fn when_legal(table: Grammar, frames: [Frame], tag: [u8], move: Move) {
+  require frames.size <= 1 << 56
+
+  claim legal(table, frames, tag).has(move)
+    == (is_offered(table, frames, tag, move)
+      and has_room(table, frames, move)
+      and misses_none(table, frames, move))
+
+  if frames.size > 0 {
+    when_legal_from(table, frames, tag, move, frames.size - 1, next_index(frames[frames.size - 1]))
+  }
+}
+
+proof fn when_legal_from(
+  table: Grammar,
+  frames: [Frame],
+  tag: [u8],
+  move: Move,
+  depth: Size,
+  index: Size,
+) {
+  require depth < frames.size, index >= next_index(frames[depth])
+  decreases (depth, max(entries_of(table, frames[depth].group).size - index, 0))
+
+  claim legal_from(table, frames, tag, depth, index).has(move)
+    == (is_offered(table, frames, tag, move)
+      and has_room(table, frames, move)
+      and (move.depth < depth or (move.depth == depth and move.index >= index))
+      and misses_none_at(table, frames, move, depth, index)
+      and every outer in move.depth..depth { misses_none_at(table, frames, move, outer, 0) })
+
+  if index < entries_of(table, frames[depth].group).size {
+    when_legal_from(table, frames, tag, move, depth, index + 1)
+  } else if depth > 0 {
+    when_legal_from(table, frames, tag, move, depth - 1, next_index(frames[depth - 1]))
+  }
+}
+
+pub spec fn keeps_limits(table: Grammar, frames: [Frame]) -> Bool {
+  every frame in frames {
+    if entries_of(table, frame.group).get(frame.index) is some(entry) { frame.count <= entry.limit }
+  }
+}
+
+pub spec fn is_same_entry(a: [Frame], b: [Frame]) -> Bool {
+  a.size == b.size and every depth in 0..a.size {
+    a[depth].group == b[depth].group and a[depth].index == b[depth].index
+  }
+}
+
+pub spec fn is_within(a: [Frame], b: [Frame]) -> Bool {
+  is_same_entry(a, b) and every depth in 0..a.size { a[depth].count <= b[depth].count }
+}
