@@ -1,38 +1,129 @@
 // Works back from the end of a message, to find how full its groups can be at each segment if the
 // rest is to fit. Where a run of segments can be one repeat of a group or two, there's a reading
 // for each count of repeats. This tells early which of them will run into the group's limit.
+part proofs/ceilings
+
 import ./grammar { Grammar }
-import ./walk { Cursor }
+import ./readings { fits, frames_after, is_within, legal }
+import ./walk { Cursor, Frame, Move }
 
 // For each tag, and for the end, some cursors. A reading that's within none of them can't be
 // finished.
-pub type Ceilings { before: List<List<Cursor>> }
+pub type Ceilings { before: List<List<Cursor>>, entries: ProofOnly<List<List<Cursor>>> }
 
 // Any more at one entry are merged, which only lets some hopeless readings go on for longer.
 const max_per_entry = 8
 
+pub spec fn Ceilings.are_for(self, table: Grammar, tags: [[u8]]) -> Bool {
+  @entries.size == tags.size + 1
+    and @before.size == tags.size + 1
+    and every at in 0..tags.size { lists_next(table, @entries[at], tags[at], @entries[at + 1]) }
+    and every at in 0..tags.size {
+      covers_entries(table, @entries[at], tags[at], @before[at + 1], @before[at])
+    }
+    and is_unlimited(@entries[tags.size], @before[tags.size])
+}
+
+// Whether the frames are at an entry that can be reached before this tag.
+pub spec fn Ceilings.know(self, at: Int, frames: [Frame]) -> Bool {
+  0 <= at < @entries.size and is_listed(@entries[at], frames)
+}
+
+pub spec fn Ceilings.cover(self, at: Int, frames: [Frame]) -> Bool {
+  0 <= at < @before.size and is_covered(@before[at], frames)
+}
+
+pub proof fn know_the_next(
+  limits: Ceilings,
+  table: Grammar,
+  tags: [[u8]],
+  at: Int,
+  frames: [Frame],
+  move: Move,
+) {
+  require limits.are_for(table, tags), 0 <= at < tags.size, limits.know(at, frames)
+  require legal(table, frames, tags[at]).has(move)
+
+  claim limits.know(at + 1, frames_after(table, frames, move))
+
+  stays_listed(table, limits.entries[at], tags[at], limits.entries[at + 1], frames, move)
+}
+
+// The ceilings never rule out a reading that can be finished.
+pub proof fn cover_what_fits(
+  limits: Ceilings,
+  table: Grammar,
+  tags: [[u8]],
+  at: Int,
+  frames: [Frame],
+) {
+  require limits.are_for(table, tags), 0 <= at <= tags.size, limits.know(at, frames)
+  require fits(table, frames, tags[at..])
+  decreases tags.size - at
+
+  claim limits.cover(at, frames)
+
+  if at < tags.size and readings.first_reading(table, frames, tags[at..]) is some(moves) {
+    know_the_next(limits, table, tags, at, frames, moves[0])
+    cover_what_fits(limits, table, tags, at + 1, frames_after(table, frames, moves[0]))
+    stays_covered(
+      table,
+      limits.entries[at],
+      tags[at],
+      limits.before[at + 1],
+      limits.before[at],
+      frames,
+      moves[0],
+    )
+  }
+}
+
 pub fn Ceilings.allow(self, at: Size, cursor: Cursor) -> Bool {
+  claim result == @cover(at, cursor.frames)
+
   @before[at].any(ceiling => cursor.is_within(ceiling))
 }
 
 pub fn find(table: Grammar, tags: [[u8]]) -> Ceilings {
+  claim result.are_for(table, tags) and result.know(0, [Frame { group: 0 }])
+
   // Each list starts as the entries that can be reached there, and is then replaced.
   var before: List<List<Cursor>> = [[Cursor()]]
-  for at, tag in tags { before.push(entries_after(table, before[at], tag)) }
+  for at, tag in tags {
+    invariant before.size == at + 1 and is_listed(before[0], [Frame { group: 0 }])
+    invariant every i in 0..at { lists_next(table, before[i], tags[i], before[i + 1]) }
 
+    before.push(entries_after(table, before[at], tag))
+  }
+
+  spec entries = before
   before[tags.size] = before[tags.size].map(cursor => cursor.with_counts(Int.max_value()))
   for at in reverse 0..tags.size {
+    invariant before.size == tags.size + 1 and is_unlimited(entries[tags.size], before[tags.size])
+    invariant every i in 0..at { before[i] == entries[i] }
+    invariant every i in at..tags.size {
+      covers_entries(table, entries[i], tags[i], before[i + 1], before[i])
+    }
+
     before[at] = ceilings_before(table, before[at], tags[at], before[at + 1])
   }
 
-  Ceilings { before }
+  Ceilings { before, entries: proof_only(entries) }
 }
 
 // An entry is given as the emptiest cursor that's at it.
 fn entries_after(table: Grammar, entries: [Cursor], tag: [u8]) -> List<Cursor> {
+  claim lists_next(table, entries, tag, result)
+
   var found = List<Cursor>()
-  for from in entries {
-    for move in from.legal_moves(table, tag) {
+  for at, from in entries {
+    invariant lists_next(table, entries[..at], tag, found)
+
+    moves = from.legal_moves(table, tag)
+    for index, move in moves {
+      invariant lists_next(table, entries[..at], tag, found)
+      invariant lists_moves(table, from, moves[..index], found)
+
       found.push_unique(from.after(table, move).with_counts(1))
     }
   }
@@ -40,21 +131,52 @@ fn entries_after(table: Grammar, entries: [Cursor], tag: [u8]) -> List<Cursor> {
   found
 }
 
-fn ceilings_before(table: Grammar, entries: [Cursor], tag: [u8], later: [Cursor]) -> List<Cursor> {
+fn ceilings_before(table: Grammar, entries: [Cursor], tag: [u8], goals: [Cursor]) -> List<Cursor> {
+  claim covers_entries(table, entries, tag, goals, result)
+
   var found = List<Cursor>()
-  for from in entries {
-    for move in from.legal_moves(table, tag) {
-      emptiest = from.after(table, move)
-      for goal in later {
-        if emptiest.is_within(goal) { add(edit found, from.fullest_before(table, move, goal)) }
-      }
+  for at, from in entries {
+    invariant covers_entries(table, entries[..at], tag, goals, found)
+
+    moves = from.legal_moves(table, tag)
+    for index, move in moves {
+      invariant covers_entries(table, entries[..at], tag, goals, found)
+      invariant covers_moves(table, from, moves[..index], goals, found)
+
+      spec earlier = found
+      add_for_move(edit found, table, from, move, goals)
+      proof still_covers_entries(table, entries[..at], tag, goals, earlier, found)
+      proof still_covers_moves(table, from, moves[..index], goals, earlier, found)
     }
   }
 
   found
 }
 
+fn add_for_move(
+  edit ceilings: List<Cursor>,
+  table: Grammar,
+  from: Cursor,
+  move: Move,
+  goals: [Cursor],
+) {
+  claim is_raised(old ceilings, ceilings) and covers_move(table, from, move, goals, ceilings)
+
+  emptiest = from.after(table, move)
+  for at, goal in goals {
+    invariant is_raised(old ceilings, ceilings)
+      and covers_move(table, from, move, goals[..at], ceilings)
+
+    if not emptiest.is_within(goal) { continue }
+    spec earlier = ceilings
+    add(edit ceilings, from.fullest_before(table, move, goal))
+    proof still_covers(table, from, move, goals[..at], earlier, ceilings)
+  }
+}
+
 fn add(edit ceilings: List<Cursor>, take ceiling: Cursor) {
+  claim is_raised(old ceilings, ceilings) and is_covered(ceilings, (old ceiling).frames)
+
   if ceilings.any(other => ceiling.is_within(other)) { return }
   ceilings.retain(other => not other.is_within(ceiling))
   if ceilings.count(other => other.is_at_same_entry(ceiling)) >= max_per_entry

@@ -85,14 +85,13 @@ pub spec fn misses_none(table: Grammar, frames: [Frame], move: Move) -> Bool {
 }
 
 pub proof fn when_legal(table: Grammar, frames: [Frame], tag: [u8], move: Move) {
-  require frames.size <= 1 << 56
-
   claim legal(table, frames, tag).has(move)
-    == (is_offered(table, frames, tag, move)
+    == (frames.size <= (1 << 56) + 1
+      and is_offered(table, frames, tag, move)
       and has_room(table, frames, move)
       and misses_none(table, frames, move))
 
-  if frames.size > 0 {
+  if 0 < frames.size <= (1 << 56) + 1 {
     when_legal_from(table, frames, tag, move, frames.size - 1, next_index(frames[frames.size - 1]))
   }
 }
@@ -136,4 +135,89 @@ pub spec fn is_same_entry(a: [Frame], b: [Frame]) -> Bool {
 
 pub spec fn is_within(a: [Frame], b: [Frame]) -> Bool {
   is_same_entry(a, b) and every depth in 0..a.size { a[depth].count <= b[depth].count }
+}
+
+// The right places for these tags, if they fit. Each takes the innermost and then the earliest
+// place from which the rest still fit.
+pub spec fn first_reading(table: Grammar, frames: [Frame], tags: [[u8]]) -> [Move]? {
+  decreases (tags.size, 0)
+
+  if tags.size == 0 {
+    []
+  } else {
+    first_among(table, frames, legal(table, frames, tags[0]), tags[1..])
+  }
+}
+
+// The reading that starts with the earliest of these moves from which `rest` fits.
+pub spec fn first_among(table: Grammar, frames: [Frame], moves: [Move], rest: [[u8]]) -> [Move]? {
+  decreases (rest.size, moves.size + 1)
+  claim (result is not none) == any move in moves {
+    first_reading(table, frames_after(table, frames, move), rest) is not none
+  }
+
+  claim if result is some(found) {
+    found.size > 0
+      and moves.has(found[0])
+      and first_reading(table, frames_after(table, frames, found[0]), rest) == found[1..]
+  }
+
+  last = try moves.last()
+  if first_among(table, frames, moves[..moves.size - 1], rest) is some(earlier) { return earlier }
+  later = try first_reading(table, frames_after(table, frames, last), rest)
+  [last] + later
+}
+
+pub spec fn fits(table: Grammar, frames: [Frame], tags: [[u8]]) -> Bool {
+  first_reading(table, frames, tags) is not none
+}
+
+// Having used fewer repeats never rules a move out.
+pub proof fn is_legal_within(table: Grammar, a: [Frame], b: [Frame], tag: [u8], move: Move) {
+  require is_within(a, b), legal(table, b, tag).has(move)
+
+  claim legal(table, a, tag).has(move)
+  claim is_within(frames_after(table, a, move), frames_after(table, b, move))
+
+  when_legal(table, a, tag, move)
+  when_legal(table, b, tag, move)
+}
+
+pub proof fn fits_within(table: Grammar, a: [Frame], b: [Frame], tags: [[u8]]) {
+  require is_within(a, b), fits(table, b, tags)
+  decreases tags.size
+
+  claim fits(table, a, tags)
+
+  if tags.size > 0 and first_reading(table, b, tags) is some(moves) {
+    is_legal_within(table, a, b, tags[0], moves[0])
+    fits_within(
+      table,
+      frames_after(table, a, moves[0]),
+      frames_after(table, b, moves[0]),
+      tags[1..],
+    )
+  }
+}
+
+// `ceiling` is at the same entry as `frames`, and each of its counts is at least the greatest from
+// which the move can be made to end within `goal`.
+pub spec fn has_room_before(
+  table: Grammar,
+  frames: [Frame],
+  move: Move,
+  goal: [Frame],
+  ceiling: [Frame],
+) -> Bool {
+  is_same_entry(frames, ceiling) and move.depth < goal.size and every depth, frame in ceiling {
+    if depth < move.depth {
+      frame.count >= goal[depth].count
+    } else if depth == move.depth
+        and frame.index == move.index
+        and entries_of(table, frame.group).get(frame.index) is some(entry) {
+      frame.count >= min(goal[depth].count, entry.limit) - 1
+    } else {
+      frame.count == Int.max_value()
+    }
+  }
 }

@@ -170,6 +170,10 @@ pub fn Cursor.with_counts(self, count: Count) -> Cursor {
 
 // A cursor that both are within. They have to be at the same entry.
 pub fn Cursor.with_room_for(self, other: Cursor) -> Cursor {
+  claim if readings.is_same_entry(@frames, other.frames) {
+    readings.is_within(@frames, result.frames) and readings.is_within(other.frames, result.frames)
+  }
+
   var frames = @frames
   for depth, edit frame in frames { frame.count = max(frame.count, other.frames[depth].count) }
   Cursor { frames }
@@ -177,6 +181,10 @@ pub fn Cursor.with_room_for(self, other: Cursor) -> Cursor {
 
 // The fullest cursor at this entry that can make the move, and then be within `goal`.
 pub fn Cursor.fullest_before(self, table: Grammar, move: Move, goal: Cursor) -> Cursor {
+  claim if move.depth < goal.frames.size {
+    readings.has_room_before(table, @frames, move, goal.frames, result.frames)
+  }
+
   var fullest = @with_counts(Int.max_value())
   for depth in 0..move.depth { fullest.frames[depth].count = goal.frames[depth].count }
 
