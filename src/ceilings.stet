@@ -85,12 +85,12 @@ pub fn Ceilings.allow(self, at: Size, cursor: Cursor) -> Bool {
 }
 
 pub fn find(table: Grammar, tags: [[u8]]) -> Ceilings {
-  claim result.are_for(table, tags) and result.know(0, [Frame { group: 0 }])
+  claim result.are_for(table, tags) and result.know(0, readings.start())
 
   // Each list starts as the entries that can be reached there, and is then replaced.
   var before: List<List<Cursor>> = [[Cursor()]]
   for at, tag in tags {
-    invariant before.size == at + 1 and is_listed(before[0], [Frame { group: 0 }])
+    invariant before.size == at + 1 and is_listed(before[0], readings.start())
     invariant every i in 0..at { lists_next(table, before[i], tags[i], before[i + 1]) }
 
     before.push(entries_after(table, before[at], tag))

@@ -3,15 +3,18 @@
 // A tag alone doesn't always settle a segment's place. In a table where DTM may end a group and is
 // also required after it, the right place for a DTM depends on whether another follows. So the
 // readings are followed together, in order of preference, and the choice is made at the end.
+part proofs/fit
+
 import ./ceilings { Ceilings }
 import ./grammar { Grammar }
 import ./history { History }
-import ./walk { Cursor, Move }
+import ./readings { first_reading, fits, start }
+import ./walk { Cursor, Frame, Move }
 
 data Reading { cursor: Cursor, history: History<Move> }
 
 // It's undecided if all the readings that were followed came to an end, but some weren't followed.
-type Outcome = fits(List<Move>) | does_not_fit | undecided
+type Outcome = found(List<Move>) | does_not_fit | undecided
 
 // This is enough for most messages. It only affects the speed.
 const first_width = 8
@@ -19,10 +22,14 @@ const first_width = 8
 // `tags` are those after UNH. Each takes the innermost and then the earliest place from which the
 // rest still fit.
 pub fn first_fit(table: Grammar, tags: [[u8]], take width: Size = first_width) -> List<Move>? {
+  claim result == first_reading(table, start(), tags)
+
   var limits: Ceilings? = none
   loop {
+    invariant suit(limits, table, tags)
+
     match take follow(table, tags, width, limits) {
-      :fits(moves) => return moves
+      :found(moves) => return moves
       :does_not_fit => return none
       :undecided => if limits is none {
         limits = ceilings.find(table, tags)
@@ -36,36 +43,60 @@ pub fn first_fit(table: Grammar, tags: [[u8]], take width: Size = first_width) -
 // Follows at most `width` readings at a time. Those that it drops are less preferred than all that
 // it keeps, so a reading that reaches the end is still the first.
 fn follow(table: Grammar, tags: [[u8]], width: Size, limits: Ceilings?) -> Outcome {
-  var readings: List<Reading> = [Reading { cursor: Cursor(), history: History() }]
-  var has_dropped = false
-  for at, tag in tags {
-    readings = advance(table, readings, tag, at + 1, limits)
-    if readings.size > width {
-      readings.truncate(width)
+  proved require suit(limits, table, tags)
+  claim if result is :found(moves) { first_reading(table, start(), tags) == moves }
+  claim if result is :does_not_fit { not fits(table, start(), tags) }
+
+  var kept: List<Reading> = [Reading { cursor: Cursor(), history: History() }], has_dropped = false
+  for at in 0..tags.size {
+    invariant kept.size > 0 and are_known(limits, at, kept)
+    invariant first_finished(table, kept, tags[at..]) == first_reading(table, start(), tags)
+      or (has_dropped and first_finished(table, kept, tags[at..]) is none)
+
+    kept = advance(table, kept, tags, at, limits)
+    if kept.size > width {
+      proof later_ones_can_go(table, kept, width, tags[at + 1..])
+      kept.truncate(width)
       has_dropped = true
     }
 
-    if readings.is_empty() {
+    if kept.is_empty() {
       return if has_dropped { :undecided } else { :does_not_fit }
     }
   }
 
-  :fits(readings[0].history.list())
+  proof later_ones_can_go(table, kept, 1, tags[tags.size..])
+  :found(kept[0].history.list())
 }
 
 // A reading is of no use if an earlier one has as much room, since the rest fits that one too.
 fn advance(
   table: Grammar,
-  readings: [Reading],
-  tag: [u8],
-  next_at: Size,
+  before: [Reading],
+  tags: [[u8]],
+  at: Size,
   limits: Ceilings?,
 ) -> List<Reading> {
+  require at < tags.size
+  proved require suit(limits, table, tags) and are_known(limits, at, before)
+  claim first_finished(table, result, tags[at + 1..]) == first_finished(table, before, tags[at..])
+  claim are_known(limits, at + 1, result)
+
   var kept = List<Reading>()
-  for from in readings {
-    for move in from.cursor.legal_moves(table, tag) {
+  for done, from in before {
+    invariant are_known(limits, at + 1, kept)
+    invariant first_finished(table, kept, tags[at + 1..])
+      == first_finished(table, before[..done], tags[at..])
+
+    moves = from.cursor.legal_moves(table, tags[at])
+    for tried, move in moves {
+      invariant are_known(limits, at + 1, kept)
+      invariant first_finished(table, kept, tags[at + 1..])
+        == first_so_far(table, before[..done], tags[at..], from, moves[..tried])
+
+      proof why_dropped(table, tags, at, limits, kept, from.cursor.frames, move)
       cursor = from.cursor.after(table, move)
-      if limits is some(known) and not known.allow(next_at, cursor) { continue }
+      if limits is some(known) and not known.allow(at + 1, cursor) { continue }
       if kept.any(earlier => earlier.cursor.is_within(cursor)) { continue }
       kept.push(Reading { cursor, history: from.history.then(move) })
     }

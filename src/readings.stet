@@ -6,6 +6,9 @@ pub spec fn entries_of(table: Grammar, group: Int) -> [Entry] {
   if 0 <= group < table.groups.size { table.groups[group].entries } else { [] }
 }
 
+// Just after UNH.
+pub spec fn start() -> [Frame] { [Frame { group: 0 }] }
+
 pub spec fn times_used(frame: Frame, index: Int) -> Int {
   if index == frame.index { frame.count } else { 0 }
 }

@@ -1,0 +1,84 @@
+// Why the readings that are followed always include the first one that fits.
+part of fit
+
+// The whole reading that comes of the first of these from which `rest` fits.
+spec fn first_finished(table: Grammar, kept: [Reading], rest: [[u8]]) -> [Move]? {
+  claim (result is not none) == any each in kept { fits(table, each.cursor.frames, rest) }
+
+  last = try kept.last()
+  if first_finished(table, kept[..kept.size - 1], rest) is some(earlier) { return earlier }
+  later = try first_reading(table, last.cursor.frames, rest)
+  last.history.choices() + later
+}
+
+// The same, for the readings in `done`, and then for these moves from the one that's next.
+spec fn first_so_far(
+  table: Grammar,
+  done: [Reading],
+  tags: [[u8]],
+  next: Reading,
+  moves: [Move],
+) -> [Move]? {
+  require tags.size > 0
+
+  if first_finished(table, done, tags) is some(earlier) { return earlier }
+  later = try readings.first_among(table, next.cursor.frames, moves, tags[1..])
+  next.history.choices() + later
+}
+
+spec fn are_known(limits: Ceilings?, at: Int, kept: [Reading]) -> Bool {
+  every each in kept {
+    if limits is some(known) { known.know(at, each.cursor.frames) }
+  }
+}
+
+spec fn suit(limits: Ceilings?, table: Grammar, tags: [[u8]]) -> Bool {
+  if limits is some(known) { known.are_for(table, tags) and known.know(0, start()) } else { true }
+}
+
+proof fn later_ones_can_go(table: Grammar, kept: [Reading], count: Int, rest: [[u8]]) {
+  require 0 <= count <= kept.size
+
+  claim if first_finished(table, kept[..count], rest) is some(moves) {
+    first_finished(table, kept, rest) == moves
+  }
+
+  if count < kept.size { later_ones_can_go(table, kept[..kept.size - 1], count, rest) }
+}
+
+// A cursor that's above the ceilings, or that an earlier one is within, isn't the first that fits.
+proof fn why_dropped(
+  table: Grammar,
+  tags: [[u8]],
+  at: Int,
+  limits: Ceilings?,
+  kept: [Reading],
+  from: [Frame],
+  move: Move,
+) {
+  require suit(limits, table, tags),
+    0 <= at < tags.size,
+    readings.legal(table, from, tags[at]).has(move)
+  require if limits is some(known) { known.know(at, from) }
+
+  spec frames = readings.frames_after(table, from, move)
+  claim if limits is some(known) {
+    known.know(at + 1, frames)
+      and (known.cover(at + 1, frames) or not fits(table, frames, tags[at + 1..]))
+  }
+
+  claim every earlier in kept {
+    if readings.is_within(earlier.cursor.frames, frames) and fits(table, frames, tags[at + 1..]) {
+      fits(table, earlier.cursor.frames, tags[at + 1..])
+    }
+  } by {
+    readings.fits_within(table, earlier.cursor.frames, frames, tags[at + 1..])
+  }
+
+  if limits is some(known) {
+    ceilings.know_the_next(known, table, tags, at, from, move)
+    if fits(table, frames, tags[at + 1..]) {
+      ceilings.cover_what_fits(known, table, tags, at + 1, frames)
+    }
+  }
+}
