@@ -17,6 +17,23 @@ pub data Group { name: Text, entries: List<Entry> = [] }
 
 // Entries refer to groups by their index here. Group 0 is the message, from UNH to UNT.
 pub type Grammar { pub readonly groups: List<Group> }
+  // Proofs rely on these, so they're checked when a table has been read.
+  where every number, group in groups {
+    group.entries.first() is some(first)
+      and first.is_required
+      and first.limit == 1
+      and first.group is none
+      and every index, entry in group.entries {
+        if entry.group is some(inner) {
+          0 < inner < groups.size
+            and groups[inner].entries.size > 0
+            and entry.tag == groups[inner].entries[0].tag
+            and entry.tag != "UNT"
+        } else {
+          entry.tag != "UNT" or (number == 0 and index == group.entries.size - 1)
+        }
+      }
+  }
 
 pub data TableError { line: Int, message: Text }
 

@@ -43,3 +43,28 @@ test refusal {
   "UNH M 1/group A[1] C 9"                   => "2: a group's name can only have letters, digits, _ and -"
   "UNH M 1/group A C 9/ RFF M 1/group A C 9" => "4: there's already a group A"
 }
+
+table Name | text: Str {
+  segment  | "RFF"
+  trailer  | "UNT"
+  header   | "UNH"
+  group_a  | "group A"
+  group_b  | "group B"
+  odd_name | "group UNT"
+}
+
+type Indent = Int where 0 <= it <= 2
+
+// A table that got past the parser and broke Grammar's `where` would panic.
+test "any lines are either read or refused" (lines: List<(Indent, Name, Bool)>) {
+  var text = "UNH M 1/"
+  for (indent, name, is_once) in lines {
+    text.add("{" ".repeat(indent)}{name.text} {if is_once { "M 1" } else { "C 2" }}/")
+    verdict = refusal("{text}UNT M 1")
+    expect verdict == "accepted" or verdict.contains(": ")
+  }
+}
+
+test "a group may be named like a trailer" {
+  expect refusal("UNH M 1/group UNT M 1/ RFF M 1/UNT M 1") == "accepted"
+}
