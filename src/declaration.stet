@@ -1,51 +1,158 @@
 // Checks one message against the broker's table, and puts its segments in their groups.
+import ./conformance {
+  frames_at, is_first_structure, is_structure, keeps_table, shows_move, tags_after_unh,
+}
 import ./grammar { Grammar }
 import ./outline { Row }
 import ./problem { Problem }
+import ./readings { first_reading, fits, start }
 import ./search
-import ./segment { Segment }
-import ./walk { Cursor, Fault }
+import ./segment { Segment, value_of }
+import ./walk { Cursor, Fault, Move }
+
+pub spec fn is_declaration(table: Grammar, message: [Segment]) -> Bool {
+  message.size > 0
+    and names_cusdec(message[0])
+    and keeps_table(table, message)
+    and are_sections_in_order(message)
+}
+
+pub spec fn names_cusdec(header: Segment) -> Bool {
+  value_of(header, 2, 0) == "CUSDEC".bytes
+    and value_of(header, 2, 1) == "D".bytes
+    and value_of(header, 2, 2) == "96B".bytes
+    and value_of(header, 2, 3) == "UN".bytes
+}
+
+pub spec fn are_sections_in_order(message: [Segment]) -> Bool {
+  every later in 0..message.size {
+    section = section_of(message[later])
+    section.size == 0
+      or (section == "D".bytes and every i in 0..later { section_of(message[i]).size == 0 })
+      or (section == "S".bytes and every i in 0..later { section_of(message[i]) != "S".bytes })
+  }
+}
+
+pub spec fn section_of(each: Segment) -> [u8] {
+  if each.tag == "UNS".bytes { value_of(each, 1, 0) } else { [] }
+}
+
+// Other checks report a missing UNT and a malformed tag.
+pub spec fn is_whole(message: [Segment]) -> Bool {
+  message.size > 1
+    and message[message.size - 1].tag == "UNT".bytes
+    and every each in message { segment.is_tag(each.tag) }
+}
 
 // `message` starts with UNH, and `rows` are its segments' rows in the outline.
 pub fn check_declaration(table: Grammar, message: [Segment], edit rows: [Row]) -> List<Problem> {
   require 0 < message.size == rows.size
+  claim if is_whole(message) { result.is_empty() == is_declaration(table, message) }
+  claim if is_whole(message) and result.is_empty() {
+    is_structure(table, message, rows) and is_first_structure(table, message, rows)
+  }
 
   header = message[0]
-  identifier = concat([
-    header.value(2, 0),
-    ":",
-    header.value(2, 1),
-    ":",
-    header.value(2, 2),
-    ":",
-    header.value(2, 3),
-  ])
-  if identifier != "CUSDEC:D:96B:UN".bytes {
+  (kind, version, release, agency) =
+    (header.value(2, 0), header.value(2, 1), header.value(2, 2), header.value(2, 3))
+  if kind != "CUSDEC".bytes
+      or version != "D".bytes
+      or release != "96B".bytes
+      or agency != "UN".bytes {
+    identifier = concat([kind, ":", version, ":", release, ":", agency])
     reason = "the message is {header.quote(identifier)} and not CUSDEC:D:96B:UN, so the table wasn't applied"
     return [header.problem_at(0, reason)]
   }
 
-  place_segments(table, message, edit rows) + check_sections(message)
+  problems = place_segments(table, message, edit rows)
+  proof conformance.what_keeps_it_fits(table, message)
+  proof if is_whole(message) and problems.is_empty() {
+    conformance.first_is_structure(table, message, rows)
+  }
+
+  problems + check_sections(message)
 }
 
 fn place_segments(table: Grammar, message: [Segment], edit rows: [Row]) -> List<Problem> {
-  message_depth = rows[0].depth
-  var cursor = Cursor(), problems = List<Problem>()
-  for index, chosen in search.best_moves(table, message[1..].map(each => each.tag)) {
-    each = message[index + 1]
-    edit row = rows[index + 1]
-    if chosen is some(move) {
-      for fault in cursor.faults(table, move) {
-        problems.push(each.problem_at(0, describe(fault, table, cursor)))
-      }
+  require 0 < message.size == rows.size
+  claim if fits(table, start(), tags_after_unh(message)) {
+    result.is_empty() and is_first_structure(table, message, rows)
+  }
 
-      cursor.apply(table, move)
-      if cursor.frames.size > move.depth + 1 { row.heading = cursor.label(table, move.depth + 1) }
-    } else if segment.is_tag(each.tag) {  // A malformed tag has already been reported.
-      problems.push(each.problem_at(0, describe_stray(each.tag.utf8_lossy(), table, cursor)))
+  claim if is_whole(message) and result.is_empty() { fits(table, start(), tags_after_unh(message)) }
+
+  message_depth = rows[0].depth
+  tags = message[1..].map(each => each.tag)
+  chosen = search.best_moves(table, tags)
+  var cursor = Cursor(), problems = List<Problem>()
+  for index in 0..tags.size {
+    invariant rows.size == message.size and rows[0].depth == message_depth
+    invariant if first_reading(table, start(), tags) is some(moves) {
+      problems.is_empty()
+        and cursor.frames == frames_at(table, moves, index)
+        and index <= moves.size
+        and every at in 0..index {
+          shows_move(table, frames_at(table, moves, at), moves[at], message_depth, rows[at + 1])
+        }
     }
 
-    row.depth = message_depth + cursor.frames.size - 1
+    invariant if is_whole(message)
+        and problems.is_empty()
+        and fits(table, cursor.frames, tags[index..]) {
+      fits(table, start(), tags)
+    }
+
+    invariant if problems.is_empty() { readings.keeps_limits(table, cursor.frames) }
+
+    proof if first_reading(table, start(), tags) is some(moves) {
+      conformance.reading_at(table, tags, moves, index)
+    }
+
+    each = message[index + 1]
+    edit row = rows[index + 1]
+    if chosen[index] is some(move) {
+      problems.append(place(table, edit cursor, each, move, message_depth, edit row))
+    } else {
+      row.depth = message_depth + cursor.frames.size - 1
+      if segment.is_tag(each.tag) {  // A malformed tag has already been reported.
+        problems.push(each.problem_at(0, describe_stray(each.tag.utf8_lossy(), table, cursor)))
+      }
+    }
+  }
+
+  proof if first_reading(table, start(), tags) is some(moves) {
+    conformance.reading_at(table, tags, moves, tags.size)
+  }
+
+  problems
+}
+
+fn place(
+  table: Grammar,
+  edit cursor: Cursor,
+  each: Segment,
+  move: Move,
+  message_depth: Size,
+  edit row: Row,
+) -> List<Problem> {
+  // Nothing is proved of the search for what to blame, so its moves are checked.
+  require cursor.offers(table, each.tag, move)
+  claim cursor.frames == readings.frames_after(table, old cursor.frames, move)
+  claim shows_move(table, old cursor.frames, move, message_depth, row)
+  claim if readings.keeps_limits(table, old cursor.frames) {
+    result.is_empty() == readings.legal(table, old cursor.frames, each.tag).has(move)
+      and if result.is_empty() { readings.keeps_limits(table, cursor.frames) }
+  }
+
+  proof readings.when_legal(table, cursor.frames, each.tag, move)
+  problems =
+    cursor.faults(table, move).map(fault => each.problem_at(0, describe(fault, table, cursor)))
+  cursor.apply(table, move)
+  row.depth = message_depth + cursor.frames.size - 1
+  row.heading = if cursor.frames.size > move.depth + 1 {
+    cursor.label(table, move.depth + 1)
+  } else {
+    none
   }
 
   problems
@@ -69,8 +176,17 @@ fn describe_stray(tag: Str, table: Grammar, cursor: Cursor) -> Text {
 
 // A table only has tags, so it can't tell the UNS that starts the details from the summary's.
 fn check_sections(message: [Segment]) -> List<Problem> {
+  claim result.is_empty() == are_sections_in_order(message)
+
   var problems = List<Problem>(), allowed: Str = "DS"
-  for each in message {
+  for index, each in message {
+    invariant problems.is_empty() == are_sections_in_order(message[..index])
+    invariant allowed == "DS" or allowed == "S" or allowed == ""
+    invariant if problems.is_empty() {
+      (allowed == "DS") == (every i in 0..index { section_of(message[i]).size == 0 })
+        and (allowed != "") == (every i in 0..index { section_of(message[i]) != "S".bytes })
+    }
+
     if each.tag != "UNS".bytes { continue }
     section = each.value(1)
     if section is [letter] and allowed.find(letter) is some(at) {

@@ -6,6 +6,7 @@
 import ./fit
 import ./grammar { Grammar }
 import ./history { History }
+import ./readings { first_reading, start }
 import ./walk { Cursor, Move }
 
 // One way to read the message so far. `faults` counts the segments at which it broke a rule.
@@ -24,6 +25,10 @@ const max_rivals = 4
 // `tags` are those after UNH. Returns a move for each, or none for one that's best left out. If any
 // reading breaks no rule, this is the one that has the earlier segments as far in as they can be.
 pub fn best_moves(table: Grammar, tags: [[u8]]) -> List<Move?> {
+  claim if first_reading(table, start(), tags) is some(moves) {
+    result == moves.map(move => some(move))
+  }
+
   if fit.first_fit(table, tags) is some(moves) { return moves.map(move => some(move)) }
 
   // These are always in order of preference.

@@ -34,6 +34,13 @@ pub fn Cursor.moves(self, table: Grammar, tag: [u8]) -> List<Move> {
   found
 }
 
+// Whether the move is one of those.
+pub fn Cursor.offers(self, table: Grammar, tag: [u8], move: Move) -> Bool {
+  frame = @frames.get(move.depth) else return false
+  entry = table.groups.get(frame.group)?.entries.get(move.index) else return false
+  move.index >= max(frame.index, 1) and entry.tag.bytes == tag
+}
+
 // A run of repeats that goes over its limit is at fault only once, however far it goes.
 pub fn Cursor.faults(self, table: Grammar, move: Move) -> List<Fault> {
   claim if readings.keeps_limits(table, @frames)
