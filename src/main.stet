@@ -41,6 +41,10 @@ fn load_table(file: cli.File) -> Grammar? {
 
 // Fails only if the output can't be written.
 fn check_file(table: Grammar, file: cli.FileOrDash, is_quiet: Bool) -> Outcome {
+  claim if succeeds {
+    (result is :valid) == any validation.validate returned findings { findings.is_valid() }
+  }
+
   input = io.reader_or_stdin(file.path()).read_all() catch e {
     io.print_error("cusdec: {e.unquoted()}")
     return :not_checked
@@ -54,6 +58,15 @@ fn check_file(table: Grammar, file: cli.FileOrDash, is_quiet: Bool) -> Outcome {
 }
 
 fn main() -> u8 {
+  // It never exits with 0 once a file has been found invalid, or couldn't be checked.
+  claim if result == 0 {
+    every validation.validate returned findings { findings.is_valid() }
+  }
+
+  claim if result == 0 {
+    check_file never failed and every check_file returned outcome { outcome is :valid }
+  }
+
   options = cli.read<Options>("cusdec") catch e { return cli.report(e) }
   table = load_table(options.table) else return Outcome.not_checked.exit_code
   var exit_code = Outcome.valid.exit_code

@@ -4,6 +4,8 @@ import ./problem { Problem }
 import ./segment { Segment }
 
 pub fn check_syntax(each: Segment) -> List<Problem> {
+  claim if result.is_empty() { segment.is_tag(each.tag) }
+
   [tag_problem(each), character_problem(each), repetition_problem(each)].filter_map(found => found)
 }
 

@@ -1,9 +1,10 @@
 // Runs every check on one file.
+import ./conformance
 import ./controls
 import ./declaration
 import ./grammar { Grammar }
 import ./nesting
-import ./outline { Row }
+import ./outline { Message, Row }
 import ./problem { Problem }
 import ./reader
 import ./segment { Segment }
@@ -21,17 +22,69 @@ pub data Findings {
 
 pub fn Findings.is_valid(self) -> Bool { @problems.is_empty() }
 
+// The segments `start..end` run from a UNH to its UNT.
+pub spec fn is_message(segments: [Segment], start: Int, end: Int) -> Bool {
+  0 <= start
+    and start + 1 < end <= segments.size
+    and segments[end - 1].tag == "UNT".bytes
+    and controls.are_paired(segments, start, end - 1, "UNH", "UNT")
+}
+
+// The rules about a file's segments as a whole.
+pub spec fn is_in_order(table: Grammar, segments: [Segment]) -> Bool {
+  segments.size > 0
+    and controls.all_agree(segments)
+    and nesting.is_well_nested(segments)
+    and has_only_declarations(table, segments)
+}
+
+pub spec fn has_only_declarations(table: Grammar, segments: [Segment]) -> Bool {
+  every end in 0..=segments.size {
+    every start in 0..end {
+      if is_message(segments, start, end) {
+        declaration.is_declaration(table, segments[start..end])
+      }
+    }
+  }
+}
+
+pub spec fn has_right_groups(table: Grammar, segments: [Segment], rows: [Row]) -> Bool {
+  every end in 0..=segments.size {
+    every start in 0..end {
+      if is_message(segments, start, end) { has_right_rows(table, segments, rows, start, end) }
+    }
+  }
+}
+
+pub spec fn has_right_rows(
+  table: Grammar,
+  segments: [Segment],
+  rows: [Row],
+  start: Int,
+  end: Int,
+) -> Bool {
+  0 <= start <= end <= segments.size == rows.size
+    and conformance.is_structure(table, segments[start..end], rows[start..end])
+    and conformance.is_first_structure(table, segments[start..end], rows[start..end])
+}
+
 pub fn validate(table: Grammar, input: [u8]) -> Findings {
-  // In a valid file, every closing count and reference agrees with the contents.
   claim result.segments == reader.read_segments(input).segments
+
+  // A file is refused if it breaks a rule, and only then.
+  claim result.is_valid()
+    == (reader.read_segments(input).problems.is_empty()
+      and every each in result.segments { check_segment(each).is_empty() }
+      and is_in_order(table, result.segments))
+
+  // In a valid file, every closing count and reference agrees with the contents.
   claim if result.is_valid() {
     every end in 0..result.segments.size { controls.agrees_with_contents(result.segments, end) }
   }
 
-  // No trailer is missing from a valid file, and its envelopes are properly nested.
-  claim if result.is_valid() {
-    nesting.is_well_nested(result.segments) and nesting.is_every_header_closed(result.segments)
-  }
+  // No trailer is missing from a valid file, and each of its segments is in the right group.
+  claim if result.is_valid() { nesting.is_every_header_closed(result.segments) }
+  claim if result.is_valid() { has_right_groups(table, result.segments, result.rows) }
 
   contents = reader.read_segments(input)
   segments = contents.segments
@@ -40,24 +93,77 @@ pub fn validate(table: Grammar, input: [u8]) -> Findings {
     problems.push(Problem { offset: 0, message: "the file is empty" })
   }
 
-  for each in segments {
-    problems.append(syntax.check_syntax(each))
-    problems.append(service.check_layout(each))
-    problems.append(declaration.check_group_header(each))
-  }
-
+  problems.append(check_segments(segments))
   envelopes = outline.outline_of(segments)
   problems.extend(envelopes.problems)
   var rows = envelopes.rows
-  for message in envelopes.messages {
-    (start, end) = (message.start, message.end)
-    problems.append(
-      declaration.check_declaration(table, segments[start..end], edit rows[start..end])
-    )
-  }
-
+  problems.append(check_messages(table, segments, envelopes.messages, edit rows))
   problems.append(controls.check_controls(segments))
   proof if problems.is_empty() { nesting.no_trailer_is_missing(segments) }
   problems.sort_by_int(each => each.offset)
   Findings { input, segments, rows, message_count: envelopes.messages.size, problems }
+}
+
+fn check_segments(segments: [Segment]) -> List<Problem> {
+  claim result.is_empty() == every each in segments { check_segment(each).is_empty() }
+  claim if result.is_empty() {
+    every each in segments { segment.is_tag(each.tag) }
+  }
+
+  var problems = List<Problem>()
+  for each in segments { problems.append(check_segment(each)) }
+  problems
+}
+
+// The rules that a segment has to keep by itself. These are only tested.
+pub fn check_segment(each: Segment) -> List<Problem> {
+  claim if result.is_empty() { segment.is_tag(each.tag) }
+
+  syntax.check_syntax(each) + service.check_layout(each) + declaration.check_group_header(each)
+}
+
+fn check_messages(
+  table: Grammar,
+  segments: [Segment],
+  messages: [Message],
+  edit rows: [Row],
+) -> List<Problem> {
+  require rows.size == segments.size
+  spec is_whole = outline.lists_messages(segments, segments.size, messages)
+    and every each in segments { segment.is_tag(each.tag) }
+  claim if is_whole { result.is_empty() == has_only_declarations(table, segments) }
+  claim if is_whole and result.is_empty() { has_right_groups(table, segments, rows) }
+
+  var problems = List<Problem>()
+  for at, message in messages {
+    invariant rows.size == segments.size
+    invariant if is_whole {
+      problems.is_empty() == every each in messages[..at] {
+        declaration.is_declaration(table, segments[each.start..each.end])
+      }
+    }
+
+    invariant if is_whole and problems.is_empty() {
+      every each in messages[..at] { has_right_rows(table, segments, rows, each.start, each.end) }
+    }
+
+    (start, end) = (message.start, message.end)
+    spec earlier = rows
+    prove if is_whole {
+      is_message(segments, start, end) and declaration.is_whole(segments[start..end])
+    }
+
+    problems.append(
+      declaration.check_declaration(table, segments[start..end], edit rows[start..end])
+    )
+    prove if is_whole {
+      every each in messages[..at] { rows[each.start..each.end] == earlier[each.start..each.end] }
+    }
+  }
+
+  prove if is_whole {
+    every each in messages { is_message(segments, each.start, each.end) }
+  }
+
+  problems
 }
