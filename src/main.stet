@@ -41,8 +41,9 @@ fn load_table(file: cli.File) -> Grammar? {
 
 // Fails only if the output can't be written.
 fn check_file(table: Grammar, file: cli.FileOrDash, is_quiet: Bool) -> Outcome {
-  claim if succeeds {
-    (result is :valid) == any validation.validate returned findings { findings.is_valid() }
+  claim if succeeds and result is not :not_checked {
+    validation.validate called
+      and every validation.validate returned findings { findings.is_valid() == (result is :valid) }
   }
 
   input = io.reader_or_stdin(file.path()).read_all() catch e {
@@ -58,19 +59,25 @@ fn check_file(table: Grammar, file: cli.FileOrDash, is_quiet: Bool) -> Outcome {
 }
 
 fn main() -> u8 {
-  // It never exits with 0 once a file has been found invalid, or couldn't be checked.
+  // Unless it's only asked for help, it exits with 0 just if every file was checked and is valid.
   claim if result == 0 {
     every validation.validate returned findings { findings.is_valid() }
   }
 
-  claim if result == 0 {
-    check_file never failed and every check_file returned outcome { outcome is :valid }
+  claim every cli.read<Options>(_, _, _, _, _) returned given {
+    (result == 0)
+      == (check_file.calls.size == given.files.size
+        and check_file never failed
+        and every check_file returned outcome { outcome is :valid })
   }
 
   options = cli.read<Options>("cusdec") catch e { return cli.report(e) }
   table = load_table(options.table) else return Outcome.not_checked.exit_code
   var exit_code = Outcome.valid.exit_code
-  for file in options.files {
+  for at, file in options.files {
+    invariant check_file.calls.size == at and check_file never failed
+    invariant (exit_code == 0) == every check_file returned outcome { outcome is :valid }
+
     outcome = check_file(table, file, options.quiet) catch e {
       return io.report(Outcome.not_checked.exit_code, "cusdec: the report is incomplete: {e}")
     }
