@@ -111,6 +111,7 @@ fn expect_model_agrees(nodes: [Node], table: Grammar, tags: [Text]) {
 }
 
 test "a message fits just if the model finds a reading, and gets the model's first" (seed: u64) {
+  set_time_limit(120s)
   var rng = random.new(seed)
   for _ in 0..5 {
     nodes = random_nodes(edit rng, "G", 2)

@@ -40,3 +40,16 @@ test "a cursor is within one at the same entry that has used as many repeats" {
   expect not second.is_within(first)
   expect not cursor_after("RFF").is_within(second)
 }
+
+test "a cursor offers just the moves that it lists" {
+  table = table_of(lines)
+  cursor = cursor_after(each("", "RFF", "RFF PAC", "RFF PAC DTM", "BGM"))
+  for tag in ["UNH", "RFF", "PAC", "DTM", "UNT"] {
+    for depth in 0..4 {
+      for index in 0..6 {
+        move = Move { depth, index }
+        expect cursor.offers(table, tag, move) == cursor.moves(table, tag).has(move)
+      }
+    }
+  }
+}
