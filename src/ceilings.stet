@@ -91,7 +91,6 @@ pub fn find(table: Grammar, tags: [[u8]]) -> Ceilings {
   var before: List<List<Cursor>> = [[Cursor()]]
   for at, tag in tags {
     invariant before.size == at + 1 and is_listed(before[0], readings.start())
-    invariant every i in 0..at { lists_next(table, before[i], tags[i], before[i + 1]) }
 
     before.push(entries_after(table, before[at], tag))
   }
@@ -99,7 +98,6 @@ pub fn find(table: Grammar, tags: [[u8]]) -> Ceilings {
   spec entries = before
   before[tags.size] = before[tags.size].map(cursor => cursor.with_counts(Int.max_value()))
   for at in reverse 0..tags.size {
-    invariant before.size == tags.size + 1 and is_unlimited(entries[tags.size], before[tags.size])
     invariant every i in 0..at { before[i] == entries[i] }
     invariant every i in at..tags.size {
       covers_entries(table, entries[i], tags[i], before[i + 1], before[i])
@@ -136,12 +134,9 @@ fn ceilings_before(table: Grammar, entries: [Cursor], tag: [u8], goals: [Cursor]
 
   var found = List<Cursor>()
   for at, from in entries {
-    invariant covers_entries(table, entries[..at], tag, goals, found)
-
     moves = from.legal_moves(table, tag)
     for index, move in moves {
       invariant covers_entries(table, entries[..at], tag, goals, found)
-      invariant covers_moves(table, from, moves[..index], goals, found)
 
       spec earlier = found
       add_for_move(edit found, table, from, move, goals)

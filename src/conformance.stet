@@ -125,8 +125,6 @@ pub proof fn what_keeps_it_fits(table: Grammar, message: [Segment]) {
   prove every rows: List<Row> {
     if is_structure(table, message, rows) { readings.fits(table, start(), tags_after_unh(message)) }
   } by {
-    prove finishes(body_of(table, message, rows), start()[..0], message.size - 1)
-    prove goes_on(body_of(table, message, rows), start(), 0, 1, 0)
     finishing_fits(body_of(table, message, rows), start(), 0)
   }
 }

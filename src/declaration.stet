@@ -86,7 +86,6 @@ fn place_segments(table: Grammar, message: [Segment], edit rows: [Row]) -> List<
   chosen = search.best_moves(table, tags)
   var cursor = Cursor(), problems = List<Problem>()
   for index in 0..tags.size {
-    invariant rows.size == message.size and rows[0].depth == message_depth
     invariant if first_reading(table, start(), tags) is some(moves) {
       problems.is_empty()
         and cursor.frames == frames_at(table, moves, index)

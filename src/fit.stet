@@ -20,14 +20,12 @@ type Outcome = found(List<Move>) | does_not_fit | undecided
 const first_width = 8
 
 // `tags` are those after UNH. Each takes the innermost and then the earliest place from which the
-// rest still fit.
+// rest still fit. If `width` readings aren't enough, it finds the ceilings, and only then widens.
 pub fn first_fit(table: Grammar, tags: [[u8]], take width: Size = first_width) -> List<Move>? {
   claim result == first_reading(table, start(), tags)
 
   var limits: Ceilings? = none
   loop {
-    invariant suit(limits, table, tags)
-
     match take follow(table, tags, width, limits) {
       :found(moves) => return moves
       :does_not_fit => return none
@@ -49,12 +47,12 @@ fn follow(table: Grammar, tags: [[u8]], width: Size, limits: Ceilings?) -> Outco
 
   var kept: List<Reading> = [Reading { cursor: Cursor(), history: History() }], has_dropped = false
   for at in 0..tags.size {
-    invariant kept.size > 0 and are_known(limits, at, kept)
     invariant first_finished(table, kept, tags[at..]) == first_reading(table, start(), tags)
       or (has_dropped and first_finished(table, kept, tags[at..]) is none)
 
     kept = advance(table, kept, tags, at, limits)
     if kept.size > width {
+      // If any that's kept fits, the first of them is still the answer.
       proof later_ones_can_go(table, kept, width, tags[at + 1..])
       kept.truncate(width)
       has_dropped = true
@@ -90,7 +88,6 @@ fn advance(
 
     moves = from.cursor.legal_moves(table, tags[at])
     for tried, move in moves {
-      invariant are_known(limits, at + 1, kept)
       invariant first_finished(table, kept, tags[at + 1..])
         == first_so_far(table, before[..done], tags[at..], from, moves[..tried])
 

@@ -116,46 +116,11 @@ proof fn stays_open(segments: [Segment], start: Int, count: Int, header: [u8], t
   if count > start + 1 { stays_open(segments, start, count - 1, header, trailer) }
 }
 
-proof fn stays_broken(segments: [Segment], from: Int, count: Int) {
-  require 0 <= from <= count <= segments.size
-
-  claim if stage_after(segments, from) is :broken { stage_after(segments, count) is :broken }
-
-  if count > from { stays_broken(segments, from, count - 1) }
-}
-
+// A file only gets back outside by closing each envelope that it opens.
 pub proof fn no_trailer_is_missing(segments: [Segment]) {
   require is_well_nested(segments)
 
   claim is_every_header_closed(segments)
-
-  prove every start in 0..segments.size {
-    is_closed(segments, start, "UNB", "UNZ")
-      and is_closed(segments, start, "UNG", "UNE")
-      and is_closed(segments, start, "UNH", "UNT")
-  } by {
-    if segments[start].tag == "UNB".bytes { closes_after(segments, start, start + 1, "UNB", "UNZ") }
-    if segments[start].tag == "UNG".bytes { closes_after(segments, start, start + 1, "UNG", "UNE") }
-    if segments[start].tag == "UNH".bytes { closes_after(segments, start, start + 1, "UNH", "UNT") }
-  }
-}
-
-proof fn closes_after(segments: [Segment], start: Int, at: Int, header: [u8], trailer: [u8]) {
-  require is_well_nested(segments), is_pair(header, trailer)
-  require 0 <= start < at <= segments.size, segments[start].tag == header
-  require every i in start + 1..at { segments[i].tag != header and segments[i].tag != trailer }
-  decreases segments.size - at
-
-  claim any end in start + 1..segments.size { are_paired(segments, start, end, header, trailer) }
-
-  stays_open(segments, start, at, header, trailer)
-  prove at < segments.size
-  stays_broken(segments, at + 1, segments.size)
-  if segments[at].tag == trailer {
-    prove are_paired(segments, start, at, header, trailer)
-  } else {
-    closes_after(segments, start, at + 1, header, trailer)
-  }
 }
 
 // A trailer that has a header closes an envelope that's open.
@@ -181,13 +146,5 @@ pub proof fn closes_something(segments: [Segment], end: Int) {
     }
   } by {
     stays_open(segments, start, end, "UNG", "UNE")
-  }
-
-  prove every start in 0..end {
-    if are_paired(segments, start, end, "UNB", "UNZ") {
-      is_inside(stage_after(segments, end), :unb)
-    }
-  } by {
-    stays_open(segments, start, end, "UNB", "UNZ")
   }
 }

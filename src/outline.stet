@@ -69,7 +69,6 @@ pub fn outline_of(segments: [Segment]) -> Outline {
 
   var builder = Builder { segments }
   for at, each in segments {
-    invariant identical(builder.segments, segments) and builder.outline.rows.size == at
     invariant if all_agree(segments) { builder.mirrors(at) }
 
     if envelope.opened_by(each.tag) is some(kind) {

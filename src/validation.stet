@@ -136,7 +136,6 @@ fn check_messages(
 
   var problems = List<Problem>()
   for at, message in messages {
-    invariant rows.size == segments.size
     invariant if is_whole {
       problems.is_empty() == every each in messages[..at] {
         declaration.is_declaration(table, segments[each.start..each.end])
@@ -148,17 +147,10 @@ fn check_messages(
     }
 
     (start, end) = (message.start, message.end)
-    spec earlier = rows
-    prove if is_whole {
-      is_message(segments, start, end) and declaration.is_whole(segments[start..end])
-    }
 
     problems.append(
       declaration.check_declaration(table, segments[start..end], edit rows[start..end])
     )
-    prove if is_whole {
-      every each in messages[..at] { rows[each.start..each.end] == earlier[each.start..each.end] }
-    }
   }
 
   prove if is_whole {

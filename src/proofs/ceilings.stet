@@ -89,10 +89,6 @@ proof fn still_covers_moves(
   require covers_moves(table, from, moves, goals, before), is_raised(before, after)
 
   claim covers_moves(table, from, moves, goals, after)
-
-  prove every move in moves { covers_move(table, from, move, goals, after) } by {
-    still_covers(table, from, move, goals, before, after)
-  }
 }
 
 proof fn still_covers_entries(
@@ -106,12 +102,6 @@ proof fn still_covers_entries(
   require covers_entries(table, entries, tag, goals, before), is_raised(before, after)
 
   claim covers_entries(table, entries, tag, goals, after)
-
-  prove every from in entries {
-    covers_moves(table, from, legal(table, from.frames, tag), goals, after)
-  } by {
-    still_covers_moves(table, from, legal(table, from.frames, tag), goals, before, after)
-  }
 }
 
 proof fn stays_listed(

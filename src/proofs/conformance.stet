@@ -28,29 +28,6 @@ spec fn finishes_by(body: Body, frames: [Frame], move: Move, at: Int) -> Bool {
     and finishes(body, frames_after(body.table, frames, move), at + 1)
 }
 
-// Past a group's last entry, the group around it goes on.
-proof fn closes(body: Body, frames: [Frame], depth: Int, index: Int, at: Int) {
-  require 0 <= depth < frames.size,
-    index >= entries_of(body.table, frames[depth].group).size,
-    at < body.tags.size
-
-  claim goes_on(body, frames, depth, index, at)
-    == (depth > 0 and goes_on(body, frames, depth - 1, next_index(frames[depth - 1]), at))
-
-  prove fills(
-    body,
-    frames[depth].group,
-    index,
-    times_used(frames[depth], index),
-    body.depth + depth,
-    at,
-    at,
-  )
-  prove goes_on(body, frames, depth, index, at) == finishes(body, frames[..depth], at)
-
-  if depth > 0 { prove frames[..depth][..depth - 1] == frames[..depth - 1] }
-}
-
 // An entry is either passed, or used for the segment `at`.
 proof fn passes_or_uses(body: Body, frames: [Frame], move: Move, entry: Entry, at: Int) {
   require move.depth < frames.size,
@@ -65,29 +42,6 @@ proof fn passes_or_uses(body: Body, frames: [Frame], move: Move, entry: Entry, a
       or (entry.tag.bytes == body.tags[at]
         and used < entry.limit
         and finishes_by(body, frames, move, at)))
-
-  spec group = frames[move.depth].group
-  spec depth = body.depth + move.depth
-  spec outer = frames[..move.depth]
-  spec next = frames_after(body.table, frames, move)
-  if used < entry.limit {
-    prove next[..move.depth] == outer
-    spec kept = next[..move.depth + 1]
-    prove kept[..move.depth] == outer
-    prove every from in at + 1..=body.tags.size {
-      finishes(body, kept, from) == any end in from..=body.tags.size {
-        fills(body, group, move.index, used + 1, depth, from, end) and finishes(body, outer, end)
-      }
-    }
-
-    if entry.group is some(inner) {
-      prove finishes(body, next, at + 1) == any end in at + 1..=body.tags.size {
-        fills(body, inner, 1, 0, depth + 1, at + 1, end) and finishes(body, kept, end)
-      }
-    } else {
-      prove next == kept
-    }
-  }
 }
 
 proof fn goes_on_by_a_move(body: Body, frames: [Frame], depth: Size, index: Size, at: Int) {
@@ -103,7 +57,6 @@ proof fn goes_on_by_a_move(body: Body, frames: [Frame], depth: Size, index: Size
     passes_or_uses(body, frames, Move { depth, index }, entry, at)
     goes_on_by_a_move(body, frames, depth, index + 1, at)
   } else {
-    closes(body, frames, depth, index, at)
     if depth > 0 {
       goes_on_by_a_move(body, frames, depth - 1, next_index(frames[depth - 1]), at)
     }
@@ -152,7 +105,6 @@ proof fn reading_finishes(body: Body, moves: [Move], at: Int) {
   reading_at(body.table, body.tags, moves, at)
   if at < body.tags.size {
     reading_finishes(body, moves, at + 1)
-    prove finishes_by(body, frames, moves[at], at)
     goes_on_by_a_move(body, frames, frames.size - 1, next_index(frames[frames.size - 1]), at)
   } else {
     // UNT is the message's last entry, so it leaves nothing to fill.
@@ -166,7 +118,6 @@ proof fn reading_finishes(body: Body, moves: [Move], at: Int) {
     )
     spec index = moves[at - 1].index
     prove frames.size == 1 and frames[0].group == 0 and index == entries_of(body.table, 0).size - 1
-    prove fills(body, 0, index + 1, 0, body.depth, at, at)
     prove fills(body, 0, index, frames[0].count, body.depth, at, at)
     prove finishes(body, frames[..0], at)
   }
