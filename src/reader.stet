@@ -32,6 +32,9 @@ pub spec fn resumes_at(input: [u8], before: [Segment]) -> Int {
 
 pub spec fn past_blanks(input: [u8], from: Int) -> Int {
   claim 0 <= result <= input.size
+  claim if from >= 0 {
+    every at in from..result { input[at] is ' ' | '\t' | '\r' | '\n' }
+  }
 
   if 0 <= from <= input.size { input.skip(from, blanks) } else { input.size }
 }
