@@ -43,20 +43,51 @@ The table starts with `UNH M 1` and ends with `UNT M 1`. Each group has a name o
 starts with a segment that's `M 1`. A tag may be in any number of places.
 
 ## What's proved
+Each of these is about a run that finishes, and about the table as the program has read it.
+
 - **Escaped text is never split.** If a segment's values are written with their separators and
   release characters escaped, that segment ends at its own terminator, and exactly those values are
-  read back, in the same elements and components. This holds for any distinct separators. Choosing
-  them from UNA, stepping from one segment to the next, and picking out tags are only tested.
-- **A wrong closing count or reference never passes.** A file is only found valid if each UNT, UNE
-  and UNZ that was read has its own header, repeats that header's reference, and gives the true
-  number of segments, messages or groups. Trailers that all do so get no such error. Turning that
-  verdict into the report and the exit code is only tested.
+  read back, in the same elements and components. This holds for any distinct separators.
+- **No segment is skipped.** Each starts where the one before it ended, apart from blanks and one
+  UNA, whose separators it then takes. The reading only stops early at a UNA, and with an error. A
+  file whose last segment has no terminator never passes.
+- **A wrong closing count or reference never passes, and nor does a missing trailer.** In a valid
+  file, each UNB, UNG and UNH has its trailer. Each trailer has its own header, repeats that header's
+  reference, and gives the true number of segments, messages or groups.
+- **A valid file's envelopes are properly nested.** None is empty, no segment is outside them, and no
+  two messages or groups in the same one share a reference.
+- **A message that breaks the table's order, required entries or limits never passes.** Nor does one
+  that isn't CUSDEC:D:96B:UN, or whose UNS sections are out of order.
+- **In a valid file, each segment is in the right group.** Its depth and its heading, such as
+  `SG30[2]`, are those of a reading that the table allows. If there are several, it's the one that
+  NOTES.md prefers. Turning depths and headings into printed lines is only tested.
+- **Nothing else makes a file invalid,** except being empty, or an error in its syntax. So a message
+  that keeps the table is never blamed for its structure. The checks of syntax are only tested: UNA's
+  and UNB's settings, the bytes between segments, tags, characters, the layouts of service segments,
+  and what a UNG names.
+- **The exit code is 0** just if as many files were checked as were named, and each was valid.
+  Reading the command line and the files, and writing the report, are only tested.
+
+The claims are on `validate`, `read_segments`, `reads_back` and `main`. The terms that they use are
+defined in src/conformance.stet, src/readings.stet, src/nesting.stet and src/controls.stet.
+
+## What's checked as it runs
+If one of these fails, the program crashes and doesn't give a verdict.
+- That a table, once it's read, has the shape that the proofs rely on.
+- That each segment of a message that doesn't fit is only put at an entry that has its tag.
+- Indexes and sums.
 
 ## What's only tested
-- **Each segment's group,** and the table's order, required entries and limits. They're compared with
-  a plain backtracking model, on generated tables and messages.
-- **The nesting of envelopes,** and so that no trailer is missing. It's compared with a model, and a
-  sample is cut short at every byte.
-- Reading the table, character sets, the layouts of service segments, and recovery after errors.
-- That a damaged file doesn't crash the program. Indexes and sums are also checked at run time.
-- A message of 999,999 segments, which takes a few seconds and about 250 MB.
+- **Reading the table, and printing the structure.** Generated tables and messages of up to 300
+  segments go through both, and the printed lines are compared with a backtracking model's.
+- **The checks of syntax,** and the separators that apply without a UNA. Generated files with every
+  envelope, character set and syntax version have to pass, and there are examples of each error.
+- **What's said about an invalid file:** which segments are blamed, their groups, and each error's
+  words, line and column. So is the choice between exit codes 1 and 2.
+- **That a damaged file gets a report,** and doesn't crash the program or make it run forever.
+- **Speed.** A message of 999,999 segments takes a few seconds and about 250 MB. Where a run of
+  segments can be one repeat of a group or two, 40,000 of them take under a second.
+
+One kind of table can still be slow. It has such a run, and inside the same group another entry with
+the same tag, and both have large limits. If a message has more of that tag than either limit, the
+time can grow with the cube of the limits: about 5 s at 999, and far longer at 9999.
