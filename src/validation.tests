@@ -59,6 +59,16 @@ test "a group isn't opened without its first segment" {
     == ["PCX isn't in the table", "FTX is out of place after PAC"]
 }
 
+test "a mistake in the first goods item isn't blamed on those after it" {
+  (first, later) = ("FTX'{"TAX'MOA'GIS'".repeat(3)}", "CST'FTX'PAC'DOC'TAX'MOA'".repeat(20))
+  input = "UNB+UNOA:3+A+B+270106:0900+I'UNH+M+CUSDEC:D:96B:UN'BGM'UNS+D'CTS'{first}{later}"
+    + "UNS+S'UNT+136+M'UNZ+1+I'"
+  findings = validate(sample_table(), input)
+  expect not findings.is_valid()
+  expect findings.problems.count(each => input[each.offset..].starts_with("PAC")) == 0
+  expect headings(findings).contains("SG30[20]")
+}
+
 test "several interchanges, with or without functional groups, can share a file" {
   group = "UNG+CUSDEC+A+B+270106:0900+G1+UN+D:96B'"
   grouped = valid.replace("UNH", "{group}UNH").replace("UNZ", "UNE+1+G1'UNZ")
