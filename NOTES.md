@@ -41,8 +41,9 @@ Envelopes
 
 Errors
 - Checking goes on after every error, except a UNA that can't be used.
-- In a message that doesn't fit the table, the reading that blames the fewest segments is looked for,
-  though not exhaustively. A segment that fits nowhere is left out, but still counts toward UNT.
+- In a message that doesn't fit the table, the reading that blames the fewest segments is chosen.
+  Where repeat limits decide which that is, it may be missed. A segment that fits nowhere is left
+  out, but still counts toward UNT.
 - A group is never opened without its first segment. If that's lost, the others are out of place.
 - A run of repeats over the limit is one error, and so is a run of segments outside any message.
 - A message with no UNT isn't also blamed for the required entries after its last segment.

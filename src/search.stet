@@ -6,17 +6,19 @@
 import ./fit
 import ./grammar { Grammar }
 import ./history { History }
+import ./outlook { Outlook }
 import ./readings { first_reading, start }
 import ./walk { Cursor, Move }
 
 // One way to read the message so far. `faults` counts the segments at which it broke a rule.
 data Reading { cursor: Cursor, faults: Size = 0, history: History<Move?> = History() }
 
-// A way to extend a reading by one segment, and the faults that it would then have.
-data Choice { reading: Size, move: Move?, faults: Size }
+// A way to extend a reading by one segment, and the cursor and faults that it would then have.
+data Choice { reading: Size, move: Move?, cursor: Cursor, faults: Size }
 
-// A reading is given up once it has this many more faults than the best, or else every entry in the
-// table would be tried for every segment.
+// A reading is given up once it has this many more faults than the best, both so far and with those
+// that lie ahead. Otherwise every entry in the table would be tried for every segment. The outlook
+// can't decide alone, since it doesn't see limits.
 const hopeless_gap = 3
 
 // The most readings that are kept at one entry, where there can be one for each count of repeats.
@@ -32,28 +34,31 @@ pub fn best_moves(table: Grammar, tags: [[u8]]) -> List<Move?> {
   if fit.first_fit(table, tags) is some(moves) { return moves.map(move => some(move)) }
 
   // These are always in order of preference.
-  var readings: List<Reading> = [Reading { cursor: Cursor() }]
-  for tag in tags { readings = advance(table, readings, tag) }
+  var readings: List<Reading> = [Reading { cursor: Cursor() }], ahead = Outlook(table, tags)
+  for tag in tags {
+    ahead.pass(tag)
+    readings = advance(table, readings, tag, ahead)
+  }
 
   best = readings.min_by(reading => reading.faults) else panic("the best reading is always kept")
   best.history.list()
 }
 
-fn advance(table: Grammar, readings: [Reading], tag: [u8]) -> List<Reading> {
+fn advance(table: Grammar, readings: [Reading], tag: [u8], ahead: Outlook) -> List<Reading> {
   choices = choices_for(table, readings, tag)
-  best = choices.min_by(choice => choice.faults) else panic("a segment can always be left out")
+  totals = choices.map(choice => choice.faults + ahead.fewest_faults(table, choice.cursor))
+  (some(best_so_far), some(best_total)) = (choices.map(choice => choice.faults).min(), totals.min())
+    else panic("a segment can always be left out")
   var kept = List<Reading>()
-  for choice in choices {
-    if choice.faults - best.faults >= hopeless_gap { continue }
-    from = readings[choice.reading]
-    var next = Reading { cursor: from.cursor, faults: choice.faults }
-    if choice.move is some(move) { next.cursor.apply(table, move) }
+  for at, choice in take choices {
+    if min(choice.faults - best_so_far, totals[at] - best_total) >= hopeless_gap { continue }
+    var next = Reading { cursor: take choice.cursor, faults: choice.faults }
     if kept.any(earlier => earlier.outdoes(next)) { continue }
 
     kept.retain(earlier => not next.has_fewer_faults_here(earlier))
     if not make_room(edit kept, next) { continue }
 
-    next.history = from.history.then(choice.move)
+    next.history = readings[choice.reading].history.then(choice.move)
     kept.push(next)
   }
 
@@ -80,10 +85,11 @@ fn choices_for(table: Grammar, readings: [Reading], tag: [u8]) -> List<Choice> {
     first = choices.size
     for move in from.cursor.moves(table, tag) {
       cost = if from.cursor.faults(table, move).is_empty() { 0 } else { 1 }
-      choices.push(Choice { reading, move, faults: from.faults + cost })
+      cursor = from.cursor.after(table, move)
+      choices.push(Choice { reading, move, cursor, faults: from.faults + cost })
     }
 
-    choices.push(Choice { reading, move: none, faults: from.faults + 1 })
+    choices.push(Choice { reading, move: none, cursor: from.cursor, faults: from.faults + 1 })
     choices[first..].sort_by(choice => choice.faults)
   }
 

@@ -66,6 +66,13 @@ test "a run that can be read within its limit isn't blamed for a later mistake" 
   expect placed(parties, "NAD DTM ".repeat(199)).count("!") == 1
 }
 
+test "a group that has a place for every tag isn't chosen if it keeps breaking a limit" {
+  lines = "group A C 1/ RFF M 1/ group B C 99/  PAC M 1/  DTM C 1/ LOC C 9"
+    + "/group C C 1/ RFF M 1/ group D C 99/  PAC M 1/  DTM C 2"
+  found = placed(lines, "RFF{" PAC DTM DTM".repeat(10)} LOC LOC LOC")
+  expect found.ends_with("C[1]/D[10]/DTM ?LOC ?LOC ?LOC UNT") and not found.contains("!")
+}
+
 test "one mistake is blamed on one segment" {
   lines = "BGM M 1/LOC C 2/DTM C 2/FTX C 2/UNS M 1/CNT C 1"
   expect placed(lines, "LOC DTM UNS") == "!LOC DTM UNS UNT"
