@@ -69,6 +69,15 @@ test "a mistake in the first goods item isn't blamed on those after it" {
   expect headings(findings).contains("SG30[20]")
 }
 
+test "a word that starts like UNA or UNB isn't taken for one" {
+  word = each("UNASSEMBLED", "UNBLEACHED")
+  input = valid.replace("?", "\\").replace("Keep dry", "GOODS '{word}")
+  expect validate(sample_table(), input).problems.map(each => each.message) == [
+    "the tag \"{word}\" isn't three capital letters or digits",
+    `UNT's count is "25", but the message has 26 segments`,
+  ]
+}
+
 test "several interchanges, with or without functional groups, can share a file" {
   group = "UNG+CUSDEC+A+B+270106:0900+G1+UN+D:96B'"
   grouped = valid.replace("UNH", "{group}UNH").replace("UNZ", "UNE+1+G1'UNZ")
