@@ -124,6 +124,20 @@ test "a wrong count or reference is one error, at its trailer" (seed: u64) {
   expect error_places(file, "") == ["f:1:{file[..at].sum(line => line.text.size) + 1}:"]
 }
 
+test "a stray word in a message is blamed only there and in the count" (seed: u64) {
+  var rng = random.new(seed)
+  var file = random_file(edit rng)
+  items = List.filled_by(file.size, at => at).filter(at => file[at].text.starts_with("CST"))
+  at = items[rng.below(items.size)]
+  (start, rest) = (
+    ["UNA", "UNB", "UNE", "UNG", "UNH", "UNS", "UNT", "UNZ", "CST"][rng.below(9)],
+    ["A", "LEACHED", "7", " MARIA"][rng.below(4)],
+  )
+  file.insert(at, Line { text: file[at].text.replace("CST", start + rest) })
+  trailer = at + (file[at..].find_where(line => line.is_trailer) else panic("a message has UNT"))
+  expect error_places(file, "\n") == ["f:{at + 1}:1:", "f:{trailer + 1}:1:"]
+}
+
 test "any shuffle of a file's lines gets a report, whose errors are in the file" (seed: u64) {
   var rng = random.new(seed)
   var file = random_file(edit rng)

@@ -39,12 +39,17 @@ pub spec fn past_blanks(input: [u8], from: Int) -> Int {
   if 0 <= from <= input.size { input.skip(from, blanks) } else { input.size }
 }
 
+// Whether this tag is next, and not just the start of a word such as UNBLEACHED.
+pub spec fn is_at_tag(rest: [u8], tag: [u8]) -> Bool {
+  rest.starts_with(tag) and rest.get(3) is not some('A'..='Z' | 'a'..='z' | '0'..='9' | ' ')
+}
+
 // Whether `next` is the very next segment. Only blanks and one UNA can be passed over. It has that
 // UNA's separators, or the standard's if it starts an interchange, or else those of the one before.
 pub spec fn comes_next(input: [u8], before: [Segment], next: Segment) -> Bool {
   at = resumes_at(input, before)
   rest = input[at..]
-  if rest.starts_with("UNA") {
+  if is_at_tag(rest, "UNA") {
     return rest.size >= 9
       and next.offset == past_blanks(input, at + 9)
       and next.separators == Separators {
@@ -55,7 +60,7 @@ pub spec fn comes_next(input: [u8], before: [Segment], next: Segment) -> Bool {
       }
   }
 
-  separators = if rest.starts_with("UNB") {
+  separators = if is_at_tag(rest, "UNB") {
     if rest.get(3) == 0x1d { level_b_separators } else { default_separators }
   } else if before.size > 0 {
     before[before.size - 1].separators
@@ -87,7 +92,7 @@ pub fn read_segments(input: [u8]) -> Contents {
   }
 
   claim resumes_at(input, result.segments) == input.size
-    or (input[resumes_at(input, result.segments)..].starts_with("UNA")
+    or (is_at_tag(input[resumes_at(input, result.segments)..], "UNA")
       and not result.problems.is_empty())
 
   // A segment that was cut short is an error.
