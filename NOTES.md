@@ -23,6 +23,7 @@ Syntax
 - A UNA applies only to the interchange that follows it. Without one, the separators are `:+?'`, or
   level B's control characters if IS3 follows UNB. A space in place of the release character means
   that there's none.
+- UNA or UNB followed by a letter, a digit or a space is only a word, and is reported as a bad tag.
 - Line breaks between segments are ignored. One inside a segment is an error, so a file that's
   wrapped at 80 columns fails. Other blanks between segments, and a byte order mark, are errors too.
 - Text has to be in the character set that UNB names, so UNOA allows no small letters. A released

@@ -117,7 +117,7 @@ pub fn read_segments(input: [u8]) -> Contents {
     invariant every i in 0..segments.size { comes_next(input, segments[..i], segments[i]) }
 
     var advice: Advice? = none
-    if input[at..].starts_with("UNA") {
+    if starts_with_tag(input[at..], "UNA") {
       given = read_advice(input, at) catch problem {
         problems.push(problem)
         break
@@ -126,13 +126,13 @@ pub fn read_segments(input: [u8]) -> Contents {
       advice = given
       separators = given.separators
       next = skip_gap(input, at + advice_size, edit problems)
-      if not input[next..].starts_with("UNB") {
+      if not starts_with_tag(input[next..], "UNB") {
         problems.push(Problem { offset: at, message: "UNA has to be followed by UNB" })
       }
 
       at = next
       if at == input.size { break }
-    } else if input[at..].starts_with("UNB") {
+    } else if starts_with_tag(input[at..], "UNB") {
       // A UNA only applies to its own interchange.
       is_level_b = input.get(at + 3) == level_b_separators.element
       separators = if is_level_b { level_b_separators } else { default_separators }
@@ -154,6 +154,14 @@ pub fn read_segments(input: [u8]) -> Contents {
   }
 
   Contents { segments, problems }
+}
+
+// The separators aren't known yet, but they can't be letters, digits or spaces.
+fn starts_with_tag(rest: [u8], tag: [u8]) -> Bool {
+  claim result == is_at_tag(rest, tag)
+
+  if rest.get(3) is some(next) and (is_alphanumeric(next) or next == ' ') { return false }
+  rest.starts_with(tag)
 }
 
 // Returns where the next segment starts. Blanks are reported, but skipped so as not to spoil its
