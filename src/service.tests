@@ -20,6 +20,10 @@ test "service segments with every value filled in are accepted" {
   expect errors(input).is_empty()
 }
 
+test "a UNB can give its syntax release" {
+  expect errors("UNB+UNOC:4:40101::01+A+B+20270106:0900+REF'").is_empty()
+}
+
 test errors {
   "UNB+UNOA:3+A++270106:0900+1'"      => ["UNB's recipient (element 3, component 1) is missing"]
   "UNB+UNOA:3+A+B+20270106:0900+1'"   => [`UNB's date (element 4, component 1) is "20270106", but its format is n6`]
