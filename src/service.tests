@@ -20,6 +20,53 @@ test "service segments with every value filled in are accepted" {
   expect errors(input).is_empty()
 }
 
+// Each service segment with all of its values, each given as its greatest length. Those after a #
+// are digits.
+const version_3_lengths: List<Text> = [
+  "UNB+UNOC:3+35:4:14+35:4:14+#6:#4+14+14:2+14+1+#1+35+#1",
+  "UNG+6+35:4+35:4+#6:#4+14+2+3:3:6+14",
+  "UNH+14+6:3:3:2:6+35+#2:1",
+  "UNS+1",
+  "UNT+#6+14",
+  "UNE+#6+14",
+  "UNZ+#6+14",
+]
+
+const version_4_lengths: List<Text> = [
+  "UNB+UNOC:4:6:3:2+35:4:35:35+35:4:35:35+#8:#4+14+14:2+14+1+#1+35+#1",
+  "UNG+6+35:4+35:4+#8:#4+14+3+3:3:6+14",
+  "UNH+14+6:3:3:3:6:6:6+35+#2:1+14:3:3:3+14:3:3:3+14:3:3:3",
+  "UNS+1",
+  "UNT+#10+14",
+  "UNE+#6+14",
+  "UNZ+#6+14",
+]
+
+// Returns the segment with each value at its greatest length, and then a version of it for each
+// value, in which that one is a character too long.
+fn filled_in(lengths: Str) -> (Text, List<Text>) {
+  start = if lengths.starts_with("UNB") { "UNB+UNOC:3".size } else { "UNH".size }
+  var full = copy lengths[..start], ends = List<Size>(), at = start
+  while at < lengths.size {
+    end = lengths.skip(at + 1, ascii_set("#0123456789"))
+    length = lengths[at + 1..end].trim_prefix("#").to_int() else panic("each value has a length")
+    full.add(lengths[at..=at] + (if lengths[at + 1] == '#' { "7" } else { "A" }).repeat(length))
+    ends.push(full.size)
+    at = end
+  }
+
+  ("{full}'", ends.map(end => "{full[..end]}{full[end - 1..]}'"))
+}
+
+test "each value that the standard gives a service segment is allowed, up to its length" {
+  (version, all_lengths) = each((3, version_3_lengths), (4, version_4_lengths))
+  for lengths in all_lengths {
+    (full, too_long) = filled_in(lengths)
+    expect errors("UNB+UNOC:{version}'{full}").is_empty()
+    for input in too_long { expect errors("UNB+UNOC:{version}'{input}").size == 1 }
+  }
+}
+
 test "a UNB can give its syntax release" {
   expect errors("UNB+UNOC:4:40101::01+A+B+20270106:0900+REF'").is_empty()
 }
