@@ -40,7 +40,11 @@ fn interchange_header(is_version_4: Bool) -> List<Element> {
   // The reader has already reported these two if they're missing.
   var syntax: List<Field> = [may("character set", "a4"), may("syntax version", "n1")]
   if is_version_4 {
-    syntax.extend([may("code list version", "an..6"), may("encoding", "an..3")])
+    syntax.extend([
+      may("code list version", "an..6"),
+      may("encoding", "an..3"),
+      may("syntax release", "an2"),
+    ])
   }
 
   [
