@@ -43,6 +43,12 @@ test "the faulty sample's errors are all found" {
     """
 }
 
+test "a file whose lines end with CR alone gets the same report" {
+  (table, input) = (sample_table(), with_errors.replace("\n", "\r"))
+  expect report.errors_and_verdict("f", validate(table, input))
+    == report.errors_and_verdict("f", validate(table, with_errors))
+}
+
 test "each kind of check can fail a file by itself" {
   (from, to) = each(
     ("? '\n", "?*'\n"),
