@@ -12,6 +12,9 @@ const charsets: List<Text> = [
   "UNOY",
 ]
 
+// CR CR LF comes of converting a file's line breaks twice.
+const line_breaks: List<Text> = ["\n", "\r\n", "\r", "\r\r\n"]
+
 data Line { text: Text, is_trailer: Bool = false }
 
 // `marks` are the component and element separators, the release character and the terminator.
@@ -109,7 +112,7 @@ fn error_places(file: [Line], line_break: Str) -> List<Text> {
 test "a file that keeps the rules has no errors" (seed: u64) {
   var rng = random.new(seed)
   file = random_file(edit rng)
-  for line_break in ["", "\n", "\r\n"] { expect error_places(file, line_break).is_empty() }
+  for line_break in line_breaks + [""] { expect error_places(file, line_break).is_empty() }
 }
 
 test "a wrong count or reference is one error, at its trailer" (seed: u64) {
@@ -120,7 +123,7 @@ test "a wrong count or reference is one error, at its trailer" (seed: u64) {
 
   // A digit goes before the count, or after the reference.
   file[at].text.insert(if rng.below(2) == 0 { 4 } else { file[at].text.size - 1 }, "1")
-  for line_break in ["\n", "\r\n"] { expect error_places(file, line_break) == ["f:{at + 1}:1:"] }
+  for line_break in line_breaks { expect error_places(file, line_break) == ["f:{at + 1}:1:"] }
   expect error_places(file, "") == ["f:1:{file[..at].sum(line => line.text.size) + 1}:"]
 }
 
