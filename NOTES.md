@@ -48,4 +48,5 @@ Errors
 - A group is never opened without its first segment. If that's lost, the others are out of place.
 - A run of repeats over the limit is one error, and so is a run of segments outside any message.
 - A message with no UNT isn't also blamed for the required entries after its last segment.
-- Columns count bytes, from 1. A byte that can't be shown safely is written as `\xNN`.
+- Lines end at LF, or at CR in a file that has no LF. Columns count bytes, from 1.
+- A byte that can't be shown safely is written as `\xNN`.

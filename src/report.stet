@@ -34,7 +34,7 @@ fn shown(each: Segment) -> Text {
 
 // Each error with its line and column, and then the verdict.
 pub fn errors_and_verdict(name: Str, findings: Findings) -> Text {
-  var text = "", position = Position {}, trail = Trail {}
+  var text = "", position = Position(findings.input), trail = Trail {}
   for problem in findings.problems {
     position.advance(findings.input, problem.offset)
     text.add("{name}:{position.line}:{position.column()}: error: {problem.message}\n")
@@ -61,11 +61,17 @@ fn segment_at(segments: [Segment], offset: Size) -> Size? {
 }
 
 // A place in the file, which only moves forward.
-type Position { offset: Size = 0, line: Int = 1, line_start: Size = 0 }
+type Position { line_end: u8, offset: Size = 0, line: Int = 1, line_start: Size = 0 }
+
+// CR only ends lines in a file that has no LF, so that a stray one doesn't shift the lines after
+// it.
+fn Position.new(input: [u8]) -> Position {
+  Position { line_end: if input.has('\n') { '\n' } else { '\r' } }
+}
 
 fn Position.advance(edit self, input: [u8], to: Size) {
   for at in @offset..to {
-    if input[at] == '\n' {
+    if input[at] == @line_end {
       @line += 1
       @line_start = at + 1
     }
