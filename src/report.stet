@@ -63,8 +63,7 @@ fn segment_at(segments: [Segment], offset: Size) -> Size? {
 // A place in the file, which only moves forward.
 type Position { line_end: u8, offset: Size = 0, line: Int = 1, line_start: Size = 0 }
 
-// CR only ends lines in a file that has no LF, so that a stray one doesn't shift the lines after
-// it.
+// CR only ends lines in a file that has no LF, so that a stray one doesn't shift later lines.
 fn Position.new(input: [u8]) -> Position {
   Position { line_end: if input.has('\n') { '\n' } else { '\r' } }
 }
