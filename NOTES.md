@@ -6,6 +6,10 @@
 - **What's "the right group" if the table allows two readings of a message?** Each segment, from
   first to last, takes the innermost and then the earliest place from which the rest of the message
   still fits. Such a table isn't refused.
+- **Should UNS's letter decide its place in the table?** It doesn't, since a table has only tags. If
+  the table makes a UNS conditional, a message passes with its goods items after a lone UNS+S, or
+  its totals after a lone UNS+D. The alternative is to tie D to the table's first UNS, and S to its
+  second.
 
 ## Rules that must always hold
 1. An escaped separator in my goods description never splits it, and never changes a count.

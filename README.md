@@ -43,7 +43,9 @@ The table starts with `UNH M 1` and ends with `UNT M 1`. Each group has a name o
 starts with a segment that's `M 1`. A tag may be in any number of places.
 
 ## What's proved
-Each of these is about a run that finishes, and about the table as the program has read it.
+Each of these is about a run that finishes, and about the table as the program has read it. The
+separators are those of components, elements and segments. The repetition separator of syntax
+version 4 is only tested.
 
 - **Escaped text is never split.** If a segment's values are written with their separators and
   release characters escaped, that segment ends at its own terminator, and exactly those values are
@@ -57,7 +59,8 @@ Each of these is about a run that finishes, and about the table as the program h
 - **A valid file's envelopes are properly nested.** None is empty, no segment is outside them, and no
   two messages or groups in the same one share a reference.
 - **A message that breaks the table's order, required entries or limits never passes.** Nor does one
-  that isn't CUSDEC:D:96B:UN, or whose UNS sections are out of order.
+  that isn't CUSDEC:D:96B:UN, that has UNS+D or UNS+S twice, or that has S before D. But a table
+  has only tags, so if it lets a message have just one UNS, that one may have either letter.
 - **In a valid file, each segment is in the right group.** Its depth and its heading, such as
   `SG30[2]`, are those of a reading that the table allows. If there are several, it's the one that
   NOTES.md prefers. Turning depths and headings into printed lines is only tested.
@@ -83,7 +86,8 @@ If one of these fails, the program crashes and doesn't give a verdict.
 - **The checks of syntax,** and the separators that apply without a UNA. Generated files with every
   envelope, character set and syntax version have to pass, and there are examples of each error.
 - **What's said about an invalid file:** which segments are blamed, their groups, and each error's
-  words, line and column. So is the choice between exit codes 1 and 2.
+  words, line and column. So is the choice between exit codes 1 and 2. Where no limit is reached,
+  a model that tries every reading checks that none blames fewer segments.
 - **That a damaged file gets a report,** and doesn't crash the program or make it run forever.
 - **Speed.** A message of 999,999 segments takes a few seconds and about 250 MB. Where a run of
   segments can be one repeat of a group or two, 40,000 of them take under a second.
