@@ -1,11 +1,6 @@
 # Notes
 
 ## Open questions about the spec
-- **Is CNT a "closing count"?** It's taken not to be. What a CNT totals depends on a code list, and
-  code lists are left out, so only the counts in UNT, UNE and UNZ are compared with the contents.
-- **What's "the right group" if the table allows two readings of a message?** Each segment, from
-  first to last, takes the innermost and then the earliest place from which the rest of the message
-  still fits. Such a table isn't refused.
 - **Should UNS's letter decide its place in the table?** It doesn't, since a table has only tags. If
   the table makes a UNS conditional, a message passes with its goods items after a lone UNS+S, or
   its totals after a lone UNS+D. The alternative is to tie D to the table's first UNS, and S to its
@@ -23,7 +18,9 @@
 ## Other rules
 Syntax
 - Syntax versions 1 to 4 are read. In version 4 the repetition separator has to be released, since no
-  element in D.96B repeats. Before version 4, UNA's fifth character has to be a space.
+  element in D.96B repeats. A space for it in UNA means that there's none. Before version 4, UNA's
+  fifth character has to be a space.
+- A version 4 UNB may give its syntax release, as in `UNOC:4:::01`.
 - A UNA applies only to the interchange that follows it. Without one, the separators are `:+?'`, or
   level B's control characters if IS3 follows UNB. A space in place of the release character means
   that there's none.
@@ -39,10 +36,16 @@ Syntax
 Envelopes
 - A file has one interchange or more, and every message has to be in one. No envelope may be empty.
 - An interchange has either functional groups or ungrouped messages, and UNZ counts whichever it has.
+- Only UNT, UNE and UNZ have closing counts. CNT isn't one, and isn't compared with the contents.
 - A count may have leading zeros. References are compared exactly, once their escapes are undone.
 - Two messages or groups that are directly in the same envelope can't have the same reference.
 - Every message has to be CUSDEC:D:96B:UN, and a UNG mustn't name another type, version or release.
 - A message has at most one UNS+D and one UNS+S, in that order, and no other UNS.
+
+Groups
+- If the table allows two readings of a message, each segment, from first to last, takes the
+  innermost and then the earliest place from which the rest of the message still fits.
+- Such an ambiguous table is allowed, even the slow kind that README.md describes.
 
 Errors
 - Checking goes on after every error, except a UNA that can't be used.

@@ -12,6 +12,9 @@ Name any number of files, or `-` for standard input. `--quiet` leaves out the st
 code is 0 if every file is valid, 1 if any has an error, and 2 if a file or the table couldn't be
 used, or the report couldn't be written. Everything in samples/ is made up, **including the table**.
 
+**CNT's totals aren't compared with the contents,** so a wrong one passes. Only the counts in UNT,
+UNE and UNZ are checked.
+
 ## The report
 Each segment is under its groups, with its number in the message and a `!` if it has an error.
 `SG30[2]` is the second SG30. Values are in quotes, with their escapes undone. Spaces divide

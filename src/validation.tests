@@ -60,6 +60,16 @@ test "each kind of check can fail a file by itself" {
   expect validate(sample_table(), valid.replace(from, to)).problems.size == 1
 }
 
+test "CNT isn't compared with the contents" {
+  input = valid.replace("UNS+S'", "UNS+S'CNT+5:99'").replace("UNT+25", "UNT+26")
+  expect is_accepted(sample_table(), input)
+}
+
+test "a space in a version 4 UNA means that there's no repetition separator" {
+  input = valid.replace("UNOC:3", "UNOC:4").replace("+270106", "+20270106").replace("dry", "2*3")
+  expect is_accepted(sample_table(), input)
+}
+
 test "a group isn't opened without its first segment" {
   expect validate(sample_table(), valid.replace("PCI", "PCX")).problems.map(each => each.message)
     == ["PCX isn't in the table", "FTX is out of place after PAC"]
