@@ -122,3 +122,74 @@ test "a report that can't be written isn't a pass" with scenarios {
     expect process.wait_for_exit(1m) == 2
   })
 }
+
+// Both sections are conditional, and each has a place for TAX.
+const section_table: Str = """
+  UNH M 1
+  BGM M 1
+  UNS C 1
+  group ITEM C 99
+    CST M 1
+    FTX M 1
+    MEA C 5
+    group PACK C 9
+      PAC M 1
+      PCI C 5
+  group DUTY C 9
+    TAX M 1
+    MOA C 1
+  UNS C 1
+  group TOTAL C 9
+    TAX M 1
+    MOA C 1
+  UNT M 1
+  """
+
+// An interchange with one message, and a line for each segment. Spaces divide those in `body`.
+fn interchange(body: Str) -> Text {
+  segments = "UNB+UNOC:3+A+B+270106:0900+I UNH+1+CUSDEC:D:96B:UN {body} "
+    + "UNT+{body.words().count() + 2}+1 UNZ+1+I "
+  segments.replace(" ", "'\n")
+}
+
+// Checks the files f and g against that table.
+fn expect_report(arguments: Str, f: Str, g: Str = "", exit_code: u8 = 1, stdout: Str = "") {
+  scenarios.run(main, autostart: false, files: [("t", section_table), ("f", f), ("g", g)], () => {
+    expect run_command("--table t {arguments}") == CommandResult { exit_code, stdout }
+  })
+}
+
+test "goods items can't be in the summary, or before the details" with scenarios {
+  stdout = """
+    f:4:1: error: UNS+S is out of place after BGM
+      in interchange "I" > message "1", segment 3
+    f: invalid, 1 error
+    g:6:1: error: UNS+D is out of place after FTX
+      in interchange "I" > message "1" > ITEM[1], segment 5
+    g: invalid, 1 error
+
+    """
+  f = interchange("BGM+929 UNS+S CST+1 FTX+AAA")
+  g = interchange("BGM+929 CST+1 FTX+AAA UNS+D")
+  expect_report("--quiet f g", f, g, stdout: stdout)
+}
+
+test "a TAX after a lone UNS+S is in the summary" with scenarios {
+  stdout = """
+    f
+             interchange "I"
+               UNB "UNOC":"3" "A" "B" "270106":"0900" "I"
+               message "1"
+          1      UNH "1" "CUSDEC":"D":"96B":"UN"
+          2      BGM "929"
+          3      UNS "S"
+                 TOTAL[1]
+          4        TAX "3"
+          5        MOA "161":"44"
+          6      UNT "6" "1"
+               UNZ "1" "I"
+    f: valid, 1 declaration
+
+    """
+  expect_report("f", interchange("BGM+929 UNS+S TAX+3 MOA+161:44"), exit_code: 0, stdout: stdout)
+}
