@@ -3,28 +3,30 @@
 // for each count of repeats. This tells early which of them will run into the group's limit.
 part proofs/ceilings
 
-import ./grammar { Grammar }
+import ./grammar { Grammar, Token }
 import ./readings { fits, frames_after, is_within, legal }
 import ./walk { Cursor, Frame, Move }
 
-// For each tag, and for the end, some cursors. A reading that's within none of them can't be
+// For each token, and for the end, some cursors. A reading that's within none of them can't be
 // finished.
 pub type Ceilings { before: List<List<Cursor>>, entries: ProofOnly<List<List<Cursor>>> }
 
 // Any more at one entry are merged, which only lets some hopeless readings go on for longer.
 const max_per_entry = 8
 
-pub spec fn Ceilings.are_for(self, table: Grammar, tags: [[u8]]) -> Bool {
-  @entries.size == tags.size + 1
-    and @before.size == tags.size + 1
-    and every at in 0..tags.size { lists_next(table, @entries[at], tags[at], @entries[at + 1]) }
-    and every at in 0..tags.size {
-      covers_entries(table, @entries[at], tags[at], @before[at + 1], @before[at])
+pub spec fn Ceilings.are_for(self, table: Grammar, tokens: [Token]) -> Bool {
+  @entries.size == tokens.size + 1
+    and @before.size == tokens.size + 1
+    and every at in 0..tokens.size {
+      lists_next(table, @entries[at], tokens[at], @entries[at + 1])
     }
-    and is_unlimited(@entries[tags.size], @before[tags.size])
+    and every at in 0..tokens.size {
+      covers_entries(table, @entries[at], tokens[at], @before[at + 1], @before[at])
+    }
+    and is_unlimited(@entries[tokens.size], @before[tokens.size])
 }
 
-// Whether the frames are at an entry that can be reached before this tag.
+// Whether the frames are at an entry that can be reached before this token.
 pub spec fn Ceilings.know(self, at: Int, frames: [Frame]) -> Bool {
   0 <= at < @entries.size and is_listed(@entries[at], frames)
 }
@@ -36,40 +38,40 @@ pub spec fn Ceilings.cover(self, at: Int, frames: [Frame]) -> Bool {
 pub proof fn know_the_next(
   limits: Ceilings,
   table: Grammar,
-  tags: [[u8]],
+  tokens: [Token],
   at: Int,
   frames: [Frame],
   move: Move,
 ) {
-  require limits.are_for(table, tags), 0 <= at < tags.size, limits.know(at, frames)
-  require legal(table, frames, tags[at]).has(move)
+  require limits.are_for(table, tokens), 0 <= at < tokens.size, limits.know(at, frames)
+  require legal(table, frames, tokens[at]).has(move)
 
   claim limits.know(at + 1, frames_after(table, frames, move))
 
-  stays_listed(table, limits.entries[at], tags[at], limits.entries[at + 1], frames, move)
+  stays_listed(table, limits.entries[at], tokens[at], limits.entries[at + 1], frames, move)
 }
 
 // The ceilings never rule out a reading that can be finished.
 pub proof fn cover_what_fits(
   limits: Ceilings,
   table: Grammar,
-  tags: [[u8]],
+  tokens: [Token],
   at: Int,
   frames: [Frame],
 ) {
-  require limits.are_for(table, tags), 0 <= at <= tags.size, limits.know(at, frames)
-  require fits(table, frames, tags[at..])
-  decreases tags.size - at
+  require limits.are_for(table, tokens), 0 <= at <= tokens.size, limits.know(at, frames)
+  require fits(table, frames, tokens[at..])
+  decreases tokens.size - at
 
   claim limits.cover(at, frames)
 
-  if at < tags.size and readings.first_reading(table, frames, tags[at..]) is some(moves) {
-    know_the_next(limits, table, tags, at, frames, moves[0])
-    cover_what_fits(limits, table, tags, at + 1, frames_after(table, frames, moves[0]))
+  if at < tokens.size and readings.first_reading(table, frames, tokens[at..]) is some(moves) {
+    know_the_next(limits, table, tokens, at, frames, moves[0])
+    cover_what_fits(limits, table, tokens, at + 1, frames_after(table, frames, moves[0]))
     stays_covered(
       table,
       limits.entries[at],
-      tags[at],
+      tokens[at],
       limits.before[at + 1],
       limits.before[at],
       frames,
@@ -84,42 +86,42 @@ pub fn Ceilings.allow(self, at: Size, cursor: Cursor) -> Bool {
   @before[at].any(ceiling => cursor.is_within(ceiling))
 }
 
-pub fn find(table: Grammar, tags: [[u8]]) -> Ceilings {
-  claim result.are_for(table, tags) and result.know(0, readings.start())
+pub fn find(table: Grammar, tokens: [Token]) -> Ceilings {
+  claim result.are_for(table, tokens) and result.know(0, readings.start())
 
   // Each list starts as the entries that can be reached there, and is then replaced.
   var before: List<List<Cursor>> = [[Cursor()]]
-  for at, tag in tags {
+  for at, token in tokens {
     invariant before.size == at + 1 and is_listed(before[0], readings.start())
 
-    before.push(entries_after(table, before[at], tag))
+    before.push(entries_after(table, before[at], token))
   }
 
   spec entries = before
-  before[tags.size] = before[tags.size].map(cursor => cursor.with_counts(Int.max_value()))
-  for at in reverse 0..tags.size {
+  before[tokens.size] = before[tokens.size].map(cursor => cursor.with_counts(Int.max_value()))
+  for at in reverse 0..tokens.size {
     invariant every i in 0..at { before[i] == entries[i] }
-    invariant every i in at..tags.size {
-      covers_entries(table, entries[i], tags[i], before[i + 1], before[i])
+    invariant every i in at..tokens.size {
+      covers_entries(table, entries[i], tokens[i], before[i + 1], before[i])
     }
 
-    before[at] = ceilings_before(table, before[at], tags[at], before[at + 1])
+    before[at] = ceilings_before(table, before[at], tokens[at], before[at + 1])
   }
 
   Ceilings { before, entries: proof_only(entries) }
 }
 
 // An entry is given as the emptiest cursor that's at it.
-fn entries_after(table: Grammar, entries: [Cursor], tag: [u8]) -> List<Cursor> {
-  claim lists_next(table, entries, tag, result)
+fn entries_after(table: Grammar, entries: [Cursor], token: Token) -> List<Cursor> {
+  claim lists_next(table, entries, token, result)
 
   var found = List<Cursor>()
   for at, from in entries {
-    invariant lists_next(table, entries[..at], tag, found)
+    invariant lists_next(table, entries[..at], token, found)
 
-    moves = from.legal_moves(table, tag)
+    moves = from.legal_moves(table, token)
     for index, move in moves {
-      invariant lists_next(table, entries[..at], tag, found)
+      invariant lists_next(table, entries[..at], token, found)
       invariant lists_moves(table, from, moves[..index], found)
 
       found.push_unique(from.after(table, move).with_counts(1))
@@ -129,18 +131,23 @@ fn entries_after(table: Grammar, entries: [Cursor], tag: [u8]) -> List<Cursor> {
   found
 }
 
-fn ceilings_before(table: Grammar, entries: [Cursor], tag: [u8], goals: [Cursor]) -> List<Cursor> {
-  claim covers_entries(table, entries, tag, goals, result)
+fn ceilings_before(
+  table: Grammar,
+  entries: [Cursor],
+  token: Token,
+  goals: [Cursor],
+) -> List<Cursor> {
+  claim covers_entries(table, entries, token, goals, result)
 
   var found = List<Cursor>()
   for at, from in entries {
-    moves = from.legal_moves(table, tag)
+    moves = from.legal_moves(table, token)
     for index, move in moves {
-      invariant covers_entries(table, entries[..at], tag, goals, found)
+      invariant covers_entries(table, entries[..at], token, goals, found)
 
       spec earlier = found
       add_for_move(edit found, table, from, move, goals)
-      proof still_covers_entries(table, entries[..at], tag, goals, earlier, found)
+      proof still_covers_entries(table, entries[..at], token, goals, earlier, found)
       proof still_covers_moves(table, from, moves[..index], goals, earlier, found)
     }
   }

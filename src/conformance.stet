@@ -2,25 +2,26 @@
 // group by group, and knows nothing of cursors or of the search. Only proofs use it.
 part proofs/conformance
 
-import ./grammar { Entry, Grammar }
+import ./grammar { Entry, Grammar, Token }
 import ./outline { Row }
 import ./readings {
-  entries_of, first_reading, frames_after, legal, legal_from, next_index, start, times_used,
+  can_take, entries_of, first_reading, frames_after, legal, legal_from, next_index, start,
+  times_used,
 }
 import ./segment { Segment }
 import ./walk { Frame, Move }
 
 // The segments after UNH, with the rows that put them in groups. `depth` is the message's.
-pub spec data Body { table: Grammar, tags: [[u8]], rows: [Row], depth: Int }
+pub spec data Body { table: Grammar, tokens: [Token], rows: [Row], depth: Int }
 
-pub spec fn tags_after_unh(message: [Segment]) -> [[u8]] {
-  if message.size == 0 { [] } else { message[1..].map(each => each.tag) }
+pub spec fn tokens_after_unh(message: [Segment]) -> [Token] {
+  if message.size == 0 { [] } else { message[1..].map(each => Token { tag: each.tag }) }
 }
 
 pub spec fn body_of(table: Grammar, message: [Segment], rows: [Row]) -> Body {
   require rows.size > 0
 
-  Body { table, tags: tags_after_unh(message), rows: rows[1..], depth: rows[0].depth }
+  Body { table, tokens: tokens_after_unh(message), rows: rows[1..], depth: rows[0].depth }
 }
 
 // There's some way to put the message's segments in groups that the table allows.
@@ -63,10 +64,11 @@ pub spec fn fills(
   }
 }
 
-// The segment `at` has the entry's tag. If the entry is a group, it's that group's first segment,
+// The segment `at` can take the entry. If the entry is a group, it's that group's first segment,
 // and is one level further in, under the group's name and number.
 pub spec fn starts_entry(body: Body, entry: Entry, number: Int, depth: Int, at: Int) -> Bool {
-  body.tags.get(at) == entry.tag.bytes
+  body.tokens.get(at) is some(token)
+    and can_take(token, entry)
     and body.rows.get(at) is some(row)
     and is_row(body.table, entry, number, depth, row)
 }
@@ -97,7 +99,7 @@ pub spec fn frames_at(table: Grammar, moves: [Move], count: Int) -> [Frame] {
 
 // Of all the structures that a message may have, the rows are the one that readings.stet prefers.
 pub spec fn is_first_structure(table: Grammar, message: [Segment], rows: [Row]) -> Bool {
-  first_reading(table, start(), tags_after_unh(message)) is some(moves)
+  first_reading(table, start(), tokens_after_unh(message)) is some(moves)
     and rows.size == message.size == moves.size + 1
     and every at, move in moves {
       shows_move(table, frames_at(table, moves, at), move, rows[0].depth, rows[at + 1])
@@ -113,33 +115,35 @@ pub proof fn first_is_structure(table: Grammar, message: [Segment], rows: [Row])
   claim is_structure(table, message, rows)
 
   spec body = body_of(table, message, rows)
-  if first_reading(table, start(), body.tags) is some(moves) { reading_finishes(body, moves, 0) }
+  if first_reading(table, start(), body.tokens) is some(moves) { reading_finishes(body, moves, 0) }
   prove goes_on(body, start(), 0, 1, 0)
 }
 
 pub proof fn what_keeps_it_fits(table: Grammar, message: [Segment]) {
   require message.size <= 1 << 48
 
-  claim if keeps_table(table, message) { readings.fits(table, start(), tags_after_unh(message)) }
+  claim if keeps_table(table, message) { readings.fits(table, start(), tokens_after_unh(message)) }
 
   prove every rows: List<Row> {
-    if is_structure(table, message, rows) { readings.fits(table, start(), tags_after_unh(message)) }
+    if is_structure(table, message, rows) {
+      readings.fits(table, start(), tokens_after_unh(message))
+    }
   } by {
     finishing_fits(body_of(table, message, rows), start(), 0)
   }
 }
 
 // Each move of the first reading is legal, and is followed by the first reading of the rest.
-pub proof fn reading_at(table: Grammar, tags: [[u8]], moves: [Move], at: Int) {
-  require first_reading(table, start(), tags) == moves, 0 <= at <= tags.size
+pub proof fn reading_at(table: Grammar, tokens: [Token], moves: [Move], at: Int) {
+  require first_reading(table, start(), tokens) == moves, 0 <= at <= tokens.size
 
   claim at <= moves.size
-    and first_reading(table, frames_at(table, moves, at), tags[at..]) == moves[at..]
-  claim if at < tags.size {
-    at < moves.size and legal(table, frames_at(table, moves, at), tags[at]).has(moves[at])
+    and first_reading(table, frames_at(table, moves, at), tokens[at..]) == moves[at..]
+  claim if at < tokens.size {
+    at < moves.size and legal(table, frames_at(table, moves, at), tokens[at]).has(moves[at])
   } else {
     at == moves.size
   }
 
-  if at > 0 { reading_at(table, tags, moves, at - 1) }
+  if at > 0 { reading_at(table, tokens, moves, at - 1) }
 }

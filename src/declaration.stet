@@ -1,8 +1,8 @@
 // Checks one message against the broker's table, and puts its segments in their groups.
 import ./conformance {
-  frames_at, is_first_structure, is_structure, keeps_table, shows_move, tags_after_unh,
+  frames_at, is_first_structure, is_structure, keeps_table, shows_move, tokens_after_unh,
 }
-import ./grammar { Grammar }
+import ./grammar { Grammar, Token }
 import ./outline { Row }
 import ./problem { Problem }
 import ./readings { first_reading, fits, start }
@@ -75,18 +75,20 @@ pub fn check_declaration(table: Grammar, message: [Segment], edit rows: [Row]) -
 
 fn place_segments(table: Grammar, message: [Segment], edit rows: [Row]) -> List<Problem> {
   require 0 < message.size == rows.size
-  claim if fits(table, start(), tags_after_unh(message)) {
+  claim if fits(table, start(), tokens_after_unh(message)) {
     result.is_empty() and is_first_structure(table, message, rows)
   }
 
-  claim if is_whole(message) and result.is_empty() { fits(table, start(), tags_after_unh(message)) }
+  claim if is_whole(message) and result.is_empty() {
+    fits(table, start(), tokens_after_unh(message))
+  }
 
   message_depth = rows[0].depth
-  tags = message[1..].map(each => each.tag)
-  chosen = search.best_moves(table, tags)
+  tokens = message[1..].map(each => Token { tag: each.tag })
+  chosen = search.best_moves(table, tokens)
   var cursor = Cursor(), problems = List<Problem>()
-  for index in 0..tags.size {
-    invariant if first_reading(table, start(), tags) is some(moves) {
+  for index in 0..tokens.size {
+    invariant if first_reading(table, start(), tokens) is some(moves) {
       problems.is_empty()
         and cursor.frames == frames_at(table, moves, index)
         and index <= moves.size
@@ -97,20 +99,21 @@ fn place_segments(table: Grammar, message: [Segment], edit rows: [Row]) -> List<
 
     invariant if is_whole(message)
         and problems.is_empty()
-        and fits(table, cursor.frames, tags[index..]) {
-      fits(table, start(), tags)
+        and fits(table, cursor.frames, tokens[index..]) {
+      fits(table, start(), tokens)
     }
 
     invariant if problems.is_empty() { readings.keeps_limits(table, cursor.frames) }
 
-    proof if first_reading(table, start(), tags) is some(moves) {
-      conformance.reading_at(table, tags, moves, index)
+    proof if first_reading(table, start(), tokens) is some(moves) {
+      conformance.reading_at(table, tokens, moves, index)
     }
 
     each = message[index + 1]
     edit row = rows[index + 1]
     if chosen[index] is some(move) {
-      problems.append(place(table, edit cursor, each, move, message_depth, edit row))
+      mistakes = place(table, edit cursor, tokens[index], move, message_depth, edit row)
+      problems.append(mistakes.map(mistake => each.problem_at(0, mistake)))
     } else {
       row.depth = message_depth + cursor.frames.size - 1
       if segment.is_tag(each.tag) {  // A malformed tag has already been reported.
@@ -119,33 +122,33 @@ fn place_segments(table: Grammar, message: [Segment], edit rows: [Row]) -> List<
     }
   }
 
-  proof if first_reading(table, start(), tags) is some(moves) {
-    conformance.reading_at(table, tags, moves, tags.size)
+  proof if first_reading(table, start(), tokens) is some(moves) {
+    conformance.reading_at(table, tokens, moves, tokens.size)
   }
 
   problems
 }
 
+// Returns what's wrong with making the move.
 fn place(
   table: Grammar,
   edit cursor: Cursor,
-  each: Segment,
+  token: Token,
   move: Move,
   message_depth: Size,
   edit row: Row,
-) -> List<Problem> {
+) -> List<Text> {
   // Nothing is proved of the search for what to blame, so its moves are checked.
-  require cursor.offers(table, each.tag, move)
+  require cursor.offers(table, token, move)
   claim cursor.frames == readings.frames_after(table, old cursor.frames, move)
   claim shows_move(table, old cursor.frames, move, message_depth, row)
   claim if readings.keeps_limits(table, old cursor.frames) {
-    result.is_empty() == readings.legal(table, old cursor.frames, each.tag).has(move)
+    result.is_empty() == readings.legal(table, old cursor.frames, token).has(move)
       and if result.is_empty() { readings.keeps_limits(table, cursor.frames) }
   }
 
-  proof readings.when_legal(table, cursor.frames, each.tag, move)
-  problems =
-    cursor.faults(table, move).map(fault => each.problem_at(0, describe(fault, table, cursor)))
+  proof readings.when_legal(table, cursor.frames, token, move)
+  mistakes = cursor.faults(table, move).map(fault => describe(fault, table, cursor))
   cursor.apply(table, move)
   row.depth = message_depth + cursor.frames.size - 1
   row.heading = if cursor.frames.size > move.depth + 1 {
@@ -154,7 +157,7 @@ fn place(
     none
   }
 
-  problems
+  mistakes
 }
 
 fn describe(fault: Fault, table: Grammar, cursor: Cursor) -> Text {

@@ -6,7 +6,7 @@
 part proofs/fit
 
 import ./ceilings { Ceilings }
-import ./grammar { Grammar }
+import ./grammar { Grammar, Token }
 import ./history { History }
 import ./readings { first_reading, fits, start }
 import ./walk { Cursor, Frame, Move }
@@ -19,18 +19,18 @@ type Outcome = found(List<Move>) | does_not_fit | undecided
 // This is enough for most messages. It only affects the speed.
 const first_width = 8
 
-// `tags` are those after UNH. Each takes the innermost and then the earliest place from which the
+// `tokens` are those after UNH. Each takes the innermost and then the earliest place from which the
 // rest still fit. If `width` readings aren't enough, it finds the ceilings, and only then widens.
-pub fn first_fit(table: Grammar, tags: [[u8]], take width: Size = first_width) -> List<Move>? {
-  claim result == first_reading(table, start(), tags)
+pub fn first_fit(table: Grammar, tokens: [Token], take width: Size = first_width) -> List<Move>? {
+  claim result == first_reading(table, start(), tokens)
 
   var limits: Ceilings? = none
   loop {
-    match take follow(table, tags, width, limits) {
+    match take follow(table, tokens, width, limits) {
       :found(moves) => return moves
       :does_not_fit => return none
       :undecided => if limits is none {
-        limits = ceilings.find(table, tags)
+        limits = ceilings.find(table, tokens)
       } else {
         width = 2 * width + 1
       }
@@ -40,20 +40,20 @@ pub fn first_fit(table: Grammar, tags: [[u8]], take width: Size = first_width) -
 
 // Follows at most `width` readings at a time. Those that it drops are less preferred than all that
 // it keeps, so a reading that reaches the end is still the first.
-fn follow(table: Grammar, tags: [[u8]], width: Size, limits: Ceilings?) -> Outcome {
-  proved require suit(limits, table, tags)
-  claim if result is :found(moves) { first_reading(table, start(), tags) == moves }
-  claim if result is :does_not_fit { not fits(table, start(), tags) }
+fn follow(table: Grammar, tokens: [Token], width: Size, limits: Ceilings?) -> Outcome {
+  proved require suit(limits, table, tokens)
+  claim if result is :found(moves) { first_reading(table, start(), tokens) == moves }
+  claim if result is :does_not_fit { not fits(table, start(), tokens) }
 
   var kept: List<Reading> = [Reading { cursor: Cursor(), history: History() }], has_dropped = false
-  for at in 0..tags.size {
-    invariant first_finished(table, kept, tags[at..]) == first_reading(table, start(), tags)
-      or (has_dropped and first_finished(table, kept, tags[at..]) is none)
+  for at in 0..tokens.size {
+    invariant first_finished(table, kept, tokens[at..]) == first_reading(table, start(), tokens)
+      or (has_dropped and first_finished(table, kept, tokens[at..]) is none)
 
-    kept = advance(table, kept, tags, at, limits)
+    kept = advance(table, kept, tokens, at, limits)
     if kept.size > width {
       // If any that's kept fits, the first of them is still the answer.
-      proof later_ones_can_go(table, kept, width, tags[at + 1..])
+      proof later_ones_can_go(table, kept, width, tokens[at + 1..])
       kept.truncate(width)
       has_dropped = true
     }
@@ -63,7 +63,7 @@ fn follow(table: Grammar, tags: [[u8]], width: Size, limits: Ceilings?) -> Outco
     }
   }
 
-  proof later_ones_can_go(table, kept, 1, tags[tags.size..])
+  proof later_ones_can_go(table, kept, 1, tokens[tokens.size..])
   :found(kept[0].history.list())
 }
 
@@ -71,27 +71,28 @@ fn follow(table: Grammar, tags: [[u8]], width: Size, limits: Ceilings?) -> Outco
 fn advance(
   table: Grammar,
   before: [Reading],
-  tags: [[u8]],
+  tokens: [Token],
   at: Size,
   limits: Ceilings?,
 ) -> List<Reading> {
-  require at < tags.size
-  proved require suit(limits, table, tags) and are_known(limits, at, before)
-  claim first_finished(table, result, tags[at + 1..]) == first_finished(table, before, tags[at..])
+  require at < tokens.size
+  proved require suit(limits, table, tokens) and are_known(limits, at, before)
+  claim first_finished(table, result, tokens[at + 1..])
+    == first_finished(table, before, tokens[at..])
   claim are_known(limits, at + 1, result)
 
   var kept = List<Reading>()
   for done, from in before {
     invariant are_known(limits, at + 1, kept)
-    invariant first_finished(table, kept, tags[at + 1..])
-      == first_finished(table, before[..done], tags[at..])
+    invariant first_finished(table, kept, tokens[at + 1..])
+      == first_finished(table, before[..done], tokens[at..])
 
-    moves = from.cursor.legal_moves(table, tags[at])
+    moves = from.cursor.legal_moves(table, tokens[at])
     for tried, move in moves {
-      invariant first_finished(table, kept, tags[at + 1..])
-        == first_so_far(table, before[..done], tags[at..], from, moves[..tried])
+      invariant first_finished(table, kept, tokens[at + 1..])
+        == first_so_far(table, before[..done], tokens[at..], from, moves[..tried])
 
-      proof why_dropped(table, tags, at, limits, kept, from.cursor.frames, move)
+      proof why_dropped(table, tokens, at, limits, kept, from.cursor.frames, move)
       cursor = from.cursor.after(table, move)
       if limits is some(known) and not known.allow(at + 1, cursor) { continue }
       if kept.any(earlier => earlier.cursor.is_within(cursor)) { continue }

@@ -13,9 +13,9 @@ test "the width doesn't change the answer" (seed: u64) {
   words.truncate(300)
   for _ in 0..3 {
     all_words = words + ["UNT"]
-    tags = all_words.map(word => word.bytes)
-    expected = first_fit(table, tags, 100_000)
-    for width in [0, 1] { expect first_fit(table, tags, width) == expected }
+    tokens = all_words.map(word => Token { tag: word })
+    expected = first_fit(table, tokens, 100_000)
+    for width in [0, 1] { expect first_fit(table, tokens, width) == expected }
     words.insert(rng.below(words.size + 1), model_tags[rng.below(3)])
   }
 }

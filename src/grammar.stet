@@ -5,8 +5,13 @@ import ./segment
 
 pub type Limit = Int where it >= 1
 
+// All that the table sees of a segment.
+pub data Token { tag: [u8] }
+
 // A segment, or a group of them. A group's `tag` is that of its first segment, which opens it.
 pub data Entry { name: Text, tag: Text, is_required: Bool, limit: Limit, group: Size? = none }
+
+pub fn Entry.accepts(self, token: Token) -> Bool { @tag.bytes == token.tag }
 
 pub fn Entry.title(self) -> Text {
   if @group is none { "segment {@tag}" } else { "group {@name} ({@tag})" }

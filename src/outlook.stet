@@ -1,7 +1,7 @@
 // Works back from the end of a message that doesn't fit, to find how many of its remaining segments
 // a reading will have to blame. Faults so far are a poor guide to that: a reading that has jumped
 // to the summary may have none, and have no place for any of the goods items that follow.
-import ./grammar { Grammar }
+import ./grammar { Grammar, Token }
 import ./walk { Cursor, Move }
 
 // An entry of the table, and a cursor that has just used it.
@@ -19,30 +19,30 @@ pub type Outlook {
   later: List<Size> = [],
 }
 
-// The outlook before the first of these tags.
-pub fn Outlook.new(table: Grammar, tags: [[u8]]) -> Outlook {
+// The outlook before the first of these tokens.
+pub fn Outlook.new(table: Grammar, tokens: [Token]) -> Outlook {
   var outlook = Outlook {
     places: places_in(table),
-    remaining: tags.size,
+    remaining: tokens.size,
     unblamed: table.groups.map(group => List.filled(group.entries.size, Size(0))),
   }
 
-  for tag in reverse tags { outlook.step_back(table, tag) }
+  for token in reverse tokens { outlook.step_back(table, token) }
   outlook
 }
 
-fn Outlook.step_back(edit self, table: Grammar, tag: [u8]) {
-  places = @places.get(tag) else return
+fn Outlook.step_back(edit self, table: Grammar, token: Token) {
+  places = @places.get(token.tag) else return
   counts = places.map(place => 1 + @most_unblamed(table, place.cursor))
   for at, place in places {
     @later.push(replace(edit @unblamed[place.group][place.index], counts[at]))
   }
 }
 
-// Moves past the next segment, which has this tag.
-pub fn Outlook.pass(edit self, tag: [u8]) {
+// Moves past the next segment, which has this token.
+pub fn Outlook.pass(edit self, token: Token) {
   @remaining -= 1
-  places = @places.get(tag) else return
+  places = @places.get(token.tag) else return
   for place in reverse places {
     @unblamed[place.group][place.index] = @later.pop() else panic("each step back is undone once")
   }

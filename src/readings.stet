@@ -1,5 +1,5 @@
 // The table's rules, one segment at a time. Only proofs use this.
-import ./grammar { Entry, Grammar }
+import ./grammar { Entry, Grammar, Token }
 import ./walk { Frame, Move }
 
 pub spec fn entries_of(table: Grammar, group: Int) -> [Entry] {
@@ -16,16 +16,18 @@ pub spec fn times_used(frame: Frame, index: Int) -> Int {
 // A group's first segment doesn't repeat, since that opens the group again.
 pub spec fn next_index(frame: Frame) -> Size { max(frame.index, 1) }
 
-// The moves that a tag can make without breaking a rule, innermost and then earliest first.
-pub spec fn legal(table: Grammar, frames: [Frame], tag: [u8]) -> [Move] {
+pub spec fn can_take(token: Token, entry: Entry) -> Bool { token.tag == entry.tag.bytes }
+
+// The moves that a token can make without breaking a rule, innermost and then earliest first.
+pub spec fn legal(table: Grammar, frames: [Frame], token: Token) -> [Move] {
   depth = Size.of(frames.size - 1) else return []
-  legal_from(table, frames, tag, depth, next_index(frames[depth]))
+  legal_from(table, frames, token, depth, next_index(frames[depth]))
 }
 
 pub spec fn legal_from(
   table: Grammar,
   frames: [Frame],
-  tag: [u8],
+  token: Token,
   depth: Size,
   index: Size,
 ) -> [Move] {
@@ -34,15 +36,15 @@ pub spec fn legal_from(
 
   entry = entries_of(table, frames[depth].group).get(index) else {
     if depth == 0 { return [] }
-    return legal_from(table, frames, tag, depth - 1, next_index(frames[depth - 1]))
+    return legal_from(table, frames, token, depth - 1, next_index(frames[depth - 1]))
   }
 
   used = times_used(frames[depth], index)
-  here = if entry.tag.bytes == tag and used < entry.limit { [Move { depth, index }] } else { [] }
+  here = if can_take(token, entry) and used < entry.limit { [Move { depth, index }] } else { [] }
   if entry.is_required and used == 0 {
     here
   } else {
-    here + legal_from(table, frames, tag, depth, index + 1)
+    here + legal_from(table, frames, token, depth, index + 1)
   }
 }
 
@@ -54,11 +56,11 @@ pub spec fn frames_after(table: Grammar, frames: [Frame], move: Move) -> [Frame]
   if entry.group is some(inner) { kept + [Frame { group: inner }] } else { kept }
 }
 
-// The move is to an entry that has this tag, and isn't behind the frames.
-pub spec fn is_offered(table: Grammar, frames: [Frame], tag: [u8], move: Move) -> Bool {
+// The move is to an entry that this token can take, and isn't behind the frames.
+pub spec fn is_offered(table: Grammar, frames: [Frame], token: Token, move: Move) -> Bool {
   frame = frames.get(move.depth) else return false
   entry = entries_of(table, frame.group).get(move.index) else return false
-  move.index >= next_index(frame) and entry.tag.bytes == tag
+  move.index >= next_index(frame) and can_take(token, entry)
 }
 
 pub spec fn has_room(table: Grammar, frames: [Frame], move: Move) -> Bool {
@@ -87,22 +89,29 @@ pub spec fn misses_none(table: Grammar, frames: [Frame], move: Move) -> Bool {
   every depth in move.depth..frames.size { misses_none_at(table, frames, move, depth, 0) }
 }
 
-pub proof fn when_legal(table: Grammar, frames: [Frame], tag: [u8], move: Move) {
-  claim legal(table, frames, tag).has(move)
+pub proof fn when_legal(table: Grammar, frames: [Frame], token: Token, move: Move) {
+  claim legal(table, frames, token).has(move)
     == (frames.size <= (1 << 56) + 1
-      and is_offered(table, frames, tag, move)
+      and is_offered(table, frames, token, move)
       and has_room(table, frames, move)
       and misses_none(table, frames, move))
 
   if 0 < frames.size <= (1 << 56) + 1 {
-    when_legal_from(table, frames, tag, move, frames.size - 1, next_index(frames[frames.size - 1]))
+    when_legal_from(
+      table,
+      frames,
+      token,
+      move,
+      frames.size - 1,
+      next_index(frames[frames.size - 1]),
+    )
   }
 }
 
 proof fn when_legal_from(
   table: Grammar,
   frames: [Frame],
-  tag: [u8],
+  token: Token,
   move: Move,
   depth: Size,
   index: Size,
@@ -110,17 +119,17 @@ proof fn when_legal_from(
   require depth < frames.size, index >= next_index(frames[depth])
   decreases (depth, max(entries_of(table, frames[depth].group).size - index, 0))
 
-  claim legal_from(table, frames, tag, depth, index).has(move)
-    == (is_offered(table, frames, tag, move)
+  claim legal_from(table, frames, token, depth, index).has(move)
+    == (is_offered(table, frames, token, move)
       and has_room(table, frames, move)
       and (move.depth < depth or (move.depth == depth and move.index >= index))
       and misses_none_at(table, frames, move, depth, index)
       and every outer in move.depth..depth { misses_none_at(table, frames, move, outer, 0) })
 
   if index < entries_of(table, frames[depth].group).size {
-    when_legal_from(table, frames, tag, move, depth, index + 1)
+    when_legal_from(table, frames, token, move, depth, index + 1)
   } else if depth > 0 {
-    when_legal_from(table, frames, tag, move, depth - 1, next_index(frames[depth - 1]))
+    when_legal_from(table, frames, token, move, depth - 1, next_index(frames[depth - 1]))
   }
 }
 
@@ -140,20 +149,20 @@ pub spec fn is_within(a: [Frame], b: [Frame]) -> Bool {
   is_same_entry(a, b) and every depth in 0..a.size { a[depth].count <= b[depth].count }
 }
 
-// The right places for these tags, if they fit. Each takes the innermost and then the earliest
+// The right places for these tokens, if they fit. Each takes the innermost and then the earliest
 // place from which the rest still fit.
-pub spec fn first_reading(table: Grammar, frames: [Frame], tags: [[u8]]) -> [Move]? {
-  decreases (tags.size, 0)
+pub spec fn first_reading(table: Grammar, frames: [Frame], tokens: [Token]) -> [Move]? {
+  decreases (tokens.size, 0)
 
-  if tags.size == 0 {
+  if tokens.size == 0 {
     []
   } else {
-    first_among(table, frames, legal(table, frames, tags[0]), tags[1..])
+    first_among(table, frames, legal(table, frames, tokens[0]), tokens[1..])
   }
 }
 
 // The reading that starts with the earliest of these moves from which `rest` fits.
-pub spec fn first_among(table: Grammar, frames: [Frame], moves: [Move], rest: [[u8]]) -> [Move]? {
+pub spec fn first_among(table: Grammar, frames: [Frame], moves: [Move], rest: [Token]) -> [Move]? {
   decreases (rest.size, moves.size + 1)
   claim (result is not none) == any move in moves {
     first_reading(table, frames_after(table, frames, move), rest) is not none
@@ -171,34 +180,34 @@ pub spec fn first_among(table: Grammar, frames: [Frame], moves: [Move], rest: [[
   [last] + later
 }
 
-pub spec fn fits(table: Grammar, frames: [Frame], tags: [[u8]]) -> Bool {
-  first_reading(table, frames, tags) is not none
+pub spec fn fits(table: Grammar, frames: [Frame], tokens: [Token]) -> Bool {
+  first_reading(table, frames, tokens) is not none
 }
 
 // Having used fewer repeats never rules a move out.
-pub proof fn is_legal_within(table: Grammar, a: [Frame], b: [Frame], tag: [u8], move: Move) {
-  require is_within(a, b), legal(table, b, tag).has(move)
+pub proof fn is_legal_within(table: Grammar, a: [Frame], b: [Frame], token: Token, move: Move) {
+  require is_within(a, b), legal(table, b, token).has(move)
 
-  claim legal(table, a, tag).has(move)
+  claim legal(table, a, token).has(move)
   claim is_within(frames_after(table, a, move), frames_after(table, b, move))
 
-  when_legal(table, a, tag, move)
-  when_legal(table, b, tag, move)
+  when_legal(table, a, token, move)
+  when_legal(table, b, token, move)
 }
 
-pub proof fn fits_within(table: Grammar, a: [Frame], b: [Frame], tags: [[u8]]) {
-  require is_within(a, b), fits(table, b, tags)
-  decreases tags.size
+pub proof fn fits_within(table: Grammar, a: [Frame], b: [Frame], tokens: [Token]) {
+  require is_within(a, b), fits(table, b, tokens)
+  decreases tokens.size
 
-  claim fits(table, a, tags)
+  claim fits(table, a, tokens)
 
-  if tags.size > 0 and first_reading(table, b, tags) is some(moves) {
-    is_legal_within(table, a, b, tags[0], moves[0])
+  if tokens.size > 0 and first_reading(table, b, tokens) is some(moves) {
+    is_legal_within(table, a, b, tokens[0], moves[0])
     fits_within(
       table,
       frames_after(table, a, moves[0]),
       frames_after(table, b, moves[0]),
-      tags[1..],
+      tokens[1..],
     )
   }
 }

@@ -4,7 +4,7 @@
 // of it are followed at once, as in fit.stet, and the choice is made at its end. Leaving a segment
 // out, and placing it against the rules, are two more readings.
 import ./fit
-import ./grammar { Grammar }
+import ./grammar { Grammar, Token }
 import ./history { History }
 import ./outlook { Outlook }
 import ./readings { first_reading, start }
@@ -24,28 +24,29 @@ const hopeless_gap = 3
 // The most readings that are kept at one entry, where there can be one for each count of repeats.
 const max_rivals = 4
 
-// `tags` are those after UNH. Returns a move for each, or none for one that's best left out. If any
-// reading breaks no rule, this is the one that has the earlier segments as far in as they can be.
-pub fn best_moves(table: Grammar, tags: [[u8]]) -> List<Move?> {
-  claim if first_reading(table, start(), tags) is some(moves) {
+// `tokens` are those after UNH. Returns a move for each, or none for one that's best left out. If
+// any reading breaks no rule, this is the one that has the earlier segments as far in as they can
+// be.
+pub fn best_moves(table: Grammar, tokens: [Token]) -> List<Move?> {
+  claim if first_reading(table, start(), tokens) is some(moves) {
     result == moves.map(move => some(move))
   }
 
-  if fit.first_fit(table, tags) is some(moves) { return moves.map(move => some(move)) }
+  if fit.first_fit(table, tokens) is some(moves) { return moves.map(move => some(move)) }
 
   // These are always in order of preference.
-  var readings: List<Reading> = [Reading { cursor: Cursor() }], ahead = Outlook(table, tags)
-  for tag in tags {
-    ahead.pass(tag)
-    readings = advance(table, readings, tag, ahead)
+  var readings: List<Reading> = [Reading { cursor: Cursor() }], ahead = Outlook(table, tokens)
+  for token in tokens {
+    ahead.pass(token)
+    readings = advance(table, readings, token, ahead)
   }
 
   best = readings.min_by(reading => reading.faults) else panic("the best reading is always kept")
   best.history.list()
 }
 
-fn advance(table: Grammar, readings: [Reading], tag: [u8], ahead: Outlook) -> List<Reading> {
-  choices = choices_for(table, readings, tag)
+fn advance(table: Grammar, readings: [Reading], token: Token, ahead: Outlook) -> List<Reading> {
+  choices = choices_for(table, readings, token)
   totals = choices.map(choice => choice.faults + ahead.fewest_faults(table, choice.cursor))
   (some(best_so_far), some(best_total)) = (choices.map(choice => choice.faults).min(), totals.min())
     else panic("a segment can always be left out")
@@ -79,11 +80,11 @@ fn make_room(edit kept: List<Reading>, next: Reading) -> Bool {
 fn Reading.repeats(self) -> List<Int> { @cursor.frames.map(frame => Int(frame.count)) }
 
 // Each reading's choices, with those that keep the rules first, and leaving the segment out last.
-fn choices_for(table: Grammar, readings: [Reading], tag: [u8]) -> List<Choice> {
+fn choices_for(table: Grammar, readings: [Reading], token: Token) -> List<Choice> {
   var choices = List<Choice>()
   for reading, from in readings {
     first = choices.size
-    for move in from.cursor.moves(table, tag) {
+    for move in from.cursor.moves(table, token) {
       cost = if from.cursor.faults(table, move).is_empty() { 0 } else { 1 }
       cursor = from.cursor.after(table, move)
       choices.push(Choice { reading, move, cursor, faults: from.faults + cost })

@@ -6,7 +6,7 @@ import ./trees { Node, model_tags, random_message, random_nodes, table_lines }
 fn places(table: Grammar, tags: [Text]) -> List<Text> {
   all_tags = tags + ["UNT"]
   var cursor = Cursor(), found = List<Text>()
-  for at, chosen in best_moves(table, all_tags.map(tag => tag.bytes)) {
+  for at, chosen in best_moves(table, all_tags.map(tag => Token { tag })) {
     move = chosen else {
       found.push("?{all_tags[at]}")
       continue
@@ -143,7 +143,7 @@ fn fewest_blamed(table: Grammar, tags: [Text]) -> Int {
     var next = Map<Cursor, Int>()
     for cursor, blamed in blamed_at {
       var steps: List<(Cursor, Int)> = [(cursor, blamed + 1)]
-      for move in cursor.moves(table, tag) {
+      for move in cursor.moves(table, Token { tag }) {
         cost = if cursor.faults(table, move).is_empty() { 0 } else { 1 }
         steps.push((cursor.after(table, move).with_counts(1), blamed + cost))
       }

@@ -1,6 +1,6 @@
 // A place in the table, the moves that a segment can make from there, and the rules that each
 // breaks.
-import ./grammar { Entry, Grammar }
+import ./grammar { Entry, Grammar, Token }
 import ./readings { frames_after, legal, legal_from, next_index }
 
 pub type Count = Int where it >= 1
@@ -20,14 +20,14 @@ pub type Fault = missing(depth: Size, entry: Entry) | too_many(depth: Size, entr
 
 pub fn Cursor.new() -> Cursor { Cursor { frames: [Frame { group: 0 }] } }
 
-// Every entry with this tag that isn't behind the cursor, innermost and then earliest first. A
+// Every entry for this token that isn't behind the cursor, innermost and then earliest first. A
 // group's first segment doesn't repeat: it opens the group again, which is a move one level out.
-pub fn Cursor.moves(self, table: Grammar, tag: [u8]) -> List<Move> {
+pub fn Cursor.moves(self, table: Grammar, token: Token) -> List<Move> {
   var found = List<Move>()
   for depth, frame in reverse @frames {
     entries = table.groups[frame.group].entries
     for index in max(frame.index, 1)..entries.size {
-      if entries[index].tag.bytes == tag { found.push(Move { depth, index }) }
+      if entries[index].accepts(token) { found.push(Move { depth, index }) }
     }
   }
 
@@ -35,10 +35,10 @@ pub fn Cursor.moves(self, table: Grammar, tag: [u8]) -> List<Move> {
 }
 
 // Whether the move is one of those.
-pub fn Cursor.offers(self, table: Grammar, tag: [u8], move: Move) -> Bool {
+pub fn Cursor.offers(self, table: Grammar, token: Token, move: Move) -> Bool {
   frame = @frames.get(move.depth) else return false
   entry = table.groups.get(frame.group)?.entries.get(move.index) else return false
-  move.index >= max(frame.index, 1) and entry.tag.bytes == tag
+  move.index >= max(frame.index, 1) and entry.accepts(token)
 }
 
 // A run of repeats that goes over its limit is at fault only once, however far it goes.
@@ -84,26 +84,27 @@ pub fn Cursor.faults(self, table: Grammar, move: Move) -> List<Fault> {
 }
 
 // Those of `moves` that have no faults, in the same order.
-pub fn Cursor.legal_moves(self, table: Grammar, tag: [u8]) -> List<Move> {
-  claim result == legal(table, @frames, tag)
+pub fn Cursor.legal_moves(self, table: Grammar, token: Token) -> List<Move> {
+  claim result == legal(table, @frames, token)
 
   var found = List<Move>()
   for depth, frame in reverse @frames {
-    invariant legal(table, @frames, tag)
+    invariant legal(table, @frames, token)
       == found
         + if depth == 0 {
           []
         } else {
-          legal_from(table, @frames, tag, depth - 1, next_index(@frames[depth - 1]))
+          legal_from(table, @frames, token, depth - 1, next_index(@frames[depth - 1]))
         }
 
     entries = table.groups[frame.group].entries
     for index in max(frame.index, 1)..entries.size {
-      invariant legal(table, @frames, tag) == found + legal_from(table, @frames, tag, depth, index)
+      invariant legal(table, @frames, token)
+        == found + legal_from(table, @frames, token, depth, index)
 
       entry = entries[index]
       used = if index == frame.index { frame.count } else { 0 }
-      if entry.tag.bytes == tag and used < entry.limit { found.push(Move { depth, index }) }
+      if entry.accepts(token) and used < entry.limit { found.push(Move { depth, index }) }
       if entry.is_required and used == 0 { return found }
     }
   }

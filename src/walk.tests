@@ -6,14 +6,14 @@ const lines: Str = "group A C 2/ RFF M 1/ DTM C 1/ group B M 1/  PAC M 1/ DTM C 
 fn cursor_after(tags: Str) -> Cursor {
   table = table_of(lines)
   var cursor = Cursor()
-  for tag in tags.words() { cursor.apply(table, cursor.moves(table, tag)[0]) }
+  for tag in tags.words() { cursor.apply(table, cursor.moves(table, Token { tag })[0]) }
   cursor
 }
 
 // Each move's depth and index, and its faults.
 fn options(tags: Str, next: Str) -> List<Text> {
   (table, cursor) = (table_of(lines), cursor_after(tags))
-  cursor.moves(table, next).map(move => {
+  cursor.moves(table, Token { tag: next }).map(move => {
     faults = cursor.faults(table, move).map(fault => match fault {
       :missing(depth, entry) => " no {entry.name} in {cursor.label(table, depth)}"
       :too_many(_, entry) => " too many {entry.name}"
@@ -45,10 +45,11 @@ test "a cursor offers just the moves that it lists" {
   table = table_of(lines)
   cursor = cursor_after(each("", "RFF", "RFF PAC", "RFF PAC DTM", "BGM"))
   for tag in ["UNH", "RFF", "PAC", "DTM", "UNT"] {
+    token = Token { tag }
     for depth in 0..4 {
       for index in 0..6 {
         move = Move { depth, index }
-        expect cursor.offers(table, tag, move) == cursor.moves(table, tag).has(move)
+        expect cursor.offers(table, token, move) == cursor.moves(table, token).has(move)
       }
     }
   }

@@ -16,9 +16,9 @@ spec fn lists_moves(table: Grammar, from: Cursor, moves: [Move], next: [Cursor])
   every move in moves { is_listed(next, frames_after(table, from.frames, move)) }
 }
 
-spec fn lists_next(table: Grammar, entries: [Cursor], tag: [u8], next: [Cursor]) -> Bool {
+spec fn lists_next(table: Grammar, entries: [Cursor], token: Token, next: [Cursor]) -> Bool {
   every from in entries {
-    lists_moves(table, from, legal(table, from.frames, tag), next)
+    lists_moves(table, from, legal(table, from.frames, token), next)
   }
 }
 
@@ -52,12 +52,12 @@ spec fn covers_moves(
 spec fn covers_entries(
   table: Grammar,
   entries: [Cursor],
-  tag: [u8],
+  token: Token,
   goals: [Cursor],
   found: [Cursor],
 ) -> Bool {
   every from in entries {
-    covers_moves(table, from, legal(table, from.frames, tag), goals, found)
+    covers_moves(table, from, legal(table, from.frames, token), goals, found)
   }
 }
 
@@ -94,34 +94,34 @@ proof fn still_covers_moves(
 proof fn still_covers_entries(
   table: Grammar,
   entries: [Cursor],
-  tag: [u8],
+  token: Token,
   goals: [Cursor],
   before: [Cursor],
   after: [Cursor],
 ) {
-  require covers_entries(table, entries, tag, goals, before), is_raised(before, after)
+  require covers_entries(table, entries, token, goals, before), is_raised(before, after)
 
-  claim covers_entries(table, entries, tag, goals, after)
+  claim covers_entries(table, entries, token, goals, after)
 }
 
 proof fn stays_listed(
   table: Grammar,
   entries: [Cursor],
-  tag: [u8],
+  token: Token,
   next: [Cursor],
   frames: [Frame],
   move: Move,
 ) {
-  require lists_next(table, entries, tag, next),
+  require lists_next(table, entries, token, next),
     is_listed(entries, frames),
-    legal(table, frames, tag).has(move)
+    legal(table, frames, token).has(move)
 
   claim is_listed(next, frames_after(table, frames, move))
 
   prove every from in entries {
     if is_within(from.frames, frames) { is_listed(next, frames_after(table, frames, move)) }
   } by {
-    readings.is_legal_within(table, from.frames, frames, tag, move)
+    readings.is_legal_within(table, from.frames, frames, token, move)
     prove is_listed(next, frames_after(table, from.frames, move))
   }
 }
@@ -129,22 +129,23 @@ proof fn stays_listed(
 proof fn stays_covered(
   table: Grammar,
   entries: [Cursor],
-  tag: [u8],
+  token: Token,
   goals: [Cursor],
   found: [Cursor],
   frames: [Frame],
   move: Move,
 ) {
-  require covers_entries(table, entries, tag, goals, found), is_listed(entries, frames)
-  require legal(table, frames, tag).has(move), is_covered(goals, frames_after(table, frames, move))
+  require covers_entries(table, entries, token, goals, found), is_listed(entries, frames)
+  require legal(table, frames, token).has(move),
+    is_covered(goals, frames_after(table, frames, move))
 
   claim is_covered(found, frames)
 
-  readings.when_legal(table, frames, tag, move)
+  readings.when_legal(table, frames, token, move)
   if entries.first_where(each => is_within(each.frames, frames)) is some(from)
       and goals.first_where(each => is_within(frames_after(table, frames, move), each.frames))
         is some(goal) {
-    readings.is_legal_within(table, from.frames, frames, tag, move)
+    readings.is_legal_within(table, from.frames, frames, token, move)
     prove covers_move(table, from, move, goals, found)
     prove is_within(frames_after(table, from.frames, move), goal.frames)
     prove every each in found {

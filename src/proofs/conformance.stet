@@ -5,7 +5,7 @@ part of conformance
 spec fn finishes(body: Body, frames: [Frame], from: Int) -> Bool {
   decreases (frames.size, 0)
 
-  if frames.size == 0 { return from == body.tags.size }
+  if frames.size == 0 { return from == body.tokens.size }
   goes_on(body, frames, frames.size - 1, next_index(frames[frames.size - 1]), from)
 }
 
@@ -15,7 +15,7 @@ spec fn goes_on(body: Body, frames: [Frame], depth: Int, index: Int, from: Int) 
   decreases (depth, 1)
 
   frame = frames[depth]
-  any end in from..=body.tags.size {
+  any end in from..=body.tokens.size {
     fills(body, frame.group, index, times_used(frame, index), body.depth + depth, from, end)
       and finishes(body, frames[..depth], end)
   }
@@ -32,24 +32,24 @@ spec fn finishes_by(body: Body, frames: [Frame], move: Move, at: Int) -> Bool {
 proof fn passes_or_uses(body: Body, frames: [Frame], move: Move, entry: Entry, at: Int) {
   require move.depth < frames.size,
     move.index >= next_index(frames[move.depth]),
-    0 <= at < body.tags.size
+    0 <= at < body.tokens.size
   require entries_of(body.table, frames[move.depth].group).get(move.index) == entry
 
   spec used = times_used(frames[move.depth], move.index)
   claim goes_on(body, frames, move.depth, move.index, at)
     == (((used > 0 or not entry.is_required)
         and goes_on(body, frames, move.depth, move.index + 1, at))
-      or (entry.tag.bytes == body.tags[at]
+      or (can_take(body.tokens[at], entry)
         and used < entry.limit
         and finishes_by(body, frames, move, at)))
 }
 
 proof fn goes_on_by_a_move(body: Body, frames: [Frame], depth: Size, index: Size, at: Int) {
-  require depth < frames.size, index >= next_index(frames[depth]), 0 <= at < body.tags.size
+  require depth < frames.size, index >= next_index(frames[depth]), 0 <= at < body.tokens.size
   decreases (depth, max(entries_of(body.table, frames[depth].group).size - index, 0))
 
   claim goes_on(body, frames, depth, index, at)
-    == any move in legal_from(body.table, frames, body.tags[at], depth, index) {
+    == any move in legal_from(body.table, frames, body.tokens[at], depth, index) {
       finishes_by(body, frames, move, at)
     }
 
@@ -64,18 +64,18 @@ proof fn goes_on_by_a_move(body: Body, frames: [Frame], depth: Size, index: Size
 }
 
 proof fn finishing_fits(body: Body, frames: [Frame], at: Int) {
-  require 0 <= at <= body.tags.size <= 1 << 48,
+  require 0 <= at <= body.tokens.size <= 1 << 48,
     0 < frames.size <= at + 1,
     finishes(body, frames, at)
-  decreases body.tags.size - at
+  decreases body.tokens.size - at
 
-  claim readings.fits(body.table, frames, body.tags[at..])
+  claim readings.fits(body.table, frames, body.tokens[at..])
 
-  if at < body.tags.size {
+  if at < body.tokens.size {
     goes_on_by_a_move(body, frames, frames.size - 1, next_index(frames[frames.size - 1]), at)
-    prove every move in legal(body.table, frames, body.tags[at]) {
+    prove every move in legal(body.table, frames, body.tokens[at]) {
       if finishes_by(body, frames, move, at) {
-        readings.fits(body.table, frames_after(body.table, frames, move), body.tags[at + 1..])
+        readings.fits(body.table, frames_after(body.table, frames, move), body.tokens[at + 1..])
       }
     } by {
       finishing_fits(body, frames_after(body.table, frames, move), at + 1)
@@ -91,29 +91,29 @@ proof fn is_rooted(table: Grammar, moves: [Move], count: Int) {
 }
 
 proof fn reading_finishes(body: Body, moves: [Move], at: Int) {
-  require first_reading(body.table, start(), body.tags) == moves, body.rows.size == moves.size
-  require 0 <= at <= body.tags.size, body.tags.last() == "UNT".bytes
+  require first_reading(body.table, start(), body.tokens) == moves, body.rows.size == moves.size
+  require 0 <= at <= body.tokens.size, body.tokens.last() is some(last) and last.tag == "UNT".bytes
   require every i, move in moves {
     shows_move(body.table, frames_at(body.table, moves, i), move, body.depth, body.rows[i])
   }
 
-  decreases body.tags.size - at
+  decreases body.tokens.size - at
 
   claim finishes(body, frames_at(body.table, moves, at), at)
 
   spec frames = frames_at(body.table, moves, at)
-  reading_at(body.table, body.tags, moves, at)
-  if at < body.tags.size {
+  reading_at(body.table, body.tokens, moves, at)
+  if at < body.tokens.size {
     reading_finishes(body, moves, at + 1)
     goes_on_by_a_move(body, frames, frames.size - 1, next_index(frames[frames.size - 1]), at)
   } else {
     // UNT is the message's last entry, so it leaves nothing to fill.
-    reading_at(body.table, body.tags, moves, at - 1)
+    reading_at(body.table, body.tokens, moves, at - 1)
     is_rooted(body.table, moves, at - 1)
     readings.when_legal(
       body.table,
       frames_at(body.table, moves, at - 1),
-      body.tags[at - 1],
+      body.tokens[at - 1],
       moves[at - 1],
     )
     spec index = moves[at - 1].index

@@ -2,7 +2,7 @@
 part of fit
 
 // The whole reading that comes of the first of these from which `rest` fits.
-spec fn first_finished(table: Grammar, kept: [Reading], rest: [[u8]]) -> [Move]? {
+spec fn first_finished(table: Grammar, kept: [Reading], rest: [Token]) -> [Move]? {
   claim (result is not none) == any each in kept { fits(table, each.cursor.frames, rest) }
 
   last = try kept.last()
@@ -15,14 +15,14 @@ spec fn first_finished(table: Grammar, kept: [Reading], rest: [[u8]]) -> [Move]?
 spec fn first_so_far(
   table: Grammar,
   done: [Reading],
-  tags: [[u8]],
+  tokens: [Token],
   next: Reading,
   moves: [Move],
 ) -> [Move]? {
-  require tags.size > 0
+  require tokens.size > 0
 
-  if first_finished(table, done, tags) is some(earlier) { return earlier }
-  later = try readings.first_among(table, next.cursor.frames, moves, tags[1..])
+  if first_finished(table, done, tokens) is some(earlier) { return earlier }
+  later = try readings.first_among(table, next.cursor.frames, moves, tokens[1..])
   next.history.choices() + later
 }
 
@@ -32,11 +32,11 @@ spec fn are_known(limits: Ceilings?, at: Int, kept: [Reading]) -> Bool {
   }
 }
 
-spec fn suit(limits: Ceilings?, table: Grammar, tags: [[u8]]) -> Bool {
-  if limits is some(known) { known.are_for(table, tags) and known.know(0, start()) } else { true }
+spec fn suit(limits: Ceilings?, table: Grammar, tokens: [Token]) -> Bool {
+  if limits is some(known) { known.are_for(table, tokens) and known.know(0, start()) } else { true }
 }
 
-proof fn later_ones_can_go(table: Grammar, kept: [Reading], count: Int, rest: [[u8]]) {
+proof fn later_ones_can_go(table: Grammar, kept: [Reading], count: Int, rest: [Token]) {
   require 0 <= count <= kept.size
 
   claim if first_finished(table, kept[..count], rest) is some(moves) {
@@ -49,36 +49,36 @@ proof fn later_ones_can_go(table: Grammar, kept: [Reading], count: Int, rest: [[
 // A cursor that's above the ceilings, or that an earlier one is within, isn't the first that fits.
 proof fn why_dropped(
   table: Grammar,
-  tags: [[u8]],
+  tokens: [Token],
   at: Int,
   limits: Ceilings?,
   kept: [Reading],
   from: [Frame],
   move: Move,
 ) {
-  require suit(limits, table, tags),
-    0 <= at < tags.size,
-    readings.legal(table, from, tags[at]).has(move)
+  require suit(limits, table, tokens),
+    0 <= at < tokens.size,
+    readings.legal(table, from, tokens[at]).has(move)
   require if limits is some(known) { known.know(at, from) }
 
   spec frames = readings.frames_after(table, from, move)
   claim if limits is some(known) {
     known.know(at + 1, frames)
-      and (known.cover(at + 1, frames) or not fits(table, frames, tags[at + 1..]))
+      and (known.cover(at + 1, frames) or not fits(table, frames, tokens[at + 1..]))
   }
 
   claim every earlier in kept {
-    if readings.is_within(earlier.cursor.frames, frames) and fits(table, frames, tags[at + 1..]) {
-      fits(table, earlier.cursor.frames, tags[at + 1..])
+    if readings.is_within(earlier.cursor.frames, frames) and fits(table, frames, tokens[at + 1..]) {
+      fits(table, earlier.cursor.frames, tokens[at + 1..])
     }
   } by {
-    readings.fits_within(table, earlier.cursor.frames, frames, tags[at + 1..])
+    readings.fits_within(table, earlier.cursor.frames, frames, tokens[at + 1..])
   }
 
   if limits is some(known) {
-    ceilings.know_the_next(known, table, tags, at, from, move)
-    if fits(table, frames, tags[at + 1..]) {
-      ceilings.cover_what_fits(known, table, tags, at + 1, frames)
+    ceilings.know_the_next(known, table, tokens, at, from, move)
+    if fits(table, frames, tokens[at + 1..]) {
+      ceilings.cover_what_fits(known, table, tokens, at + 1, frames)
     }
   }
 }
