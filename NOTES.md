@@ -1,10 +1,7 @@
 # Notes
 
 ## Open questions about the spec
-- **Should UNS's letter decide its place in the table?** It doesn't, since a table has only tags. If
-  the table makes a UNS conditional, a message passes with its goods items after a lone UNS+S, or
-  its totals after a lone UNS+D. The alternative is to tie D to the table's first UNS, and S to its
-  second.
+None.
 
 ## Rules that must always hold
 1. An escaped separator in my goods description never splits it, and never changes a count.
@@ -14,6 +11,8 @@
    one that keeps them is never blamed for its structure.
 5. An interchange that was cut short, or whose envelopes aren't properly nested, never passes.
 6. However damaged a file is, I get a report that says where, and no crash.
+7. With two UNS in my table, a file never passes with a segment on the wrong side of a UNS+D or UNS+S
+   that its message has.
 
 ## Other rules
 Syntax
@@ -46,6 +45,8 @@ Groups
 - If the table allows two readings of a message, each segment, from first to last, takes the
   innermost and then the earliest place from which the rest of the message still fits.
 - Such an ambiguous table is allowed, even the slow kind that README.md describes.
+- Letters decide no places in a message whose letters are already wrong: missing, unknown, repeated,
+  or S before D. Where they do decide, a UNS that's out of place is named with its letter.
 
 Errors
 - Checking goes on after every error, except a UNA that can't be used.

@@ -45,6 +45,10 @@ group, write `group` and a name in place of the tag, and indent its entries with
 The table starts with `UNH M 1` and ends with `UNT M 1`. Each group has a name of its own, and
 starts with a segment that's `M 1`. A tag may be in any number of places.
 
+If the table has exactly two UNS lines, at any depth, UNS+D can take only the first, and UNS+S only
+the second. A conditional UNS may still be absent, so the table can let totals follow a lone UNS+D.
+In any other table, the letters decide no places.
+
 ## What's proved
 Each of these is about a run that finishes, and about the table as the program has read it. The
 separators are those of components, elements and segments. The repetition separator of syntax
@@ -62,8 +66,10 @@ version 4 is only tested.
 - **A valid file's envelopes are properly nested.** None is empty, no segment is outside them, and no
   two messages or groups in the same one share a reference.
 - **A message that breaks the table's order, required entries or limits never passes.** Nor does one
-  that isn't CUSDEC:D:96B:UN, that has UNS+D or UNS+S twice, or that has S before D. But a table
-  has only tags, so if it lets a message have just one UNS, that one may have either letter.
+  that isn't CUSDEC:D:96B:UN, that has UNS+D or UNS+S twice, or that has S before D.
+- **In a valid file, UNS+D never takes the summary's entry, nor UNS+S the details'.** So the table's
+  order keeps every other segment on its own side. Marking those two entries as the table is read is
+  only tested, and so is refusing a message in which a UNS has no letter.
 - **In a valid file, each segment is in the right group.** Its depth and its heading, such as
   `SG30[2]`, are those of a reading that the table allows. If there are several, it's the one that
   NOTES.md prefers. Turning depths and headings into printed lines is only tested.
@@ -75,12 +81,13 @@ version 4 is only tested.
   Reading the command line and the files, and writing the report, are only tested.
 
 The claims are on `validate`, `read_segments`, `reads_back` and `main`. The terms that they use are
-defined in src/conformance.stet, src/readings.stet, src/nesting.stet and src/controls.stet.
+defined in src/conformance.stet, src/readings.stet, src/sections.stet, src/nesting.stet and
+src/controls.stet.
 
 ## What's checked as it runs
 If one of these fails, the program crashes and doesn't give a verdict.
 - That a table, once it's read, has the shape that the proofs rely on.
-- That each segment of a message that doesn't fit is only put at an entry that has its tag.
+- That each segment of a message that doesn't fit is only put at an entry that it can take.
 - Indexes and sums.
 
 ## What's only tested

@@ -8,15 +8,12 @@ import ./readings {
   can_take, entries_of, first_reading, frames_after, legal, legal_from, next_index, start,
   times_used,
 }
+import ./sections { tokens_after_unh }
 import ./segment { Segment }
 import ./walk { Frame, Move }
 
 // The segments after UNH, with the rows that put them in groups. `depth` is the message's.
 pub spec data Body { table: Grammar, tokens: [Token], rows: [Row], depth: Int }
-
-pub spec fn tokens_after_unh(message: [Segment]) -> [Token] {
-  if message.size == 0 { [] } else { message[1..].map(each => Token { tag: each.tag }) }
-}
 
 pub spec fn body_of(table: Grammar, message: [Segment], rows: [Row]) -> Body {
   require rows.size > 0

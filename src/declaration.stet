@@ -1,12 +1,11 @@
 // Checks one message against the broker's table, and puts its segments in their groups.
-import ./conformance {
-  frames_at, is_first_structure, is_structure, keeps_table, shows_move, tokens_after_unh,
-}
+import ./conformance { frames_at, is_first_structure, is_structure, keeps_table, shows_move }
 import ./grammar { Grammar, Token }
 import ./outline { Row }
 import ./problem { Problem }
 import ./readings { first_reading, fits, start }
 import ./search
+import ./sections { are_sections_in_order, tokens_after_unh }
 import ./segment { Segment, value_of }
 import ./walk { Cursor, Fault, Move }
 
@@ -22,19 +21,6 @@ pub spec fn names_cusdec(header: Segment) -> Bool {
     and value_of(header, 2, 1) == "D".bytes
     and value_of(header, 2, 2) == "96B".bytes
     and value_of(header, 2, 3) == "UN".bytes
-}
-
-pub spec fn are_sections_in_order(message: [Segment]) -> Bool {
-  every later in 0..message.size {
-    section = section_of(message[later])
-    section.size == 0
-      or (section == "D".bytes and every i in 0..later { section_of(message[i]).size == 0 })
-      or (section == "S".bytes and every i in 0..later { section_of(message[i]) != "S".bytes })
-  }
-}
-
-pub spec fn section_of(each: Segment) -> [u8] {
-  if each.tag == "UNS".bytes { value_of(each, 1, 0) } else { [] }
 }
 
 // Other checks report a missing UNT and a malformed tag.
@@ -70,7 +56,7 @@ pub fn check_declaration(table: Grammar, message: [Segment], edit rows: [Row]) -
     conformance.first_is_structure(table, message, rows)
   }
 
-  problems + check_sections(message)
+  problems + sections.check_sections(message)
 }
 
 fn place_segments(table: Grammar, message: [Segment], edit rows: [Row]) -> List<Problem> {
@@ -84,7 +70,7 @@ fn place_segments(table: Grammar, message: [Segment], edit rows: [Row]) -> List<
   }
 
   message_depth = rows[0].depth
-  tokens = message[1..].map(each => Token { tag: each.tag })
+  tokens = sections.tokenize(message)
   chosen = search.best_moves(table, tokens)
   var cursor = Cursor(), problems = List<Problem>()
   for index in 0..tokens.size {
@@ -117,7 +103,7 @@ fn place_segments(table: Grammar, message: [Segment], edit rows: [Row]) -> List<
     } else {
       row.depth = message_depth + cursor.frames.size - 1
       if segment.is_tag(each.tag) {  // A malformed tag has already been reported.
-        problems.push(each.problem_at(0, describe_stray(each.tag.utf8_lossy(), table, cursor)))
+        problems.push(each.problem_at(0, describe_stray(tokens[index], table, cursor)))
       }
     }
   }
@@ -168,39 +154,16 @@ fn describe(fault: Fault, table: Grammar, cursor: Cursor) -> Text {
   }
 }
 
-fn describe_stray(tag: Str, table: Grammar, cursor: Cursor) -> Text {
-  if table.groups.any(group => group.entries.any(entry => entry.tag == tag)) {
-    "{tag} is out of place after {cursor.entry(table).tag}"
-  } else {
-    "{tag} isn't in the table"
-  }
-}
-
-// A table only has tags, so it can't tell the UNS that starts the details from the summary's.
-fn check_sections(message: [Segment]) -> List<Problem> {
-  claim result.is_empty() == are_sections_in_order(message)
-
-  var problems = List<Problem>(), allowed: Str = "DS"
-  for index, each in message {
-    invariant problems.is_empty() == are_sections_in_order(message[..index])
-    invariant allowed == "DS" or allowed == "S" or allowed == ""
-    invariant if problems.is_empty() {
-      (allowed == "DS") == (every i in 0..index { section_of(message[i]).size == 0 })
-        and (allowed != "") == (every i in 0..index { section_of(message[i]) != "S".bytes })
-    }
-
-    if each.tag != "UNS".bytes { continue }
-    section = each.value(1)
-    if section is [letter] and allowed.find(letter) is some(at) {
-      allowed = allowed[at + 1..]
-    } else if not section.is_empty() {  // A missing one is reported with UNS's layout.
-      reason =
-        "UNS can't start section {each.quote(section)} here: D comes before S, and each only once"
-      problems.push(each.problem_at(0, reason))
-    }
+// A UNS is named with its letter only if that had a say in its place.
+fn describe_stray(token: Token, table: Grammar, cursor: Cursor) -> Text {
+  var name = token.tag.utf8_lossy()
+  for group in table.groups {
+    entry = group.entries.first_where(each => each.accepts(token)) else continue
+    if token.section is some(section) and entry.section == section { name.add("+{section.letter}") }
+    return "{name} is out of place after {cursor.entry(table).tag}"
   }
 
-  problems
+  "{name} isn't in the table"
 }
 
 // A UNG says which messages are in its group, though in syntax version 4 it needn't.

@@ -5,13 +5,30 @@ import ./segment
 
 pub type Limit = Int where it >= 1
 
+// The parts of a message that a UNS can start.
+pub table Section | letter: Str {
+  details         | "D"
+  summary         | "S"
+}
+
 // All that the table sees of a segment.
-pub data Token { tag: [u8] }
+pub data Token { tag: [u8], section: Section? = none }
 
-// A segment, or a group of them. A group's `tag` is that of its first segment, which opens it.
-pub data Entry { name: Text, tag: Text, is_required: Bool, limit: Limit, group: Size? = none }
+// A segment, or a group of them. A group's `tag` and `section` are those of its first segment,
+// which opens it.
+pub data Entry {
+  name: Text,
+  tag: Text,
+  is_required: Bool,
+  limit: Limit,
+  group: Size? = none,
+  section: Section? = none,  // only for a UNS, in a table that has exactly two
+}
 
-pub fn Entry.accepts(self, token: Token) -> Bool { @tag.bytes == token.tag }
+pub fn Entry.accepts(self, token: Token) -> Bool {
+  @tag.bytes == token.tag
+    and (token.section is none or @section is none or token.section == @section)
+}
 
 pub fn Entry.title(self) -> Text {
   if @group is none { "segment {@tag}" } else { "group {@name} ({@tag})" }
@@ -33,6 +50,7 @@ pub type Grammar { pub readonly groups: List<Group> }
           0 < inner < groups.size
             and groups[inner].entries.size > 0
             and entry.tag == groups[inner].entries[0].tag
+            and entry.section == groups[inner].entries[0].section
             and entry.tag != "UNT"
         } else {
           entry.tag != "UNT" or (number == 0 and index == group.entries.size - 1)
@@ -45,7 +63,15 @@ pub data TableError { line: Int, message: Text }
 // A group that's still being read. `indent` is that of its entries, and is unknown until the first.
 data Level { group: Size, line: Int, indent: Size? }
 
-type Parser { groups: List<Group>, levels: List<Level>, line: Int = 1, is_finished: Bool = false }
+data Position { group: Size, index: Size }
+
+type Parser {
+  groups: List<Group>,
+  levels: List<Level>,
+  uns_entries: List<Position> = [],  // in the order of their lines
+  line: Int = 1,
+  is_finished: Bool = false,
+}
 
 pub fn parse(text: Str) -> Grammar {
   var parser = Parser {
@@ -61,7 +87,22 @@ pub fn parse(text: Str) -> Grammar {
   }
 
   if not parser.is_finished { parser.refuse("the table has to end with UNT M 1") }
+  if parser.uns_entries is [first, second] {
+    parser.set_section(first, :details)
+    parser.set_section(second, :summary)
+  }
+
   Grammar { groups: take parser.groups }
+}
+
+fn Parser.set_section(edit self, at: Position, section: Section) {
+  @groups[at.group].entries[at.index].section = section
+  if at.index > 0 { return }
+  for edit parent in @groups {
+    for edit entry in parent.entries {
+      if entry.group == at.group { entry.section = section }
+    }
+  }
 }
 
 fn Parser.refuse(self, message: Str) -> never { fail TableError { line: @line, message } }
@@ -134,6 +175,10 @@ fn Parser.add_segment(edit self, parent: Size, entry: Entry) {
   } else if (envelope.is_header_or_trailer(entry.tag) or entry.tag == "UNA")
       and not (is_first and parent == 0) {
     @refuse("{entry.tag} can't be inside a message")
+  }
+
+  if entry.tag == "UNS" {
+    @uns_entries.push(Position { group: parent, index: @groups[parent].entries.size })
   }
 
   @groups[parent].entries.push(entry)

@@ -1,18 +1,18 @@
 // Works back from the end of a message that doesn't fit, to find how many of its remaining segments
 // a reading will have to blame. Faults so far are a poor guide to that: a reading that has jumped
 // to the summary may have none, and have no place for any of the goods items that follow.
-import ./grammar { Grammar, Token }
+import ./grammar { Entry, Grammar, Token }
 import ./walk { Cursor, Move }
 
 // An entry of the table, and a cursor that has just used it.
-data Place { group: Size, index: Size, cursor: Cursor }
+data Place { group: Size, index: Size, entry: Entry, cursor: Cursor }
 
 pub type Outlook {
   places: Map<List<u8>, List<Place>>,  // by tag
   remaining: Size,                     // the segments that haven't been passed
 
-  // For each group's entries, the most segments that can go unblamed, from the next one that has
-  // the entry's tag to the end, if that one goes there unblamed. It's 0 if there's no next one.
+  // For each group's entries, the most segments that can go unblamed, from the next one that the
+  // entry accepts to the end, if that one goes there unblamed. It's 0 if there's no next one.
   unblamed: List<List<Size>>,
 
   // The values that `unblamed` takes as the segments are passed, with the next on top.
@@ -35,6 +35,7 @@ fn Outlook.step_back(edit self, table: Grammar, token: Token) {
   places = @places.get(token.tag) else return
   counts = places.map(place => 1 + @most_unblamed(table, place.cursor))
   for at, place in places {
+    if not place.entry.accepts(token) { continue }
     @later.push(replace(edit @unblamed[place.group][place.index], counts[at]))
   }
 }
@@ -44,6 +45,7 @@ pub fn Outlook.pass(edit self, token: Token) {
   @remaining -= 1
   places = @places.get(token.tag) else return
   for place in reverse places {
+    if not place.entry.accepts(token) { continue }
     @unblamed[place.group][place.index] = @later.pop() else panic("each step back is undone once")
   }
 }
@@ -76,8 +78,9 @@ fn places_in(table: Grammar) -> Map<List<u8>, List<Place>> {
     entries = table.groups[group].entries
     for index in 1..entries.size {
       cursor = start.after(table, Move { depth, index })
-      if entries[index].group is not none { opened.push(cursor) }
-      places.get_or_insert(entries[index].tag.bytes, []).push(Place { group, index, cursor })
+      entry = entries[index]
+      if entry.group is not none { opened.push(cursor) }
+      places.get_or_insert(entry.tag.bytes, []).push(Place { group, index, entry, cursor })
     }
   }
 

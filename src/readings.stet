@@ -16,7 +16,12 @@ pub spec fn times_used(frame: Frame, index: Int) -> Int {
 // A group's first segment doesn't repeat, since that opens the group again.
 pub spec fn next_index(frame: Frame) -> Size { max(frame.index, 1) }
 
-pub spec fn can_take(token: Token, entry: Entry) -> Bool { token.tag == entry.tag.bytes }
+// UNS+D can't take the entry that starts the summary, nor UNS+S the one that starts the details.
+pub spec fn can_take(token: Token, entry: Entry) -> Bool {
+  token.tag == entry.tag.bytes
+    and not (token.section == :details and entry.section == :summary)
+    and not (token.section == :summary and entry.section == :details)
+}
 
 // The moves that a token can make without breaking a rule, innermost and then earliest first.
 pub spec fn legal(table: Grammar, frames: [Frame], token: Token) -> [Move] {
