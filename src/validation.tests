@@ -75,6 +75,16 @@ test "a group isn't opened without its first segment" {
     == ["PCX isn't in the table", "FTX is out of place after PAC"]
 }
 
+test "a lost CST is one error, at the segment after it" {
+  input = valid.replace("CST+1+73181500'\n", "").replace("UNT+25", "UNT+24")
+  expect report.errors_and_verdict("f", validate(sample_table(), input)) == """
+    f:13:1: error: SG30[1] is missing its required segment CST before this segment
+      in interchange "IC1001" > message "DEC1" > SG30[1], segment 11
+    f: invalid, 1 error
+
+    """
+}
+
 test "a mistake in the first goods item isn't blamed on those after it" {
   (first, later) = ("FTX'{"TAX'MOA'GIS'".repeat(3)}", "CST'FTX'PAC'DOC'TAX'MOA'".repeat(20))
   input = "UNB+UNOA:3+A+B+270106:0900+I'UNH+M+CUSDEC:D:96B:UN'BGM'UNS+D'CTS'{first}{later}"
