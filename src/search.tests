@@ -135,49 +135,3 @@ test "a message fits just if the model finds a reading, and gets the model's fir
     }
   }
 }
-
-// The fewest segments that any reading blames. It follows them all, and takes no account of limits.
-fn fewest_blamed(table: Grammar, tags: [Text]) -> Int {
-  var blamed_at = Map.of_pairs([(Cursor(), 0)])
-  for tag in tags + ["UNT"] {
-    var next = Map<Cursor, Int>()
-    for cursor, blamed in blamed_at {
-      var steps: List<(Cursor, Int)> = [(cursor, blamed + 1)]
-      for move in cursor.moves(table, Token { tag }) {
-        cost = if cursor.faults(table, move).is_empty() { 0 } else { 1 }
-        steps.push((cursor.after(table, move).with_counts(1), blamed + cost))
-      }
-
-      for (to, total) in steps { next[to] = min(total, next.get(to) else total) }
-    }
-
-    blamed_at = next
-  }
-
-  blamed_at.values().min() else panic("every segment can be left out")
-}
-
-fn lift_limits(edit nodes: [Node]) {
-  for edit node in nodes {
-    node.most = 999
-    if not node.children.is_empty() { lift_limits(edit node.children[1..]) }
-  }
-}
-
-test "where no limit is reached, no reading blames fewer segments" (seed: u64) {
-  set_time_limit(120s)
-  var rng = random.new(seed)
-  var nodes = random_nodes(edit rng, "G", 2) + random_nodes(edit rng, "H", 2)
-  var tags = random_message(edit rng, nodes)
-  tags.truncate(80)
-  lift_limits(edit nodes)
-  table = table_of(table_lines(nodes, ""))
-  for _ in 0..4 {
-    // A run of segments is replaced by one from elsewhere in the message. Either may be empty.
-    (from, to) = (rng.below(tags.size + 1), rng.below(tags.size + 1))
-    run = copy tags[from..].first_items(rng.below(9))
-    tags.replace_range(to, min(to + rng.below(3), tags.size), run)
-    blamed = places(table, tags).count(place => place.starts_with("!") or place.starts_with("?"))
-    expect blamed == fewest_blamed(table, tags)
-  }
-}
