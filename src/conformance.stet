@@ -71,9 +71,9 @@ pub spec fn starts_entry(body: Body, entry: Entry, number: Int, depth: Int, at: 
 }
 
 pub spec fn is_row(table: Grammar, entry: Entry, number: Int, depth: Int, row: Row) -> Bool {
-  inner = entry.group else return row.depth == depth and row.heading is none
+  inner = entry.group else return row.depth == depth and row.headings.size == 0
   row.depth == depth + 1
-    and row.heading is some(heading)
+    and row.headings is [heading]
     and table.groups.get(inner) is some(group)
     and heading.bytes == group.name.bytes + ['['] + signed_decimal(number) + [']']
 }

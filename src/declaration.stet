@@ -137,10 +137,10 @@ fn place(
   mistakes = cursor.faults(table, move).map(fault => describe(fault, table, cursor))
   cursor.apply(table, move)
   row.depth = message_depth + cursor.frames.size - 1
-  row.heading = if cursor.frames.size > move.depth + 1 {
-    cursor.label(table, move.depth + 1)
+  row.headings = if cursor.frames.size > move.depth + 1 {
+    [cursor.label(table, move.depth + 1)]
   } else {
-    none
+    []
   }
 
   mistakes

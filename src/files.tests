@@ -151,5 +151,5 @@ test "any shuffle of a file's lines gets a report, whose errors are in the file"
   expect findings.problems.all(problem => problem.offset < input.size)
   expect error_places(file, "\n").size == findings.problems.size
   expect report.structure(findings).lines().size
-    == findings.segments.size + findings.rows.count(row => row.heading is not none)
+    == findings.segments.size + findings.rows.sum(row => row.headings.size)
 }

@@ -9,9 +9,9 @@ import ./segment { Segment }
 
 // Where one segment stands.
 pub data Row {
-  depth: Size,            // how many envelopes and segment groups it's in
-  heading: Text? = none,  // the name of the innermost of those, if this segment opens it
-  number: Size? = none,   // its position in its message, where UNH is 1
+  depth: Size,                // how many envelopes and segment groups it's in
+  headings: List<Text> = [],  // the names of those that start here, from the outermost in
+  number: Size? = none,       // its position in its message, where UNH is 1
 }
 
 // The segments `start..end`, which begin with UNH, and end with UNT unless that's missing.
@@ -102,7 +102,7 @@ fn Builder.add_header(edit self, at: Size, kind: Envelope) {
   }
 
   @open.push(Open { kind, start: at, heading })
-  @add_row(at, heading)
+  @add_row(at, [heading])
 }
 
 // Records an envelope that's directly in this one, and returns what's wrong with it being there.
@@ -132,10 +132,10 @@ fn Builder.add_trailer(edit self, at: Size, kind: Envelope) {
 
   // A trailer with nothing to close isn't reported here. Either its header was abandoned, which is
   // already an error, or it has none, which the check of its count reports.
-  if not @open.any(open => open.kind == kind) { return @add_row(at, none) }
+  if not @open.any(open => open.kind == kind) { return @add_row(at, []) }
 
   @abandon_while(at, open => open != kind)
-  @add_row(at, none)
+  @add_row(at, [])
   closed = @close(at + 1)
   if kind is not :message and closed.holds is none {
     @report(at, "{closed.heading} has no messages")
@@ -148,7 +148,7 @@ fn Builder.add_content(edit self, at: Size) {
   claim identical(@segments, old @segments) and @outline.rows.size == old @outline.rows.size + 1
   claim if (old self).mirrors(at) { @mirrors(at + 1) }
 
-  @add_row(at, none)
+  @add_row(at, [])
   if @outline.rows[at].number is not none { return }
 
   // One missing UNH would otherwise be an error at each segment of its message.
@@ -157,14 +157,14 @@ fn Builder.add_content(edit self, at: Size) {
   }
 }
 
-fn Builder.add_row(edit self, at: Size, take heading: Text?) {
+fn Builder.add_row(edit self, at: Size, take headings: List<Text>) {
   number: Size? = if @open.last() is some(open) and open.kind is :message {
     at - open.start + 1
   } else {
     none
   }
 
-  @outline.rows.push(Row { depth: @open.size, heading, number })
+  @outline.rows.push(Row { depth: @open.size, headings, number })
 }
 
 // Closes envelopes whose trailers should have come before the segment `end`.

@@ -9,9 +9,9 @@ test "each segment gets its depth, and its number in its message" {
   found = outline_for("UNB+++++I'UNG+++++G'UNH+M'BGM'UNT'UNE'UNZ'")
   expect found.problems.is_empty() and found.messages == [Message { start: 2, end: 5 }]
   expect found.rows == [
-    Row { depth: 1, heading: `interchange "I"` },
-    Row { depth: 2, heading: `functional group "G"` },
-    Row { depth: 3, heading: `message "M"`, number: 1 },
+    Row { depth: 1, headings: [`interchange "I"`] },
+    Row { depth: 2, headings: [`functional group "G"`] },
+    Row { depth: 3, headings: [`message "M"`], number: 1 },
     Row { depth: 3, number: 2 },
     Row { depth: 3, number: 3 },
     Row { depth: 2 },

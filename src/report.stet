@@ -12,7 +12,10 @@ pub fn structure(findings: Findings) -> Text {
   }
 
   for at, row in findings.rows {
-    if row.heading is some(heading) { text.add(line(false, none, row.depth - 1, heading)) }
+    for level, heading in row.headings {
+      text.add(line(false, none, row.depth - row.headings.size + level, heading))
+    }
+
     text.add(line(is_faulty[at], row.number, row.depth, shown(findings.segments[at])))
   }
 
@@ -86,12 +89,8 @@ type Trail { next_row: Size = 0, headings: List<Text> = [] }
 
 fn Trail.advance(edit self, rows: [Row], to: Size) {
   for row in rows[@next_row..=to] {
-    if row.heading is some(heading) {
-      @headings.truncate(row.depth - 1)
-      @headings.push(heading)
-    } else {
-      @headings.truncate(row.depth)
-    }
+    @headings.truncate(row.depth - row.headings.size)
+    @headings.extend(row.headings)
   }
 
   @next_row = to + 1

@@ -8,7 +8,7 @@ const with_errors: [u8] = embed "../samples/errors.edi"
 fn sample_table() -> Grammar { grammar.parse(table_bytes.utf8_lossy()) }
 fn is_accepted(table: Grammar, input: [u8]) -> Bool { validate(table, input).is_valid() }
 
-fn headings(findings: Findings) -> Text { findings.rows.filter_map(row => row.heading).join(" ") }
+fn headings(findings: Findings) -> Text { findings.rows.flat_map(row => row.headings).join(" ") }
 
 test "the valid sample's segments land in their groups" {
   findings = validate(sample_table(), valid)
