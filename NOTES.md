@@ -13,6 +13,8 @@ None.
 6. However damaged a file is, I get a report that says where, and no crash.
 7. With two UNS in my table, a file never passes with a segment on the wrong side of a UNS+D or UNS+S
    that its message has.
+8. Guessing at a lost segment never makes a file pass, and never changes how a message that fits is
+   read.
 
 ## Other rules
 Syntax
@@ -53,7 +55,11 @@ Errors
 - In a message that doesn't fit the table, the reading that blames the fewest segments is chosen.
   Where repeat limits decide which that is, it may be missed. A segment that fits nowhere is left
   out, but still counts toward UNT.
-- A group is never opened without its first segment. If that's lost, the others are out of place.
+- A group may be opened without its first segment, if that one, put back, and the next segment would
+  both keep the table. The next has to be in that group, and is the one that's blamed.
+- Of readings that blame as many segments, the one with the fewest such guesses is chosen. After
+  that, each segment in turn keeps the rules if it can, takes the innermost and then the earliest
+  place, and is left out last of all. A guess ranks by the place of its lost segment.
 - A run of repeats over the limit is one error, and so is a run of segments outside any message.
 - A message with no UNT isn't also blamed for the required entries after its last segment.
 - Lines end at LF, or at CR in a file that has no LF. Columns count bytes, from 1.

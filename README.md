@@ -30,6 +30,12 @@ Each error then follows, with its line and column, and the file's verdict comes 
     samples/errors.edi:8:1: error: SG30[2] is missing its required segment FTX before this segment
       in interchange "IC1002" > message "DEC2" > SG30[2] > SG33[1], segment 8
 
+If a message doesn't fit the table, a group may be shown without its first segment, where that
+blames fewer segments. **This is a guess at what was lost,** so check it before you mend the file.
+The group is numbered and counts toward its limit, but the lost segment doesn't count toward UNT.
+
+    f.edi:13:1: error: SG30[1] is missing its required segment CST before this segment
+
 ## The table
 List the segments in order, each with `M` (required) or `C` (conditional) and a repeat limit. For a
 group, write `group` and a name in place of the tag, and indent its entries with spaces.
@@ -73,6 +79,7 @@ version 4 is only tested.
 - **In a valid file, each segment is in the right group.** Its depth and its heading, such as
   `SG30[2]`, are those of a reading that the table allows. If there are several, it's the one that
   NOTES.md prefers. Turning depths and headings into printed lines is only tested.
+- **A guess at a lost segment never makes a file pass,** and none is made in a message that fits.
 - **Nothing else makes a file invalid,** except being empty, or an error in its syntax. So a message
   that keeps the table is never blamed for its structure. The checks of syntax are only tested: UNA's
   and UNB's settings, the bytes between segments, tags, characters, the layouts of service segments,
@@ -97,7 +104,7 @@ If one of these fails, the program crashes and doesn't give a verdict.
   envelope, character set and syntax version have to pass, and there are examples of each error.
 - **What's said about an invalid file:** which segments are blamed, their groups, and each error's
   words, line and column. So is the choice between exit codes 1 and 2. Where no limit is reached,
-  a model that tries every reading checks that none blames fewer segments.
+  a model that tries every reading checks the segments that are blamed, the guesses and the groups.
 - **That a damaged file gets a report,** and doesn't crash the program or make it run forever.
 - **Speed.** A message of 999,999 segments takes a few seconds and about 250 MB. Where a run of
   segments can be one repeat of a group or two, 40,000 of them take under a second.

@@ -7,7 +7,7 @@ import ./readings { first_reading, fits, start }
 import ./search
 import ./sections { are_sections_in_order, tokens_after_unh }
 import ./segment { Segment, value_of }
-import ./walk { Cursor, Fault, Move }
+import ./walk { Cursor, Fault, Guess, Move }
 
 pub spec fn is_declaration(table: Grammar, message: [Segment]) -> Bool {
   message.size > 0
@@ -71,7 +71,7 @@ fn place_segments(table: Grammar, message: [Segment], edit rows: [Row]) -> List<
 
   message_depth = rows[0].depth
   tokens = sections.tokenize(message)
-  chosen = search.best_moves(table, tokens)
+  chosen = search.best_steps(table, tokens)
   var cursor = Cursor(), problems = List<Problem>()
   for index in 0..tokens.size {
     invariant if first_reading(table, start(), tokens) is some(moves) {
@@ -95,17 +95,20 @@ fn place_segments(table: Grammar, message: [Segment], edit rows: [Row]) -> List<
       conformance.reading_at(table, tokens, moves, index)
     }
 
-    each = message[index + 1]
+    token = tokens[index]
     edit row = rows[index + 1]
-    if chosen[index] is some(move) {
-      mistakes = place(table, edit cursor, tokens[index], move, message_depth, edit row)
-      problems.append(mistakes.map(mistake => each.problem_at(0, mistake)))
-    } else {
-      row.depth = message_depth + cursor.frames.size - 1
-      if segment.is_tag(each.tag) {  // A malformed tag has already been reported.
-        problems.push(each.problem_at(0, describe_stray(tokens[index], table, cursor)))
+    mistakes = match chosen[index] {
+      :move(move) => place(table, edit cursor, token, move, message_depth, edit row)
+      :guess(guess) => place_after_gap(table, edit cursor, token, guess, message_depth, edit row)
+      :leave_out => {
+        row.depth = message_depth + cursor.frames.size - 1
+
+        // A malformed tag has already been reported.
+        if segment.is_tag(token.tag) { [describe_stray(token, table, cursor)] } else { [] }
       }
     }
+
+    problems.append(mistakes.map(mistake => message[index + 1].problem_at(0, mistake)))
   }
 
   proof if first_reading(table, start(), tokens) is some(moves) {
@@ -144,6 +147,25 @@ fn place(
   }
 
   mistakes
+}
+
+fn place_after_gap(
+  table: Grammar,
+  edit cursor: Cursor,
+  token: Token,
+  guess: Guess,
+  message_depth: Size,
+  edit row: Row,
+) -> List<Text> {
+  // A guess never makes a message pass.
+  claim not result.is_empty()
+
+  cursor.apply(table, guess.opening)
+  depth = guess.opening.depth + 1
+  lost = describe(:missing(depth, cursor.entry(table)), table, cursor)
+  others = place(table, edit cursor, token, guess.move, message_depth, edit row)
+  row.headings.insert(0, cursor.label(table, depth))
+  [lost] + others
 }
 
 fn describe(fault: Fault, table: Grammar, cursor: Cursor) -> Text {

@@ -37,6 +37,16 @@ pub fn Entry.title(self) -> Text {
 // The first entry is always a segment that's required exactly once.
 pub data Group { name: Text, entries: List<Entry> = [] }
 
+// The group's second segment can take any entry from 1 up to this one, and pass none that's
+// required.
+pub fn Group.second_entries_end(self) -> Size {
+  if @entries[1..].find_where(entry => entry.is_required) is some(at) {
+    at + 2
+  } else {
+    @entries.size
+  }
+}
+
 // Entries refer to groups by their index here. Group 0 is the message, from UNH to UNT.
 pub type Grammar { pub readonly groups: List<Group> }
   // Proofs rely on these, so they're checked when a table has been read.

@@ -62,6 +62,13 @@ fn Outlook.most_unblamed(self, table: Grammar, cursor: Cursor) -> Size {
     entries = table.groups[frame.group].entries
     for index in max(frame.index, 1)..entries.size {
       most = max(most, @unblamed[frame.group][index] - faults)
+      if faults == 0 and entries[index].group is some(inner) {
+        // A guess that the group's first segment was lost blames its second.
+        for second in 1..table.groups[inner].second_entries_end() {
+          most = max(most, @unblamed[inner][second] - 1)
+        }
+      }
+
       if index > frame.index and entries[index].is_required { faults = 1 }
     }
   }

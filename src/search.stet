@@ -2,19 +2,29 @@
 //
 // If the message doesn't fit, the segments to blame depend on what follows them. So many readings
 // of it are followed at once, as in fit.stet, and the choice is made at its end. Leaving a segment
-// out, and placing it against the rules, are two more readings.
+// out, placing it against the rules, and guessing that a group's first segment was lost before it,
+// all give more readings.
 import ./fit
 import ./grammar { Grammar, Token }
 import ./history { History }
 import ./outlook { Outlook }
 import ./readings { first_reading, start }
-import ./walk { Cursor, Move }
+import ./walk { Cursor, Guess, Move }
 
-// One way to read the message so far. `faults` counts the segments at which it broke a rule.
-data Reading { cursor: Cursor, faults: Size = 0, history: History<Move?> = History() }
+// What a reading does with one segment.
+pub type Step = move(Move) | guess(Guess) | leave_out
 
-// A way to extend a reading by one segment, and the cursor and faults that it would then have.
-data Choice { reading: Size, move: Move?, cursor: Cursor, faults: Size }
+// `faults` counts the segments that a reading blames, including one for each guess. Costs are
+// compared by their faults, and then by their guesses.
+data Cost { faults: Size = 0, guesses: Size = 0 }
+
+Cost is Ordered
+
+// One way to read the message so far.
+data Reading { cursor: Cursor, cost: Cost = Cost {}, history: History<Step> = History() }
+
+// A way to extend a reading by one segment, and the cursor and cost that it would then have.
+data Choice { reading: Size, step: Step, cursor: Cursor, cost: Cost }
 
 // A reading is given up once it has this many more faults than the best, both so far and with those
 // that lie ahead. Otherwise every entry in the table would be tried for every segment. The outlook
@@ -24,15 +34,15 @@ const hopeless_gap = 3
 // The most readings that are kept at one entry, where there can be one for each count of repeats.
 const max_rivals = 4
 
-// `tokens` are those after UNH. Returns a move for each, or none for one that's best left out. If
+// `tokens` are those after UNH. Returns a step for each. If
 // any reading breaks no rule, this is the one that has the earlier segments as far in as they can
 // be.
-pub fn best_moves(table: Grammar, tokens: [Token]) -> List<Move?> {
+pub fn best_steps(table: Grammar, tokens: [Token]) -> List<Step> {
   claim if first_reading(table, start(), tokens) is some(moves) {
-    result == moves.map(move => some(move))
+    result == moves.map(move => Step.move(move))
   }
 
-  if fit.first_fit(table, tokens) is some(moves) { return moves.map(move => some(move)) }
+  if fit.first_fit(table, tokens) is some(moves) { return moves.map(move => Step.move(move)) }
 
   // These are always in order of preference.
   var readings: List<Reading> = [Reading { cursor: Cursor() }], ahead = Outlook(table, tokens)
@@ -41,25 +51,27 @@ pub fn best_moves(table: Grammar, tokens: [Token]) -> List<Move?> {
     readings = advance(table, readings, token, ahead)
   }
 
-  best = readings.min_by(reading => reading.faults) else panic("the best reading is always kept")
+  best = readings.min_by(reading => reading.cost) else panic("the best reading is always kept")
   best.history.list()
 }
 
 fn advance(table: Grammar, readings: [Reading], token: Token, ahead: Outlook) -> List<Reading> {
   choices = choices_for(table, readings, token)
-  totals = choices.map(choice => choice.faults + ahead.fewest_faults(table, choice.cursor))
-  (some(best_so_far), some(best_total)) = (choices.map(choice => choice.faults).min(), totals.min())
-    else panic("a segment can always be left out")
+  totals = choices.map(choice => choice.cost.faults + ahead.fewest_faults(table, choice.cursor))
+  (some(best_so_far), some(best_total)) = (
+    choices.map(choice => choice.cost.faults).min(),
+    totals.min(),
+  ) else panic("a segment can always be left out")
   var kept = List<Reading>()
   for at, choice in take choices {
-    if min(choice.faults - best_so_far, totals[at] - best_total) >= hopeless_gap { continue }
-    var next = Reading { cursor: take choice.cursor, faults: choice.faults }
+    if min(choice.cost.faults - best_so_far, totals[at] - best_total) >= hopeless_gap { continue }
+    var next = Reading { cursor: take choice.cursor, cost: choice.cost }
     if kept.any(earlier => earlier.outdoes(next)) { continue }
 
-    kept.retain(earlier => not next.has_fewer_faults_here(earlier))
+    kept.retain(earlier => not next.costs_less_here(earlier))
     if not make_room(edit kept, next) { continue }
 
-    next.history = readings[choice.reading].history.then(choice.move)
+    next.history = readings[choice.reading].history.then(choice.step)
     kept.push(next)
   }
 
@@ -79,33 +91,48 @@ fn make_room(edit kept: List<Reading>, next: Reading) -> Bool {
 
 fn Reading.repeats(self) -> List<Int> { @cursor.frames.map(frame => Int(frame.count)) }
 
-// Each reading's choices, with those that keep the rules first, and leaving the segment out last.
 fn choices_for(table: Grammar, readings: [Reading], token: Token) -> List<Choice> {
   var choices = List<Choice>()
   for reading, from in readings {
     first = choices.size
+    blamed = Cost { ..from.cost, faults: from.cost.faults + 1 }
     for move in from.cursor.moves(table, token) {
-      cost = if from.cursor.faults(table, move).is_empty() { 0 } else { 1 }
+      cost = if from.cursor.faults(table, move).is_empty() { from.cost } else { blamed }
       cursor = from.cursor.after(table, move)
-      choices.push(Choice { reading, move, cursor, faults: from.faults + cost })
+      choices.push(Choice { reading, step: :move(move), cursor, cost })
     }
 
-    choices.push(Choice { reading, move: none, cursor: from.cursor, faults: from.faults + 1 })
-    choices[first..].sort_by(choice => choice.faults)
+    for guess in from.cursor.guesses(table, token) {
+      cost = Cost { ..blamed, guesses: blamed.guesses + 1 }
+      cursor = from.cursor.after(table, guess.opening).after(table, guess.move)
+      choices.push(Choice { reading, step: :guess(guess), cursor, cost })
+    }
+
+    choices.push(Choice { reading, step: :leave_out, cursor: from.cursor, cost: blamed })
+    choices[first..].sort_by(choice => choice.rank())
   }
 
   choices
+}
+
+// Of one reading's choices, those that keep the rules come first, and then the innermost and the
+// earliest. A guess goes by the place of its lost segment, and leaving the segment out comes last.
+fn Choice.rank(self) -> (Int, Int, Int) {
+  match @step {
+    :move(move) | :guess(Guess { opening: move, .. }) => (@cost.faults, -move.depth, move.index)
+    :leave_out => (@cost.faults, 1, 0)
+  }
 }
 
 // Whether a reading that's less preferred can be dropped in favor of this one. One with no faults
 // is kept if it has more room, since it may get further without one. Doing that for the others
 // too would add a reading for each error in the message.
 fn Reading.outdoes(self, later: Reading) -> Bool {
-  if later.faults == 0 { return @faults == 0 and @cursor.is_within(later.cursor) }
+  if later.cost.faults == 0 { return @cost.faults == 0 and @cursor.is_within(later.cursor) }
 
-  @faults <= later.faults and @cursor.is_at_same_entry(later.cursor)
+  @cost <= later.cost and @cursor.is_at_same_entry(later.cursor)
 }
 
-fn Reading.has_fewer_faults_here(self, other: Reading) -> Bool {
-  @faults < other.faults and @cursor.is_at_same_entry(other.cursor)
+fn Reading.costs_less_here(self, other: Reading) -> Bool {
+  @cost < other.cost and @cursor.is_at_same_entry(other.cursor)
 }

@@ -2,18 +2,28 @@ import random
 import ./helpers { table_of }
 import ./trees { Node, model_tags, random_message, random_nodes, table_lines }
 
-// Each segment's groups and tag, with ! if it breaks a rule there, or ? if it's left out.
+// Each segment's groups and tag, with ! if it breaks a rule there, !^ if it follows a lost segment,
+// or ? if it's left out.
 fn places(table: Grammar, tags: [Text]) -> List<Text> {
   all_tags = tags + ["UNT"]
   var cursor = Cursor(), found = List<Text>()
-  for at, chosen in best_moves(table, all_tags.map(tag => Token { tag })) {
-    move = chosen else {
-      found.push("?{all_tags[at]}")
-      continue
+  for at, step in best_steps(table, all_tags.map(tag => Token { tag })) {
+    var place = ""
+    match step {
+      :move(move) => {
+        if not cursor.faults(table, move).is_empty() { place = "!" }
+        cursor.apply(table, move)
+      }
+      :guess(guess) => {
+        place = "!^"
+        cursor = cursor.after(table, guess.opening).after(table, guess.move)
+      }
+      :leave_out => {
+        found.push("?{all_tags[at]}")
+        continue
+      }
     }
 
-    var place = if cursor.faults(table, move).is_empty() { "" } else { "!" }
-    cursor.apply(table, move)
     for depth in 1..cursor.frames.size { place.add("{cursor.label(table, depth)}/") }
     found.push(place + cursor.entry(table).tag)
   }
@@ -82,6 +92,27 @@ test "one mistake is blamed on one segment" {
   expect placed(lines, "BGM CNT LOC UNS") == "BGM ?CNT LOC UNS UNT"
   expect placed(lines, "BGM LOC LOC LOC LOC LOC UNS") == "BGM LOC LOC !LOC LOC LOC UNS UNT"
   expect placed(lines, "") == "!UNT"
+}
+
+const items: Str =
+  "BGM M 1/group I C 2/ CST M 1/ FTX C 1/ MEA C 3/ group P C 9/  PAC M 1/  PCI M 1/  GIN C 9"
+
+test "the segment after a lost one can open a group of its own" {
+  expect placed(items, "BGM PAC PCI") == "BGM !^I[1]/P[1]/PAC I[1]/P[1]/PCI UNT"
+}
+
+test "a guess is of one segment, and it and the next both have to keep the table" {
+  expect placed(items, "BGM PCI GIN GIN") == "BGM ?PCI ?GIN ?GIN UNT"
+  expect placed(items, "BGM CST GIN GIN GIN") == "BGM I[1]/CST ?GIN ?GIN ?GIN UNT"
+  expect placed(items, "FTX MEA MEA") == "?FTX ?MEA ?MEA !UNT"
+  full = each("CST CST", "CST CST CST")
+  expect placed(items, "BGM {full} PAC PCI GIN GIN FTX MEA MEA")
+    .ends_with("/GIN ?FTX ?MEA ?MEA UNT")
+}
+
+test "a guessed group counts toward its limit" {
+  expect placed(items, "BGM FTX MEA MEA CST CST")
+    == "BGM !^I[1]/FTX I[1]/MEA I[1]/MEA I[2]/CST !I[3]/CST UNT"
 }
 
 // The model tries every reading by backtracking.

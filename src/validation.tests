@@ -70,7 +70,7 @@ test "a space in a version 4 UNA means that there's no repetition separator" {
   expect is_accepted(sample_table(), input)
 }
 
-test "a group isn't opened without its first segment" {
+test "a group isn't opened without its first segment if that blames no fewer" {
   expect validate(sample_table(), valid.replace("PCI", "PCX")).problems.map(each => each.message)
     == ["PCX isn't in the table", "FTX is out of place after PAC"]
 }

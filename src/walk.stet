@@ -15,6 +15,10 @@ pub type Cursor { pub readonly frames: List<Frame> }
 // left.
 pub data Move { depth: Size, index: Size }
 
+// Supposes that a group's first segment was lost. That would have made the move `opening`, and the
+// segment after it then makes `move`, inside the group.
+pub data Guess { opening: Move, move: Move }
+
 // `depth` is that of the group that has the entry, before the move.
 pub type Fault = missing(depth: Size, entry: Entry) | too_many(depth: Size, entry: Entry)
 
@@ -105,6 +109,30 @@ pub fn Cursor.legal_moves(self, table: Grammar, token: Token) -> List<Move> {
       entry = entries[index]
       used = if index == frame.index { frame.count } else { 0 }
       if entry.accepts(token) and used < entry.limit { found.push(Move { depth, index }) }
+      if entry.is_required and used == 0 { return found }
+    }
+  }
+
+  found
+}
+
+// The guesses in which both moves are legal, innermost and then earliest first.
+pub fn Cursor.guesses(self, table: Grammar, token: Token) -> List<Guess> {
+  var found = List<Guess>()
+  for depth, frame in reverse @frames {
+    entries = table.groups[frame.group].entries
+    for index in max(frame.index, 1)..entries.size {
+      entry = entries[index]
+      used = if index == frame.index { frame.count } else { 0 }
+      if entry.group is some(inner) and used < entry.limit {
+        group = table.groups[inner]
+        for second in 1..group.second_entries_end() {
+          if not group.entries[second].accepts(token) { continue }
+          move = Move { depth: depth + 1, index: second }
+          found.push(Guess { opening: Move { depth, index }, move })
+        }
+      }
+
       if entry.is_required and used == 0 { return found }
     }
   }
