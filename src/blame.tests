@@ -131,3 +131,17 @@ test "a group at any depth can lose its first segment" (seed: u64) {
   (table, tags) = (table_of(nested), with_losses(edit rng))
   expect structure_of(table, tags) == model_structure(table, tags, has_limits: false)
 }
+
+test "one lost group start is read as the model reads it, however near the limits are" {
+  set_time_limit(120s)
+  table =
+    table_of("group A C {each(2, 3)}/ AAA M 1/ FTX M 1/ MEA C 3/ group B C 2/  BBB M 1/  PCI C 2")
+  item =
+    "AAA FTX {"MEA ".repeat(each(0..=3))}{"BBB {"PCI ".repeat(each(1, 2))}".repeat(each(0..=2))}"
+  whole = item.repeat(3).words().map(tag => copy tag)
+  for lost in 0..whole.size {
+    if whole[lost] is not "AAA" | "BBB" { continue }
+    tags = whole[..lost] + whole[lost + 1..]
+    expect structure_of(table, tags) == model_structure(table, tags, has_limits: true)
+  }
+}

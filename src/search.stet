@@ -66,9 +66,9 @@ fn advance(table: Grammar, readings: [Reading], token: Token, ahead: Outlook) ->
   for at, choice in take choices {
     if min(choice.cost.faults - best_so_far, totals[at] - best_total) >= hopeless_gap { continue }
     var next = Reading { cursor: take choice.cursor, cost: choice.cost }
-    if kept.any(earlier => earlier.outdoes(next)) { continue }
+    if kept.any(earlier => earlier.outdoes(table, next)) { continue }
 
-    kept.retain(earlier => not next.costs_less_here(earlier))
+    kept.retain(earlier => not next.costs_less_here(table, earlier))
     if not make_room(edit kept, next) { continue }
 
     next.history = readings[choice.reading].history.then(choice.step)
@@ -79,15 +79,28 @@ fn advance(table: Grammar, readings: [Reading], token: Token, ahead: Outlook) ->
 }
 
 // The last place at a crowded entry goes to the reading that has used the fewest repeats, from the
-// outside in, since it's the least likely to be blamed later for going over a limit.
+// outside in, since it's the least likely to be blamed later for going over a limit. But one that
+// costs more gives way first.
 fn make_room(edit kept: List<Reading>, next: Reading) -> Bool {
-  if kept.count(each => each.cursor.is_at_same_entry(next.cursor)) < max_rivals { return true }
-  last = kept.find_last_where(each => each.cursor.is_at_same_entry(next.cursor))
-    else panic("the entry has readings")
-  if kept[last].repeats() <= next.repeats() { return false }
+  var rivals = 0, last = 0
+  for at, each in kept {
+    if not each.is_rival_of(next) { continue }
+    if rivals == 0 or each.cost >= kept[last].cost { last = at }
+    rivals += 1
+  }
+
+  if rivals < max_rivals { return true }
+  if (kept[last].cost, kept[last].repeats()) <= (next.cost, next.repeats()) { return false }
   _ = kept.remove(last)
   true
 }
+
+// Readings that have guessed never crowd out those that haven't.
+fn Reading.is_rival_of(self, other: Reading) -> Bool {
+  @has_guessed() == other.has_guessed() and @cursor.is_at_same_entry(other.cursor)
+}
+
+fn Reading.has_guessed(self) -> Bool { @cost.guesses > 0 }
 
 fn Reading.repeats(self) -> List<Int> { @cursor.frames.map(frame => Int(frame.count)) }
 
@@ -127,12 +140,28 @@ fn Choice.rank(self) -> (Int, Int, Int) {
 // Whether a reading that's less preferred can be dropped in favor of this one. One with no faults
 // is kept if it has more room, since it may get further without one. Doing that for the others
 // too would add a reading for each error in the message.
-fn Reading.outdoes(self, later: Reading) -> Bool {
+fn Reading.outdoes(self, table: Grammar, later: Reading) -> Bool {
   if later.cost.faults == 0 { return @cost.faults == 0 and @cursor.is_within(later.cursor) }
 
-  @cost <= later.cost and @cursor.is_at_same_entry(later.cursor)
+  @cursor.is_at_same_entry(later.cursor) and @cost_against(table, later) <= later.cost
 }
 
-fn Reading.costs_less_here(self, other: Reading) -> Bool {
-  @cost < other.cost and @cursor.is_at_same_entry(other.cursor)
+fn Reading.costs_less_here(self, table: Grammar, other: Reading) -> Bool {
+  @cursor.is_at_same_entry(other.cursor) and @cost_against(table, other) < other.cost
+}
+
+// A guess uses up a repeat of its group, and starts the counts inside it again, so it may only be
+// seen to be right or wrong at a limit. If either reading has made one, allow for a fault in each
+// run where the other has more room, or has already been blamed for going over. They have to be at
+// the same entry.
+fn Reading.cost_against(self, table: Grammar, other: Reading) -> Cost {
+  var cost = @cost
+  if not @has_guessed() and not other.has_guessed() { return cost }
+  for depth, frame in @cursor.frames {
+    (mine, theirs) = (frame.count, other.cursor.frames[depth].count)
+    limit = table.groups[frame.group].entries[frame.index].limit
+    if mine <= limit and (theirs < mine or theirs > limit) { cost.faults += 1 }
+  }
+
+  cost
 }

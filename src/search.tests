@@ -115,6 +115,15 @@ test "a guessed group counts toward its limit" {
     == "BGM !^I[1]/FTX I[1]/MEA I[1]/MEA I[2]/CST !I[3]/CST UNT"
 }
 
+test "a limit that's reached later can show that a guess was right" {
+  expect placed(items, "BGM CST MEA MEA FTX MEA MEA")
+    == "BGM I[1]/CST I[1]/MEA I[1]/MEA !^I[2]/FTX I[2]/MEA I[2]/MEA UNT"
+}
+
+test "a limit that's reached later can show that a guess gained nothing" {
+  expect placed(items, "BGM FTX MEA CST CST") == "BGM ?FTX ?MEA I[1]/CST I[2]/CST UNT"
+}
+
 // The model tries every reading by backtracking.
 //
 // Every way that the nodes can match a prefix of the tags, in order of preference, given that the
