@@ -257,3 +257,25 @@ test "nothing is guessed on a tie, and a repeated UNS+D is only one error" with 
   g = interchange("BGM+929 UNS+D CST+1 FTX+AAA UNS+D")
   expect_report("--quiet f g", f, g, stdout: stdout)
 }
+
+test "an impossible date or time is an error, unless its format already is" with scenarios {
+  stdout = """
+    f:1:1: error: UNB's date (element 4, component 1) is "271399", but there's no such date
+      in interchange "I"
+    f:1:1: error: UNB's time (element 4, component 2) is "9999", but there's no such time
+      in interchange "I"
+    f: invalid, 2 errors
+    g:2:1: error: UNG's date (element 4, component 1) is "270229", but there's no such date
+      in interchange "I" > functional group "G"
+    g:2:1: error: UNG's time (element 4, component 2) is "24X0", but its format is n4
+      in interchange "I" > functional group "G"
+    g: invalid, 2 errors
+
+    """
+  f = interchange("BGM+929").replace("270106:0900", "271399:9999")
+  g = interchange("BGM+929")
+    .replace("270106:0900", "280229:2359")
+    .replace("UNH", "UNG+CUSDEC+A+B+270229:24X0+G+UN+D:96B'\nUNH")
+    .replace("UNZ", "UNE+1+G'\nUNZ")
+  expect_report("--quiet f g", f, g, stdout: stdout)
+}
