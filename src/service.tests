@@ -71,6 +71,64 @@ test "a UNB can give its syntax release" {
   expect errors("UNB+UNOC:4:40101::01+A+B+20270106:0900+REF'").is_empty()
 }
 
+fn errors_when_sent(tag: Str, version: Int, date: Str, time_of_day: Str) -> List<Text> {
+  header = if tag == "UNB" { "UNB+UNOC:{version}" } else { "UNB+UNOC:{version}'UNG+CUSDEC" }
+  errors("{header}+A+B+{date}:{time_of_day}+REF{if tag == "UNB" { "" } else { "+UN+D:96B" }}'")
+}
+
+test "a date is accepted just if it's in the calendar" {
+  set_time_limit(120s)
+  tag = each("UNB", "UNG")
+  (version, year, february) = each(
+    (1, "00", 29),
+    (2, "99", 28),
+    (3, "28", 29),
+    (4, "2000", 29),
+    (4, "2027", 28),
+    (4, "2100", 28),
+  )
+  lengths = [0, 31, february, 31, 30, 31, 30, 31, 31, 30, 31, 30, 31, 0]
+  for month, length in lengths {
+    for day in 0..=32 {
+      date = "{year}{month.zero_pad(2)}{day.zero_pad(2)}"
+      error = "{tag}'s date (element 4, component 1) is \"{date}\", but there's no such date"
+      expect errors_when_sent(tag, version, date, "0900").join("\n")
+        == if 1 <= day <= length { "" } else { error }
+    }
+  }
+}
+
+test "the calendar starts with the year 1" {
+  expect errors_when_sent("UNB", 4, "00010101", "0000").is_empty()
+  expect errors_when_sent("UNB", 4, "00001231", "0000")
+    == [`UNB's date (element 4, component 1) is "00001231", but there's no such date`]
+}
+
+test "a time is accepted just if it's on the clock" {
+  set_time_limit(120s)
+  tag = each("UNB", "UNG")
+  (version, date) = each((3, "270106"), (4, "20270106"))
+  for hour in 0..=24 {
+    for minute in 0..=60 {
+      sent = "{hour.zero_pad(2)}{minute.zero_pad(2)}"
+      error = "{tag}'s time (element 4, component 2) is \"{sent}\", but there's no such time"
+      expect errors_when_sent(tag, version, date, sent).join("\n")
+        == if hour < 24 and minute < 60 { "" } else { error }
+    }
+  }
+}
+
+test "a date or time that's missing or breaks its format gets no second error" {
+  tag = each("UNB", "UNG")
+  for date in ["", "2713", "27139X", "20271399"] {
+    expect errors_when_sent(tag, 3, date, "0900") is [error] and not error.contains("no such")
+  }
+
+  for sent in ["", "999", "-100", "99999"] {
+    expect errors_when_sent(tag, 3, "270106", sent) is [error] and not error.contains("no such")
+  }
+}
+
 test errors {
   "UNB+UNOA:3+A++270106:0900+1'"      => ["UNB's recipient (element 3, component 1) is missing"]
   "UNB+UNOA:3+A+B+20270106:0900+1'"   => [`UNB's date (element 4, component 1) is "20270106", but its format is n6`]
