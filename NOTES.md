@@ -32,7 +32,10 @@ Syntax
   separator is always allowed. UNOD to UNOK allow any printable byte, and UNOX isn't supported.
 - Empty elements and components at the end of a segment are allowed. Components in a tag aren't.
 - Only UNB, UNG, UNH, UNS, UNT, UNE and UNZ have their elements checked, for presence, length and kind
-  of character. A date isn't checked against the calendar.
+  of character.
+- In UNB and UNG, a date has to be in the calendar. A two-digit year is 20YY, and there's no year
+  0000. A time is from 0000 to 2359, with minutes up to 59. A value that's missing or breaks its
+  format gets only that error.
 
 Envelopes
 - A file has one interchange or more, and every message has to be in one. No envelope may be empty.

@@ -83,7 +83,7 @@ version 4 is only tested.
 - **Nothing else makes a file invalid,** except being empty, or an error in its syntax. So a message
   that keeps the table is never blamed for its structure. The checks of syntax are only tested: UNA's
   and UNB's settings, the bytes between segments, tags, characters, the layouts of service segments,
-  and what a UNG names.
+  their dates and times, and what a UNG names.
 - **The exit code is 0** just if as many files were checked as were named, and each was valid.
   Reading the command line and the files, and writing the report, are only tested.
 

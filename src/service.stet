@@ -1,11 +1,14 @@
 // The layouts that ISO 9735 gives the headers, the trailers and UNS. Other segments' layouts belong
 // to the directory, and aren't checked.
+import time
 import ./problem { Problem }
 import ./segment { Segment }
 
 // `format` is in the standard's notation: a for letters, n for digits or an for anything, and then
 // an exact length, or .. and the greatest length.
-data Field { name: Text, format: Text, is_required: Bool }
+data Field { name: Text, format: Text, is_required: Bool, meaning: Meaning = :unchecked }
+
+type Meaning = unchecked | date | time_of_day
 
 // If an optional element is there at all, it needs its required components.
 data Element { is_required: Bool, components: List<Field> }
@@ -70,7 +73,10 @@ fn party(role: Str, is_version_4: Bool) -> Element {
 }
 
 fn date_and_time(is_required: Bool, is_version_4: Bool) -> Element {
-  composite(is_required, [must("date", if is_version_4 { "n8" } else { "n6" }), must("time", "n4")])
+  composite(is_required, [
+    Field { ..must("date", if is_version_4 { "n8" } else { "n6" }), meaning: :date },
+    Field { ..must("time", "n4"), meaning: :time_of_day },
+  ])
 }
 
 // Version 4 requires only the reference.
@@ -165,6 +171,10 @@ fn Element.mistakes(self, number: Int, values: [List<u8>], within: Segment) -> L
         found.push(
           "{field.name} ({place}) is {within.quote(value)}, but its format is {field.format}"
         )
+      } else if not field.meaning.allows(value) {
+        found.push(
+          "{field.name} ({place}) is {within.quote(value)}, but there's no such {field.name}"
+        )
       }
     } else if field.is_required {
       found.push("{field.name} ({place}) is missing")
@@ -189,3 +199,21 @@ fn fits(format: Str, value: [u8], length: Int) -> Bool {
   if format.starts_with("an") { return true }
   value.all(byte => if format.starts_with("n") { byte.is_digit() } else { byte.is_letter() })
 }
+
+// The value has to fit its format.
+fn Meaning.allows(self, value: [u8]) -> Bool {
+  match self {
+    :unchecked => true
+    :date => is_date(value)
+    :time_of_day => number_in(value[..2]) < 24 and number_in(value[2..]) < 60
+  }
+}
+
+// The digits are YYMMDD, for 20YY, or else YYYYMMDD.
+fn is_date(digits: [u8]) -> Bool {
+  number = number_in(digits)
+  year = number / 10_000 + if digits.size == 6 { 2000 } else { 0 }
+  year >= 1 and time.Date.of(year, number / 100 % 100, number % 100) is not none
+}
+
+fn number_in(digits: [u8]) -> Int { digits.to_int() else panic("its format allows only digits") }

@@ -21,7 +21,7 @@ test "service segments with every value filled in are accepted" {
 }
 
 // Each service segment with all of its values, each given as its greatest length. Those after a #
-// are digits.
+// are digits, and all ones, so that they also make a date and a time.
 const version_3_lengths: List<Text> = [
   "UNB+UNOC:3+35:4:14+35:4:14+#6:#4+14+14:2+14+1+#1+35+#1",
   "UNG+6+35:4+35:4+#6:#4+14+2+3:3:6+14",
@@ -50,7 +50,7 @@ fn filled_in(lengths: Str) -> (Text, List<Text>) {
   while at < lengths.size {
     end = lengths.skip(at + 1, ascii_set("#0123456789"))
     length = lengths[at + 1..end].trim_prefix("#").to_int() else panic("each value has a length")
-    full.add(lengths[at..=at] + (if lengths[at + 1] == '#' { "7" } else { "A" }).repeat(length))
+    full.add(lengths[at..=at] + (if lengths[at + 1] == '#' { "1" } else { "A" }).repeat(length))
     ends.push(full.size)
     at = end
   }
