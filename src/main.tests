@@ -279,3 +279,17 @@ test "an impossible date or time is an error, unless its format already is" with
     .replace("UNZ", "UNE+1+G'\nUNZ")
   expect_report("--quiet f g", f, g, stdout: stdout)
 }
+
+test "an interchange can't be in a file twice, but can be in two files" with scenarios {
+  stdout = """
+    f:11:1: error: interchange "I" has the same sender, recipient and reference as an earlier one in the file
+      in interchange "I"
+    f: invalid, 1 error
+    g: valid, 3 declarations
+
+    """
+  first = interchange("BGM+929")
+  f = first + first.replace("+I'", "+J'") + first.replace("A+B+270106:0900", "A:+B+270107:1000")
+  g = first + first.replace("A+B", "A:ZZ+B") + first.replace("A+B", "A+C")
+  expect_report("--quiet f g", f, g, stdout: stdout)
+}
