@@ -2,6 +2,7 @@
 import ./conformance
 import ./controls
 import ./declaration
+import ./duplicates
 import ./grammar { Grammar }
 import ./nesting
 import ./outline { Message, Row }
@@ -35,6 +36,7 @@ pub spec fn is_in_order(table: Grammar, segments: [Segment]) -> Bool {
   segments.size > 0
     and controls.all_agree(segments)
     and nesting.is_well_nested(segments)
+    and duplicates.has_no_interchange_twice(segments)
     and has_only_declarations(table, segments)
 }
 
