@@ -15,6 +15,7 @@ None.
    that its message has.
 8. Guessing at a lost segment never makes a file pass, and never changes how a message that fits is
    read.
+9. A file that holds the same interchange twice never passes.
 
 ## Other rules
 Syntax
@@ -43,6 +44,10 @@ Envelopes
 - Only UNT, UNE and UNZ have closing counts. CNT isn't one, and isn't compared with the contents.
 - A count may have leading zeros. References are compared exactly, once their escapes are undone.
 - Two messages or groups that are directly in the same envelope can't have the same reference.
+- An interchange with the same sender, recipient and reference as any earlier one in its file gets
+  one error, at its UNB. All components of sender and recipient are compared, byte for byte, with
+  escapes undone and empty ones at the end ignored. A missing reference matches nothing. Separate
+  files aren't compared.
 - Every message has to be CUSDEC:D:96B:UN, and a UNG mustn't name another type, version or release.
 - A message has at most one UNS+D and one UNS+S, in that order, and no other UNS.
 

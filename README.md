@@ -71,6 +71,9 @@ version 4 is only tested.
   reference, and gives the true number of segments, messages or groups.
 - **A valid file's envelopes are properly nested.** None is empty, no segment is outside them, and no
   two messages or groups in the same one share a reference.
+- **A file that holds the same interchange twice never passes.** That is, two UNBs with the same
+  sender, recipient and reference. Refusing a UNB that has no reference is only tested. Separate
+  files aren't compared.
 - **A message that breaks the table's order, required entries or limits never passes.** Nor does one
   that isn't CUSDEC:D:96B:UN, that has UNS+D or UNS+S twice, or that has S before D.
 - **In a valid file, UNS+D never takes the summary's entry, nor UNS+S the details'.** So the table's
@@ -88,8 +91,8 @@ version 4 is only tested.
   Reading the command line and the files, and writing the report, are only tested.
 
 The claims are on `validate`, `read_segments`, `reads_back` and `main`. The terms that they use are
-defined in src/conformance.stet, src/readings.stet, src/sections.stet, src/nesting.stet and
-src/controls.stet.
+defined in src/conformance.stet, src/readings.stet, src/sections.stet, src/nesting.stet,
+src/controls.stet and src/duplicates.stet.
 
 ## What's checked as it runs
 If one of these fails, the program crashes and doesn't give a verdict.

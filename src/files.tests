@@ -61,7 +61,7 @@ fn Writer.add_messages(edit self, edit rng: random.Rng, count: Int) {
   }
 }
 
-fn Writer.add_interchange(edit self, edit rng: random.Rng) {
+fn Writer.add_interchange(edit self, edit rng: random.Rng, serial: Int) {
   version = 1 + rng.below(4)
   @marks = [":+?'", "!%&;", "+:'?"][rng.below(3)]
   if @marks != ":+?'" or rng.below(2) == 0 {
@@ -71,7 +71,7 @@ fn Writer.add_interchange(edit self, edit rng: random.Rng) {
   }
 
   sent: List<Text> = [if version == 4 { "20270106" } else { "270106" }, "0900"]
-  (reference, count) = ("I{awkward_text(edit rng)}", 1 + rng.below(3))
+  (reference, count) = ("I{serial}{awkward_text(edit rng)}", 1 + rng.below(3))
   @add([
     ["UNB"],
     [charsets[rng.below(charsets.size)], "{version}"],
@@ -96,7 +96,7 @@ fn Writer.add_interchange(edit self, edit rng: random.Rng) {
 
 fn random_file(edit rng: random.Rng) -> List<Line> {
   var writer = Writer {}
-  for _ in 0..=rng.below(2) { writer.add_interchange(edit rng) }
+  for serial in 0..=rng.below(2) { writer.add_interchange(edit rng, serial) }
   writer.lines
 }
 

@@ -96,6 +96,7 @@ pub fn validate(table: Grammar, input: [u8]) -> Findings {
   }
 
   problems.append(check_segments(segments))
+  problems.append(duplicates.check_interchanges(segments))
   envelopes = outline.outline_of(segments)
   problems.extend(envelopes.problems)
   var rows = envelopes.rows

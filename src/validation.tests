@@ -107,7 +107,7 @@ test "a word that starts like UNA or UNB isn't taken for one" {
 test "several interchanges, with or without functional groups, can share a file" {
   group = "UNG+CUSDEC+A+B+270106:0900+G1+UN+D:96B'"
   grouped = valid.replace("UNH", "{group}UNH").replace("UNZ", "UNE+1+G1'UNZ")
-  input = concat([valid, grouped])
+  input = concat([valid, grouped.replace("IC1001", "IC1002")])
   findings = validate(sample_table(), input)
   expect findings.is_valid() and findings.message_count == 2
   expect not is_accepted(sample_table(), input.replace("UNG+CUSDEC", "UNG+INVOIC"))
