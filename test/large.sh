@@ -55,6 +55,19 @@ grep -q ' 999999 *UNT' out
 # many. Each of these errors can be read in more than one way.
 items | sed 's/^FTX.*/CST+0/' | wrap | expect_verdict '1 -: invalid, 19,999 errors'
 
+# Without the first CST, every later segment is read both with the guess and without it.
+items | sed 1d | wrap | expect_verdict '1 -: invalid, 1 error'
+grep -qF 'ITEM[1] is missing its required segment CST' out
+grep -qF 'ITEM[9999]' out
+
+# Only the last of these interchanges repeats a reference. Comparing each pair would take hours.
+awk -v q="'" 'BEGIN {
+  for (n = 0; n <= 150000; n++) {
+    print "UNB+UNOA:3+A+B+270106:0900+" n % 150000 q "UNH+M+CUSDEC:D:96B:UN" q
+    print "CST" q "FTX" q "UNT+4+M" q "UNZ+1+" n % 150000 q
+  }
+}' | expect_verdict '1 -: invalid, 1 error'
+
 # One item, and then this many pairs of NAD and DTM.
 parties() {
   awk -v pairs="$1" 'BEGIN { print "CST\nFTX"; for (n = 0; n < pairs; n++) print "NAD\nDTM" }'
