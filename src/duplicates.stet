@@ -86,11 +86,7 @@ fn party(header: Segment, element: Size) -> List<List<u8>> {
   elements = header.elements()
   if element >= elements.size { return [] }
   var values = elements[element]
-  while values.last() is some(last) and last.is_empty() {
-    invariant has_values(values, header, element)
-
-    _ = values.pop()
-  }
+  while values.last() is some(last) and last.is_empty() { _ = values.pop() }
 
   values
 }

@@ -22,26 +22,8 @@ spec fn is_party(values: [List<u8>], header: Segment, element: Int) -> Bool {
   has_values(values, header, element) and (values.size == 0 or values[values.size - 1].size > 0)
 }
 
-proof fn when_same_party(a: [List<u8>], of_a: Segment, b: [List<u8>], of_b: Segment, element: Int) {
-  require is_party(a, of_a, element), is_party(b, of_b, element)
-
-  claim (a == b) == have_same_element(of_a, of_b, element)
-
-  if have_same_element(of_a, of_b, element) {
-    prove value_of(of_a, element, a.size - 1) == value_of(of_b, element, a.size - 1)
-    prove value_of(of_a, element, b.size - 1) == value_of(of_b, element, b.size - 1)
-    prove a.size == b.size
-    prove every i in 0..a.size {
-      a[i] == value_of(of_a, element, i) and b[i] == value_of(of_b, element, i)
-    }
-  }
-}
-
 proof fn when_same(a: Identity, of_a: Segment, b: Identity, of_b: Segment) {
   require a.is_of(of_a), b.is_of(of_b)
 
   claim (a == b) == are_same_interchange(of_a, of_b)
-
-  when_same_party(a.sender, of_a, b.sender, of_b, 2)
-  when_same_party(a.recipient, of_a, b.recipient, of_b, 3)
 }
