@@ -1,7 +1,9 @@
 # Notes
 
 ## Open questions about the spec
-None.
+- **What's the wrong side of a UNS that's inside a repeating group?** Its letter still ties it to its
+  own entry, but the group's next repeat may have segments from above that entry. Such a message
+  keeps the table, so rule 4 lets it pass. CUSDEC has both UNS outside every group.
 
 ## Rules that must always hold
 1. An escaped separator in my goods description never splits it, and never changes a count.

@@ -77,8 +77,9 @@ version 4 is only tested.
 - **A message that breaks the table's order, required entries or limits never passes.** Nor does one
   that isn't CUSDEC:D:96B:UN, that has UNS+D or UNS+S twice, or that has S before D.
 - **In a valid file, UNS+D never takes the summary's entry, nor UNS+S the details'.** So the table's
-  order keeps every other segment on its own side. Marking those two entries as the table is read is
-  only tested, and so is refusing a message in which a UNS has no letter.
+  order keeps every other segment on its own side, unless the table puts that UNS in a group that
+  repeats. Marking those two entries as the table is read is only tested, and so is refusing a
+  message in which a UNS has no letter.
 - **In a valid file, each segment is in the right group.** Its depth and its heading, such as
   `SG30[2]`, are those of a reading that the table allows. If there are several, it's the one that
   NOTES.md prefers. Turning depths and headings into printed lines is only tested.

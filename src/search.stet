@@ -34,9 +34,8 @@ const hopeless_gap = 3
 // The most readings that are kept at one entry, where there can be one for each count of repeats.
 const max_rivals = 4
 
-// `tokens` are those after UNH. Returns a step for each. If
-// any reading breaks no rule, this is the one that has the earlier segments as far in as they can
-// be.
+// `tokens` are those after UNH. Returns a step for each. If any reading breaks no rule, this is the
+// one that has the earlier segments as far in as they can be.
 pub fn best_steps(table: Grammar, tokens: [Token]) -> List<Step> {
   claim if first_reading(table, start(), tokens) is some(moves) {
     result == moves.map(move => Step.move(move))
