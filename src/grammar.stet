@@ -37,8 +37,7 @@ pub fn Entry.title(self) -> Text {
 // The first entry is always a segment that's required exactly once.
 pub data Group { name: Text, entries: List<Entry> = [] }
 
-// The group's second segment can take any entry from 1 up to this one, and pass none that's
-// required.
+// The group's second segment can take the entries `1..result` without passing a required one.
 pub fn Group.second_entries_end(self) -> Size {
   if @entries[1..].find_where(entry => entry.is_required) is some(at) {
     at + 2
