@@ -1,9 +1,10 @@
 # Notes
 
 ## Open questions about the spec
-- **What's the wrong side of a UNS that's inside a repeating group?** Its letter still ties it to its
-  own entry, but the group's next repeat may have segments from above that entry. Such a message
-  keeps the table, so rule 4 lets it pass. CUSDEC has both UNS outside every group.
+- **Should a layout's `a` allow accented letters or spaces?** It allows only A to Z and a to z, as it
+  does in UNB. So a name such as `Crème` needs `an`.
+- **Does a segment outside every message "fit nowhere"?** It takes no layout, since nothing says that
+  it's CUSDEC. Its file fails either way.
 
 ## Rules that must always hold
 1. An escaped separator in my goods description never splits it, and never changes a count.
@@ -14,10 +15,15 @@
 5. An interchange that was cut short, or whose envelopes aren't properly nested, never passes.
 6. However damaged a file is, I get a report that says where, and no crash.
 7. With two UNS in my table, a file never passes with a segment on the wrong side of a UNS+D or UNS+S
-   that its message has.
+   that its message has. The one exception: a group that holds a UNS may repeat, and its next repeat
+   may have segments from above that UNS.
 8. Guessing at a lost segment never makes a file pass, and never changes how a message that fits is
    read.
 9. A file that holds the same interchange twice never passes.
+10. A file never passes with a segment that breaks its layout, and a segment that keeps its layout is
+    never blamed for it.
+11. Escaping a character never changes whether a value fits its format.
+12. Layouts never move a segment to another group, and never hide an error that I'd get without them.
 
 ## Other rules
 Syntax
@@ -34,8 +40,8 @@ Syntax
 - Text has to be in the character set that UNB names, so UNOA allows no small letters. A released
   separator is always allowed. UNOD to UNOK allow any printable byte, and UNOX isn't supported.
 - Empty elements and components at the end of a segment are allowed. Components in a tag aren't.
-- Only UNB, UNG, UNH, UNS, UNT, UNE and UNZ have their elements checked, for presence, length and kind
-  of character.
+- The service segments are UNB, UNG, UNH, UNS, UNT, UNE and UNZ. Their elements are always checked,
+  for presence, length and kind of character. Any other segment's are checked only by its layout.
 - In UNB and UNG, a date has to be in the calendar. A two-digit year is 20YY, and there's no year
   0000. A time is from 0000 to 2359, with minutes up to 59. A value that's missing or breaks its
   format gets only that error.
@@ -60,6 +66,17 @@ Groups
 - Letters decide no places in a message whose letters are already wrong: missing, unknown, repeated,
   or S before D. Where they do decide, a UNS that's out of place is named with its letter.
 
+Layouts
+- A layout's heading isn't indented. Its elements share one indent, and each composite's fields share
+  a deeper one. Fields may share a name, and may be named `composite` or `layout`.
+- An empty layout or composite is refused at its own line, and a misplaced `dated` at its field's.
+- A composite with one field is reported like a plain field, with no component number.
+- A date's form is compared exactly, so `0102` isn't 102. It counts even if it breaks its own format.
+- A segment that's placed in a group against the rules, such as one repeat too many, still takes that
+  group's layout. Layouts apply in a message that has no UNT, too.
+- A segment's layout errors are at its first column. They follow its errors of structure, in the
+  order of its elements.
+
 Errors
 - Checking goes on after every error, except a UNA that can't be used.
 - In a message that doesn't fit the table, the reading that blames the fewest segments is chosen.
@@ -74,3 +91,4 @@ Errors
 - A message with no UNT isn't also blamed for the required entries after its last segment.
 - Lines end at LF, or at CR in a file that has no LF. Columns count bytes, from 1.
 - A byte that can't be shown safely is written as `\xNN`.
+- An error quotes only the first 80 bytes of a value.
