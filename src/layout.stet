@@ -1,0 +1,76 @@
+// The elements that a segment should have, and the check of one segment against them.
+import ./calendar
+import ./format { Format }
+import ./problem { Problem }
+import ./segment { Segment }
+
+pub type Meaning = unchecked | date | time_of_day
+
+pub data Field { name: Text, format: Format, is_required: Bool, meaning: Meaning = :unchecked }
+
+// If an optional element is there at all, it needs its required components.
+pub data Element { is_required: Bool, components: List<Field> }
+
+pub fn simple(field: Field) -> Element {
+  Element { is_required: field.is_required, components: [field] }
+}
+
+// Empty elements and components after the last one are allowed.
+pub fn check_elements(expected: [Element], each: Segment) -> List<Problem> {
+  elements = each.elements()
+  var mistakes = List<Text>()
+  for at, element in expected {
+    values = if at + 1 < elements.size { elements[at + 1][..] } else { [] }
+    mistakes.append(element.mistakes(at + 1, values, each))
+  }
+
+  if elements.size > expected.size + 1
+      and elements[expected.size + 1..].any(values => has_text(values)) {
+    mistakes.push("elements go on past number {expected.size}, which has to be the last")
+  }
+
+  mistakes.map(mistake => each.problem_at(0, "{each.tag.utf8_lossy()}'s {mistake}"))
+}
+
+fn Element.mistakes(self, number: Int, values: [List<u8>], within: Segment) -> List<Text> {
+  var found = List<Text>()
+  if not @is_required and not has_text(values) { return found }
+  for at, field in @components {
+    mistake = field.mistake(component(values, at), within) else continue
+    place = if @components.size == 1 { "" } else { ", component {at + 1}" }
+    found.push("{field.name} (element {number}{place}) {mistake}")
+  }
+
+  if values.size > @components.size and has_text(values[@components.size..]) {
+    found.push(
+      "element {number} has more than {@components.size.with_noun("component", "components")}"
+    )
+  }
+
+  found
+}
+
+fn Field.mistake(self, value: [u8], within: Segment) -> Text? {
+  if value.is_empty() {
+    return if @is_required { "is missing" } else { none }
+  }
+
+  if not @format.allows(value, within.dialect) {
+    return "is {within.quote(value)}, but its format is {@format.text}"
+  }
+
+  wanted: Text = match @meaning {
+    :date if not calendar.is_date(value) => "date"
+    :time_of_day if not calendar.is_time_of_day(value) => "time"
+    else => return none
+  }
+
+  "is {within.quote(value)}, but there's no such {wanted}"
+}
+
+// A component that's left out is the same as an empty one.
+fn component(values: [List<u8>], at: Size) -> [u8] {
+  if at < values.size { values[at] } else { [] }
+}
+
+fn has_text(values: [List<u8>]) -> Bool { values.any(value => not value.is_empty()) }
