@@ -2,6 +2,7 @@
 // describes its format.
 import ./envelope
 import ./segment
+import ./table_lines { Line, TableError }
 
 pub type Limit = Int where it >= 1
 
@@ -34,8 +35,8 @@ pub fn Entry.title(self) -> Text {
   if @group is none { "segment {@tag}" } else { "group {@name} ({@tag})" }
 }
 
-// The first entry is always a segment that's required exactly once.
-pub data Group { name: Text, entries: List<Entry> = [] }
+// The first entry is always a segment that's required exactly once. Only the message has no parent.
+pub data Group { name: Text, parent: Size? = none, entries: List<Entry> = [] }
 
 // The group's second segment can take the entries `1..result` without passing a required one.
 pub fn Group.second_entries_end(self) -> Size {
@@ -67,7 +68,27 @@ pub type Grammar { pub readonly groups: List<Group> }
       }
   }
 
-pub data TableError { line: Int, message: Text }
+// The group, and then each one around it, as far as the message.
+pub fn Grammar.outward_from(self, group: Size) -> List<Size> {
+  var found: List<Size> = [group], inner = group
+  while @groups[inner].parent is some(outer) {
+    found.push(outer)
+    inner = outer
+  }
+
+  found
+}
+
+// Whether the tag is in the group, at any depth.
+pub fn Grammar.holds(self, group: Size, tag: Str) -> Bool {
+  for number, each in @groups {
+    if each.entries.any(entry => entry.tag == tag) and @outward_from(number).has(group) {
+      return true
+    }
+  }
+
+  false
+}
 
 // A group that's still being read. `indent` is that of its entries, and is unknown until the first.
 data Level { group: Size, line: Int, indent: Size? }
@@ -82,17 +103,15 @@ type Parser {
   is_finished: Bool = false,
 }
 
-pub fn parse(text: Str) -> Grammar {
+pub fn parse(lines: [Line]) -> Grammar {
   var parser = Parser {
     groups: [Group { name: "the message" }],
     levels: [Level { group: 0, line: 1, indent: 0 }],
   }
 
-  for index, line in text.trim_prefix("\u{feff}").lines() {
-    (content, _) = line.cut('#')
-    if content.is_blank() { continue }
-    parser.line = index + 1
-    parser.add_line(content)
+  for line in lines {
+    parser.line = line.number
+    parser.add_line(line)
   }
 
   if not parser.is_finished { parser.refuse("the table has to end with UNT M 1") }
@@ -116,14 +135,14 @@ fn Parser.set_section(edit self, at: Position, section: Section) {
 
 fn Parser.refuse(self, message: Str) -> never { fail TableError { line: @line, message } }
 
-fn Parser.add_line(edit self, content: Str) {
+fn Parser.add_line(edit self, line: Line) {
   if @is_finished { @refuse("nothing can follow UNT") }
-  indent = content.skip(0, " ")
-  if content[indent] == '\t' { @refuse("indent with spaces, and not with tabs") }
-  parent = @parent_at(indent)
-  match content.words().list() {
-    ["group", name, status, limit] => @add_group(parent, @entry(name, status, limit))
-    [tag, status, limit] if tag != "group" => @add_segment(parent, @entry(tag, status, limit))
+  parent = @parent_at(line.indent())
+  match line.words() {
+    ["group", name, status, limit] =>
+      @add_group(parent, @entry(name, line.is_required(status), limit))
+    [tag, status, limit] if tag != "group" =>
+      @add_segment(parent, @entry(tag, line.is_required(status), limit))
     else => @refuse(`expected a line such as "DTM C 5" or "group SG1 M 99"`)
   }
 }
@@ -145,20 +164,16 @@ fn Parser.parent_at(edit self, indent: Size) -> Size {
   @levels[depth].group
 }
 
-fn Parser.entry(self, name: Str, status: Str, limit: Str) -> Entry {
-  if status is not "M" | "C" {
-    @refuse("the status has to be M (required) or C (conditional)")
-  }
-
+fn Parser.entry(self, name: Str, is_required: Bool, limit: Str) -> Entry {
   number = parse_limit(limit) else @refuse("the repeat limit has to be a whole number, from 1 up")
-  Entry { name, tag: name, is_required: status == "M", limit: number }
+  Entry { name, tag: name, is_required, limit: number }
 }
 
 fn parse_limit(text: Str) -> Limit? { Limit.of(try text.parse_digits(10)) }
 
 fn Parser.add_group(edit self, parent: Size, entry: Entry) {
   if @groups[parent].entries.is_empty() { @refuse_start(parent) }
-  if not entry.name.bytes.all(byte => byte.is_letter() or byte.is_digit() or byte is '_' | '-') {
+  if not table_lines.is_name(entry.name) {
     @refuse("a group's name can only have letters, digits, _ and -")
   }
 
@@ -168,7 +183,7 @@ fn Parser.add_group(edit self, parent: Size, entry: Entry) {
 
   group = @groups.size
   @groups[parent].entries.push(Entry { ..entry, group })
-  @groups.push(Group { name: entry.name })
+  @groups.push(Group { name: entry.name, parent })
   @levels.push(Level { group, line: @line, indent: none })
 }
 

@@ -1,6 +1,9 @@
+import ./table_file
+import ./table_lines { lines_of }
+
 test "indents nest the groups, and each group takes the tag that opens it" {
   text = "\u{feff}UNH M 1 # start\r\n\ngroup A M 9\n  RFF\tM 1\n  group B C 2\n     PAC M 1\nRFF C 3\nUNT M 1"
-  groups = parse(text).groups
+  groups = parse(lines_of(text)).groups
   expect groups.map(group => group.entries.map(entry => entry.name))
     == [["UNH", "A", "RFF", "UNT"], ["RFF", "B"], ["PAC"]]
   expect groups[0].entries[1]
@@ -11,11 +14,13 @@ test "indents nest the groups, and each group takes the tag that opens it" {
 
 const sample: [u8] = embed "../samples/cusdec.table"
 
-test "the sample table is accepted" { expect parse(sample.utf8_lossy()).groups.size == 18 }
+test "the sample table is accepted" {
+  expect table_file.parse(sample.utf8_lossy()).table.groups.size == 18
+}
 
 // A slash stands for a line break.
 fn refusal(text: Str) -> Text {
-  _ = parse(text.replace("/", "\n")) catch e { return "{e.line}: {e.message}" }
+  _ = parse(lines_of(text.replace("/", "\n"))) catch e { return "{e.line}: {e.message}" }
   "accepted"
 }
 

@@ -11,6 +11,9 @@ pub data Field { name: Text, format: Format, is_required: Bool, meaning: Meaning
 // If an optional element is there at all, it needs its required components.
 pub data Element { is_required: Bool, components: List<Field> }
 
+// The table's layouts, by tag and then by group. One without `in` is the message's, in group 0.
+pub type Layouts = Map<List<u8>, Map<Size, List<Element>>>
+
 pub fn simple(field: Field) -> Element {
   Element { is_required: field.is_required, components: [field] }
 }

@@ -4,6 +4,8 @@ import io
 import printf
 import ./grammar { Grammar }
 import ./report
+import ./table_file
+import ./table_lines { TableError }
 import ./validation
 
 // Checks UN/EDIFACT D.96B CUSDEC declarations. Exits with 0 if all are valid, 1 if any isn't, and 2
@@ -29,10 +31,10 @@ table Outcome | exit_code: u8 {
 
 // Says why on standard error if there's none. A comment in the table may be in any encoding.
 fn load_table(file: cli.File) -> Grammar? {
-  grammar.parse(io.reader(file.path()).read_all().utf8_lossy()) catch e {
+  (table_file.parse(io.reader(file.path()).read_all().utf8_lossy()).table) catch e {
     io.print_error(match e {
       io.Error(reason) => "cusdec: {reason.unquoted()}"
-      grammar.TableError(mistake) => "cusdec: {file.text()}:{mistake.line}: {mistake.message}"
+      TableError(mistake) => "cusdec: {file.text()}:{mistake.line}: {mistake.message}"
     })
 
     return none

@@ -1,5 +1,5 @@
-// The layouts that ISO 9735 gives the headers, the trailers and UNS. Other segments' layouts belong
-// to the directory, and aren't checked.
+// The layouts that ISO 9735 gives the headers, the trailers and UNS. Other segments' layouts come
+// from the broker's table.
 import ./format { Format }
 import ./layout { Element, Field, simple }
 import ./problem { Problem }
@@ -123,6 +123,8 @@ fn guide(name: Str) -> Element {
 fn trailer(count_format: Str) -> List<Element> {
   [simple(must("count", count_format)), simple(must("reference", "an..14"))]
 }
+
+pub fn is_service_tag(tag: Str) -> Bool { old_layouts.has(tag) }
 
 pub fn check_layout(each: Segment) -> List<Problem> {
   tag = each.tag.utf8() else return []

@@ -1,11 +1,12 @@
 // Whole files, against the sample table.
 import ./report
+import ./table_file
 
 const table_bytes: [u8] = embed "../samples/cusdec.table"
 const valid: [u8] = embed "../samples/valid.edi"
 const with_errors: [u8] = embed "../samples/errors.edi"
 
-fn sample_table() -> Grammar { grammar.parse(table_bytes.utf8_lossy()) }
+fn sample_table() -> Grammar { table_file.parse(table_bytes.utf8_lossy()).table }
 fn is_accepted(table: Grammar, input: [u8]) -> Bool { validate(table, input).is_valid() }
 
 fn headings(findings: Findings) -> Text { findings.rows.flat_map(row => row.headings).join(" ") }
