@@ -102,6 +102,7 @@ fn place_segments(table: Grammar, message: [Segment], edit rows: [Row]) -> List<
       :guess(guess) => place_after_gap(table, edit cursor, token, guess, message_depth, edit row)
       :leave_out => {
         row.depth = message_depth + cursor.frames.size - 1
+        row.group = 0
 
         // A malformed tag has already been reported.
         if segment.is_tag(token.tag) { [describe_stray(token, table, cursor)] } else { [] }
@@ -140,6 +141,7 @@ fn place(
   mistakes = cursor.faults(table, move).map(fault => describe(fault, table, cursor))
   cursor.apply(table, move)
   row.depth = message_depth + cursor.frames.size - 1
+  row.group = cursor.frames[cursor.frames.size - 1].group
   row.headings = if cursor.frames.size > move.depth + 1 {
     [cursor.label(table, move.depth + 1)]
   } else {

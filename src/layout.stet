@@ -36,8 +36,12 @@ pub fn check_elements(expected: [Element], each: Segment) -> List<Problem> {
 }
 
 fn Element.mistakes(self, number: Int, values: [List<u8>], within: Segment) -> List<Text> {
+  if not has_text(values) {
+    if not @is_required { return [] }
+    if not @components.any(field => field.is_required) { return ["element {number} is missing"] }
+  }
+
   var found = List<Text>()
-  if not @is_required and not has_text(values) { return found }
   for at, field in @components {
     mistake = field.mistake(component(values, at), within) else continue
     place = if @components.size == 1 { "" } else { ", component {at + 1}" }

@@ -2,9 +2,8 @@
 import cli
 import io
 import printf
-import ./grammar { Grammar }
 import ./report
-import ./table_file
+import ./table_file { TableFile }
 import ./table_lines { TableError }
 import ./validation
 
@@ -30,8 +29,8 @@ table Outcome | exit_code: u8 {
 }
 
 // Says why on standard error if there's none. A comment in the table may be in any encoding.
-fn load_table(file: cli.File) -> Grammar? {
-  (table_file.parse(io.reader(file.path()).read_all().utf8_lossy()).table) catch e {
+fn load_table(file: cli.File) -> TableFile? {
+  table_file.parse(io.reader(file.path()).read_all().utf8_lossy()) catch e {
     io.print_error(match e {
       io.Error(reason) => "cusdec: {reason.unquoted()}"
       TableError(mistake) => "cusdec: {file.text()}:{mistake.line}: {mistake.message}"
@@ -42,7 +41,7 @@ fn load_table(file: cli.File) -> Grammar? {
 }
 
 // Fails only if the output can't be written.
-fn check_file(table: Grammar, file: cli.FileOrDash, is_quiet: Bool) -> Outcome {
+fn check_file(rules: TableFile, file: cli.FileOrDash, is_quiet: Bool) -> Outcome {
   claim if succeeds and result is not :not_checked {
     validation.validate called
       and every validation.validate returned findings { findings.is_valid() == (result is :valid) }
@@ -54,7 +53,7 @@ fn check_file(table: Grammar, file: cli.FileOrDash, is_quiet: Bool) -> Outcome {
   }
 
   name = printf.replace_control_chars(file.text())
-  findings = validation.validate(table, input)
+  findings = validation.validate(rules.table, input, rules.layouts)
   if not is_quiet { io.write_stdout("{name}\n{report.structure(findings)}") }
   io.write_stdout(report.errors_and_verdict(name, findings))
   if findings.is_valid() { :valid } else { :invalid }
@@ -74,13 +73,13 @@ fn main() -> u8 {
   }
 
   options = cli.read<Options>("cusdec") catch e { return cli.report(e) }
-  table = load_table(options.table) else return Outcome.not_checked.exit_code
+  rules = load_table(options.table) else return Outcome.not_checked.exit_code
   var exit_code = Outcome.valid.exit_code
   for at, file in options.files {
     invariant check_file.calls.size == at and check_file never failed
     invariant (exit_code == 0) == every check_file returned outcome { outcome is :valid }
 
-    outcome = check_file(table, file, options.quiet) catch e {
+    outcome = check_file(rules, file, options.quiet) catch e {
       return io.report(Outcome.not_checked.exit_code, "cusdec: the report is incomplete: {e}")
     }
 

@@ -12,6 +12,9 @@ pub data Row {
   depth: Size,                // how many envelopes and segment groups it's in
   headings: List<Text> = [],  // the names of those that start here, from the outermost in
   number: Size? = none,       // its position in its message, where UNH is 1
+  // The table's innermost group around it, or 0, the message, if it fits nowhere. It's none unless
+  // the segment follows the UNH of a message that the table was applied to.
+  group: Size? = none,
 }
 
 // The segments `start..end`, which begin with UNH, and end with UNT unless that's missing.

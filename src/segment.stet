@@ -107,7 +107,7 @@ pub fn Segment.problem_at(self, at: Size, take message: Text) -> Problem {
   Problem { offset: @offset + at, message }
 }
 
-// No valid value that a message quotes is this long, and a damaged one may be repeated in many.
+// This is enough to recognize a value, and a damaged one may be repeated in many messages.
 const max_quoted_bytes = 80
 
 // Puts one of this segment's values in quotes, for a heading or an error message.

@@ -1,9 +1,11 @@
 // Runs every check on one file.
 import ./conformance
+import ./contents
 import ./controls
 import ./declaration
 import ./duplicates
 import ./grammar { Grammar }
+import ./layout { Layouts }
 import ./nesting
 import ./outline { Message, Row }
 import ./problem { Problem }
@@ -70,7 +72,20 @@ pub spec fn has_right_rows(
     and conformance.is_first_structure(table, segments[start..end], rows[start..end])
 }
 
-pub fn validate(table: Grammar, input: [u8]) -> Findings {
+pub fn validate(table: Grammar, input: [u8], layouts: Layouts = Map()) -> Findings {
+  var findings = check_without_layouts(table, input)
+  findings.problems.append(
+    contents.check_contents(table, layouts, findings.segments, findings.rows)
+  )
+
+  // The sort is stable, so a segment's layout errors follow its errors of structure.
+  findings.problems.sort_by_int(each => each.offset)
+  findings
+}
+
+// This is never given the layouts, so they can't move a segment or hide an error. Its problems
+// aren't sorted yet.
+fn check_without_layouts(table: Grammar, input: [u8]) -> Findings {
   claim result.segments == reader.read_segments(input).segments
 
   // A file is refused if it breaks a rule, and only then.
@@ -88,9 +103,9 @@ pub fn validate(table: Grammar, input: [u8]) -> Findings {
   claim if result.is_valid() { nesting.is_every_header_closed(result.segments) }
   claim if result.is_valid() { has_right_groups(table, result.segments, result.rows) }
 
-  contents = reader.read_segments(input)
-  segments = contents.segments
-  var problems = contents.problems
+  file = reader.read_segments(input)
+  segments = file.segments
+  var problems = file.problems
   if segments.is_empty() and problems.is_empty() {
     problems.push(Problem { offset: 0, message: "the file is empty" })
   }
@@ -103,7 +118,6 @@ pub fn validate(table: Grammar, input: [u8]) -> Findings {
   problems.append(check_messages(table, segments, envelopes.messages, edit rows))
   problems.append(controls.check_controls(segments))
   proof if problems.is_empty() { nesting.no_trailer_is_missing(segments) }
-  problems.sort_by_int(each => each.offset)
   Findings { input, segments, rows, message_count: envelopes.messages.size, problems }
 }
 
