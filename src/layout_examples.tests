@@ -184,6 +184,70 @@ test "guessed groups count, a stray is in no group, and CUSRES takes no layout" 
   )
 }
 
+test "a number's decimal mark is that of its own interchange" with scenarios {
+  layouts = """
+    layout MOA
+      composite M
+        qualifier M an..3
+        amount M n..6
+        currency C a3
+    """
+  file = """
+    UNA:+,? '
+    UNB+UNOC:3+S+R+270106:0900+A'
+    UNH+1+CUSDEC:D:96B:UN'
+    BGM'
+    CST'
+    MOA+38:1200,50'
+    MOA+38:1200.50'
+    UNT+6+1'
+    UNZ+1+A'
+    UNB+UNOC:3+S+R+270106:0900+B'
+    UNH+1+CUSDEC:D:96B:UN'
+    BGM'
+    CST'
+    MOA+38:1.5'
+    MOA+38:1,5'
+    MOA+38:1,200.50'
+    MOA+38:.5'
+    MOA+38:5.'
+    MOA+38:-'
+    MOA+38:?+5'
+    MOA+38:12345.67'
+    UNT+12+1'
+    UNZ+1+B'
+    UNA:+,?*'
+    UNB+UNOC:4+S+R+20270106:0900+C'
+    UNH+1+CUSDEC:D:96B:UN'
+    BGM'
+    CST'
+    MOA+38:1.5'
+    MOA+38:-0,5'
+    UNT+6+1'
+    UNZ+1+C'
+
+    """
+  stdout = """
+    f:7:1: error: MOA's amount (element 1, component 2) is "1200.50", but its format is n..6
+      in interchange "A" > message "1" > SG30[1] > SG33[2], segment 5
+    f:16:1: error: MOA's amount (element 1, component 2) is "1,200.50", but its format is n..6
+      in interchange "B" > message "1" > SG30[1] > SG33[3], segment 6
+    f:17:1: error: MOA's amount (element 1, component 2) is ".5", but its format is n..6
+      in interchange "B" > message "1" > SG30[1] > SG33[4], segment 7
+    f:18:1: error: MOA's amount (element 1, component 2) is "5.", but its format is n..6
+      in interchange "B" > message "1" > SG30[1] > SG33[5], segment 8
+    f:19:1: error: MOA's amount (element 1, component 2) is "-", but its format is n..6
+      in interchange "B" > message "1" > SG30[1] > SG33[6], segment 9
+    f:20:1: error: MOA's amount (element 1, component 2) is "+5", but its format is n..6
+      in interchange "B" > message "1" > SG30[1] > SG33[7], segment 10
+    f:21:1: error: MOA's amount (element 1, component 2) is "12345.67", but its format is n..6
+      in interchange "B" > message "1" > SG30[1] > SG33[8], segment 11
+    f: invalid, 7 errors
+
+    """
+  expect_run("--quiet f", layouts, file, CommandResult { exit_code: 1, stdout })
+}
+
 // An interchange with one message, and a line for each segment. Spaces divide those in `body`.
 fn interchange(body: Str) -> Text {
   segments = "UNB+UNOC:3+S+R+270106:0900+I UNH+1+CUSDEC:D:96B:UN {body} "

@@ -239,7 +239,7 @@ fn read_dialect(header: Segment, advice: Advice?, edit problems: List<Problem>) 
   }
 
   if advice is some(given) { check_old_advice(given, edit problems) }
-  Dialect { charset }
+  Dialect { charset, decimal_mark: advice?.decimal_mark }
 }
 
 // Version 4 ignores the decimal mark, and gives the reserved character a job.

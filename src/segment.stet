@@ -26,12 +26,13 @@ pub fn Separators.has(self, byte: u8) -> Bool {
   byte == @component or byte == @element or byte == @release or byte == @terminator
 }
 
-// What an interchange's UNB says about how to read it. Only version 4 of the syntax has a
+// What an interchange's UNA and UNB say about how to read it. Only version 4 of the syntax has a
 // repetition separator.
 pub data Dialect {
   charset: Charset = :eight_bit,
   is_version_4: Bool = false,
   repetition: u8? = none,
+  decimal_mark: u8? = none,  // none if either a point or a comma will do
 }
 
 // `raw` is the segment as it's written in the file, without its terminator. It's only split on

@@ -6,7 +6,7 @@ import ./problem { Problem }
 import ./segment { Segment }
 
 fn must(name: Str, notation: Str) -> Field {
-  parsed = Format.parse(notation) else panic("the standard's formats are well formed")
+  parsed = Format.parse(notation, :digits) else panic("the standard's formats are well formed")
   Field { name, format: parsed, is_required: true }
 }
 

@@ -129,6 +129,12 @@ test "a date or time that's missing or breaks its format gets no second error" {
   }
 }
 
+test "a service segment's numbers have no minus or decimal mark" {
+  count = each("-2", "2.0", "2,0")
+  expect errors("UNT+{count}+1'")
+    == ["UNT's count (element 1) is \"{count}\", but its format is n..6"]
+}
+
 test errors {
   "UNB+UNOA:3+A++270106:0900+1'"      => ["UNB's recipient (element 3, component 1) is missing"]
   "UNB+UNOA:3+A+B+20270106:0900+1'"   => [`UNB's date (element 4, component 1) is "20270106", but its format is n6`]

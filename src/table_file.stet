@@ -97,7 +97,7 @@ fn parse_field(block: Block) -> Field {
   }
 
   is_required = line.is_required(status)
-  parsed = Format.parse(notation)
+  parsed = Format.parse(notation, :number)
     else line.refuse("a format is a, n or an, and then a length from 1 up, as in a3 or an..35")
   if block.below.first() is some(inner) { inner.refuse("nothing can be indented below a field") }
   Field { name, format: parsed, is_required }
