@@ -1,10 +1,11 @@
 // The elements that a segment should have, and the check of one segment against them.
-import ./calendar
+import ./calendar { Form }
 import ./format { Format }
 import ./problem { Problem }
 import ./segment { Segment }
 
-pub type Meaning = unchecked | date | time_of_day
+// The component after a `dated` field gives its form.
+pub type Meaning = unchecked | date | time_of_day | dated
 
 pub data Field { name: Text, format: Format, is_required: Bool, meaning: Meaning = :unchecked }
 
@@ -43,7 +44,7 @@ fn Element.mistakes(self, number: Int, values: [List<u8>], within: Segment) -> L
 
   var found = List<Text>()
   for at, field in @components {
-    mistake = field.mistake(component(values, at), within) else continue
+    mistake = field.mistake(component(values, at), component(values, at + 1), within) else continue
     place = if @components.size == 1 { "" } else { ", component {at + 1}" }
     found.push("{field.name} (element {number}{place}) {mistake}")
   }
@@ -57,7 +58,7 @@ fn Element.mistakes(self, number: Int, values: [List<u8>], within: Segment) -> L
   found
 }
 
-fn Field.mistake(self, value: [u8], within: Segment) -> Text? {
+fn Field.mistake(self, value: [u8], next: [u8], within: Segment) -> Text? {
   if value.is_empty() {
     return if @is_required { "is missing" } else { none }
   }
@@ -69,6 +70,8 @@ fn Field.mistake(self, value: [u8], within: Segment) -> Text? {
   wanted: Text = match @meaning {
     :date if not calendar.is_date(value) => "date"
     :time_of_day if not calendar.is_time_of_day(value) => "time"
+    :dated if Form.named(next) is some(form) and not form.allows(value) =>
+      "date in form {form.code}"
     else => return none
   }
 

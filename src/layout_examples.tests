@@ -33,7 +33,7 @@ const common_layouts: Str = """
   layout DTM
     composite M
       qualifier M an..3
-      date C an..35
+      date C an..35 dated
       form C an..3
   layout FTX   # free text
     subject M a3
@@ -53,6 +53,44 @@ const common_layouts: Str = """
       code C an2
       type C an..35
   """
+
+test "segments that keep their layouts pass, whatever is escaped" with scenarios {
+  file = """
+    UNB+UNOY:3+S+R+270106:0900+I'
+    UNH+1+CUSDEC:D:96B:UN'
+    BGM+any:thing+at+all'
+    DTM+137:20280229:102'
+    FTX+AAI+++:'
+    CST+1:++'
+    FTX+AAA+++Nuts ?+ bolts:Crème brûlée'
+    PAC++:Carton'
+    MOA+38:?-1200?.50:EUR'
+    UNT+9+1'
+    UNZ+1+I'
+
+    """
+  stdout = """
+    f
+             interchange "I"
+               UNB "UNOY":"3" "S" "R" "270106":"0900" "I"
+               message "1"
+          1      UNH "1" "CUSDEC":"D":"96B":"UN"
+          2      BGM "any":"thing" "at" "all"
+          3      DTM "137":"20280229":"102"
+          4      FTX "AAI" "" "" "":""
+                 SG30[1]
+          5        CST "1":"" "" ""
+          6        FTX "AAA" "" "" "Nuts + bolts":"Crème brûlée"
+                   SG31[1]
+          7          PAC "" "":"Carton"
+          8          MOA "38":"-1200.50":"EUR"
+          9      UNT "9" "1"
+               UNZ "1" "I"
+    f: valid, 1 declaration
+
+    """
+  expect_run("f", common_layouts, file, CommandResult { stdout })
+}
 
 test "missing values, wrong formats and extras are reported as for UNB" with scenarios {
   file = """
@@ -243,6 +281,52 @@ test "a number's decimal mark is that of its own interchange" with scenarios {
     f:21:1: error: MOA's amount (element 1, component 2) is "12345.67", but its format is n..6
       in interchange "B" > message "1" > SG30[1] > SG33[8], segment 11
     f: invalid, 7 errors
+
+    """
+  expect_run("--quiet f", layouts, file, CommandResult { exit_code: 1, stdout })
+}
+
+test "a dated value has to be a date in its form, if that's 101, 102 or 203" with scenarios {
+  layouts = """
+    layout DTM
+      composite M
+        qualifier M an..3
+        when C an..12 dated
+        form C an..3
+    """
+  file = """
+    UNB+UNOC:3+S+R+270106:0900+I'
+    UNH+1+CUSDEC:D:96B:UN'
+    BGM'
+    DTM+137:000229:101'
+    DTM+137:202712312359:203'
+    DTM+137:20271306:102'
+    DTM+137:21000229:102'
+    DTM+137:270106:102'
+    DTM+137:202701062400:203'
+    DTM+137:06/01/27:102'
+    DTM+137:2027010609000:203'
+    DTM+137:20271306:718'
+    DTM+137:20271306'
+    DTM+137::102'
+    UNT+14+1'
+    UNZ+1+I'
+
+    """
+  stdout = """
+    f:6:1: error: DTM's when (element 1, component 2) is "20271306", but there's no such date in form 102
+      in interchange "I" > message "1", segment 5
+    f:7:1: error: DTM's when (element 1, component 2) is "21000229", but there's no such date in form 102
+      in interchange "I" > message "1", segment 6
+    f:8:1: error: DTM's when (element 1, component 2) is "270106", but there's no such date in form 102
+      in interchange "I" > message "1", segment 7
+    f:9:1: error: DTM's when (element 1, component 2) is "202701062400", but there's no such date in form 203
+      in interchange "I" > message "1", segment 8
+    f:10:1: error: DTM's when (element 1, component 2) is "06/01/27", but there's no such date in form 102
+      in interchange "I" > message "1", segment 9
+    f:11:1: error: DTM's when (element 1, component 2) is "2027010609000", but its format is an..12
+      in interchange "I" > message "1", segment 10
+    f: invalid, 6 errors
 
     """
   expect_run("--quiet f", layouts, file, CommandResult { exit_code: 1, stdout })

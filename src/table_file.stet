@@ -2,7 +2,7 @@
 // describes the format.
 import ./format { Format }
 import ./grammar { Grammar }
-import ./layout { Element, Field, Layouts }
+import ./layout { Element, Field, Layouts, Meaning }
 import ./service
 import ./table_lines { Line }
 
@@ -77,21 +77,35 @@ fn parse_heading(table: Grammar, line: Line) -> (List<u8>, Size) {
 }
 
 fn parse_element(block: Block) -> Element {
-  ["composite", status] = block.line.words() else return layout.simple(parse_field(block))
+  ["composite", status] =
+    block.line.words() else return layout.simple(parse_field(block, is_last: true))
+
   is_required = block.line.is_required(status)
   if block.below.is_empty() {
     block.line.refuse("a composite needs indented lines below it")
   }
 
-  Element { is_required, components: blocks(block.below).map(field => parse_field(field)) }
+  fields = blocks(block.below)
+  var components = List<Field>()
+  for at, field in fields {
+    components.push(parse_field(field, is_last: at == fields.size - 1))
+  }
+
+  Element { is_required, components }
 }
 
-fn parse_field(block: Block) -> Field {
+// `is_last` means that no component follows it in its element.
+fn parse_field(block: Block, is_last: Bool) -> Field {
   line = block.line
   words = line.words()
-  if words is ["composite", _] { line.refuse("a composite can't be inside another") }
-  [name, status, notation] =
-    words else line.refuse(`expected a line such as "item M n..5" or "composite C"`)
+  meaning: Meaning = match words {
+    [_, _, _] => :unchecked
+    [_, _, _, "dated"] => :dated
+    ["composite", _] => line.refuse("a composite can't be inside another")
+    else => line.refuse(`expected a line such as "item M n..5" or "composite C"`)
+  }
+
+  (name, status, notation) = (words[0], words[1], words[2])
   if not table_lines.is_name(name) {
     line.refuse("a field's name can only have letters, digits, _ and -")
   }
@@ -100,5 +114,9 @@ fn parse_field(block: Block) -> Field {
   parsed = Format.parse(notation, :number)
     else line.refuse("a format is a, n or an, and then a length from 1 up, as in a3 or an..35")
   if block.below.first() is some(inner) { inner.refuse("nothing can be indented below a field") }
-  Field { name, format: parsed, is_required }
+  if meaning is :dated and is_last {
+    line.refuse("a dated field needs a next component, to give its form")
+  }
+
+  Field { name, format: parsed, is_required, meaning }
 }

@@ -24,7 +24,7 @@ test "layouts are kept by their tags and groups, with their elements in order" {
 }
 
 test "a field may have any name" {
-  name = each("layout", "composite", "group", "UNT")
+  name = each("layout", "composite", "group", "dated", "UNT")
   expect shown(parsed("layout DTM/ {name} C a1/ {name} C a2"), "DTM", 0)
     == ["false: {name} false a1", "false: {name} false a2"]
 }
@@ -65,6 +65,16 @@ test refusal {
   "layout DTM/ composite M"                 => "2: a composite needs indented lines below it"
   "layout DTM/ composite M/ x M a1"         => "2: a composite needs indented lines below it"
   "layout DTM/ composite M/  composite C/   x M a1" => "3: a composite can't be inside another"
+}
+
+test "a dated field has to have a next component" {
+  lines = each(
+    " x M a1/ y M a1/ when M n8 dated/ form M n3",
+    " composite M/  x M a1/  when M n8 dated",
+    " x M a1/ composite M/  when M n8 dated/ form M n3",
+  )
+  expect refusal("layout DTM/{lines}")
+    == "4: a dated field needs a next component, to give its form"
 }
 
 test "a service segment can't be given a layout" {

@@ -1,0 +1,39 @@
+import ./reader
+import ./table_file
+
+// The errors in a DTM that has these values, and a date of this format.
+fn date_errors(values: Str, notation: Str = "an..35") -> List<Text> {
+  lines = "UNH M 1/DTM C 1/UNT M 1/layout DTM/ composite M/  when M {notation} dated/  form C n3"
+  layouts = table_file.parse(lines.replace("/", "\n")).layouts
+  expected = layouts.get("DTM".bytes)?.get(0) else panic("DTM has a layout")
+  input = "DTM+{values}'"
+  check_elements(expected, reader.read_segments(input).segments[0]).map(each => each.message)
+}
+
+test "each form accepts its first and last dates, and a leap day" {
+  for values in [
+    "000101:101", "991231:101", "000229:101", "00010101:102", "99991231:102", "20000229:102",
+    "000101010000:203", "999912312359:203", "202802291200:203",
+  ] {
+    expect date_errors(values).is_empty()
+  }
+}
+
+test "a date has exactly its form's digits, and is in the calendar and on the clock" {
+  (form, values) = each(
+    ("101", "270229 270431 270100 270001 20270106 27016 -70106 -270106 27.106"),
+    ("102", "00001231 19000229 20270132 270106 202701060900 2027.106"),
+    ("203", "000012310000 202702290900 202701062400 202701060060 20270106 2701060900 2027010609.0"),
+  )
+  for value in values.words() {
+    expect date_errors("{value}:{form}", "n..35") == [
+      "DTM's when (element 1, component 1) is \"{value}\", but there's no such date in form {form}",
+    ]
+  }
+}
+
+test date_errors {
+  ":102"      => ["DTM's when (element 1, component 1) is missing"]
+  "SOON:0102" => [`DTM's form (element 1, component 2) is "0102", but its format is n3`]
+  "SOON:1?02" => [`DTM's when (element 1, component 1) is "SOON", but there's no such date in form 102`]
+}
