@@ -76,3 +76,53 @@ group SG49 C 50         # total duties
   MOA C 2
   GIS C 1
 UNT M 1
+
+# Made-up layouts. Each field is a name, then M or C, then a format.
+
+layout BGM
+  document M an..3
+  number M an..35
+  function C an..3
+layout CST in SG30
+  item M n..5
+  commodity C n..10
+layout CUX
+  composite M
+    usage M an..3
+    currency M a3
+layout DTM
+  composite M
+    qualifier M an..3
+    date C an..35 dated
+    form C an..3
+layout FTX
+  subject M a3
+  function C an..3
+  reference C an..3
+  composite C
+    text M an..70
+    more C an..70
+layout MOA
+  composite M
+    qualifier M an..3
+    amount M n..18
+    currency C a3
+layout NAD
+  role M an..3
+  party C an..35
+  address C an..35
+  name C an..35
+layout PAC
+  count C n..8
+  level C an..3
+  type C an..17
+layout PCI
+  instruction C an..3
+  marks C an..35
+layout RFF
+  composite M
+    qualifier M an..3
+    reference C an..35
+layout TAX
+  function M an..3
+  type C an..3

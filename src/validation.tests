@@ -7,12 +7,13 @@ const valid: [u8] = embed "../samples/valid.edi"
 const with_errors: [u8] = embed "../samples/errors.edi"
 
 fn sample_table() -> Grammar { table_file.parse(table_bytes.utf8_lossy()).table }
+fn sample_layouts() -> Layouts { table_file.parse(table_bytes.utf8_lossy()).layouts }
 fn is_accepted(table: Grammar, input: [u8]) -> Bool { validate(table, input).is_valid() }
 
 fn headings(findings: Findings) -> Text { findings.rows.flat_map(row => row.headings).join(" ") }
 
 test "the valid sample's segments land in their groups" {
-  findings = validate(sample_table(), valid)
+  findings = validate(sample_table(), valid, sample_layouts())
   expect findings.is_valid()
   expect headings(findings)
     == `interchange "IC1001" message "DEC1" SG1[1] SG6[1] SG8[1] SG9[1] `
@@ -29,7 +30,7 @@ test "the valid sample's segments land in their groups" {
 }
 
 test "the faulty sample's errors are all found" {
-  findings = validate(sample_table(), with_errors)
+  findings = validate(sample_table(), with_errors, sample_layouts())
   expect report.errors_and_verdict("f", findings) == """
     f:6:19: error: the tag "s wrenches" isn't three capital letters or digits
       in interchange "IC1002" > message "DEC2" > SG30[1], segment 6
@@ -42,6 +43,35 @@ test "the faulty sample's errors are all found" {
     f: invalid, 4 errors
 
     """
+}
+
+test "the sample's layouts catch an unescaped plus, an amount in words and a 13th month" {
+  (from, to, error) = each(
+    (
+      "Nuts ?+ bolts?: grade 8.8:Zinc plated??",
+      "Nuts + bolts",
+      "FTX's elements go on past number 4, which has to be the last",
+    ),
+    (
+      "38:1200",
+      "38:TWELVE",
+      `MOA's amount (element 1, component 2) is "TWELVE", but its format is n..18`,
+    ),
+    (
+      "137:20270106",
+      "137:20271306",
+      `DTM's date (element 1, component 2) is "20271306", but there's no such date in form 102`,
+    ),
+  )
+  input = valid.replace(from, to)
+  expect validate(sample_table(), input, sample_layouts()).problems.map(each => each.message)
+    == [error]
+  expect is_accepted(sample_table(), input)
+}
+
+test "an unescaped separator passes if the pieces happen to fit" {
+  expect validate(sample_table(), valid.replace("Keep dry", "Keep: dry"), sample_layouts())
+    .is_valid()
 }
 
 test "a file whose lines end with CR alone gets the same report" {
@@ -182,7 +212,7 @@ test "any damaged file gets a report" (damages: List<Damage>) {
     }
   }
 
-  findings = validate(sample_table(), input)
+  findings = validate(sample_table(), input, sample_layouts())
   expect report.structure(findings).lines().size >= findings.segments.size
   errors = report.errors_and_verdict("f", findings).lines()
   expect errors.count(line => line.starts_with("f:") and line.contains(": error: "))

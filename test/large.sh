@@ -60,6 +60,28 @@ items | sed 1d | wrap | expect_verdict '1 -: invalid, 1 error'
 grep -qF 'ITEM[1] is missing its required segment CST' out
 grep -qF 'ITEM[9999]' out
 
+# With layouts, every segment between UNH and UNT has one, and every date is looked up.
+cp table bare_table
+cat >> table <<'END'
+layout CST
+  item M n..5
+layout FTX in ITEM
+  subject M a3
+  function C an..3
+  reference C an..3
+  text M an..12
+layout DOC in ITEM
+  kind M n3
+layout DTM
+  composite M
+    qualifier M an..3
+    date C an..35 dated
+    form C an..3
+END
+items | sed 's/^DTM.*/&:202701060900:203/' | wrap | expect_verdict '0 -: valid, 1 declaration'
+items | sed 's/^DTM.*/&:20271306:102/' | wrap | expect_verdict '1 -: invalid, 490,048 errors'
+mv bare_table table
+
 # Only the last of these interchanges repeats a reference. Comparing each pair would take hours.
 awk -v q="'" 'BEGIN {
   for (n = 0; n <= 150000; n++) {
