@@ -1,13 +1,18 @@
+import random
 import ./reader
 import ./table_file
 
-// The errors in a DTM that has these values, and a date of this format.
-fn date_errors(values: Str, notation: Str = "an..35") -> List<Text> {
-  lines = "UNH M 1/DTM C 1/UNT M 1/layout DTM/ composite M/  when M {notation} dated/  form C n3"
+// The errors in a DTM that has this layout and these values. A slash stands for a line break.
+fn errors(elements: Str, values: [u8]) -> List<Text> {
+  lines = "UNH M 1/DTM C 1/UNT M 1/layout DTM/{elements}"
   layouts = table_file.parse(lines.replace("/", "\n")).layouts
   expected = layouts.get("DTM".bytes)?.get(0) else panic("DTM has a layout")
-  input = "DTM+{values}'"
-  check_elements(expected, reader.read_segments(input).segments[0]).map(each => each.message)
+  input = concat(["UNB+UNOY:3'DTM+", values, "'"])
+  check_elements(expected, reader.read_segments(input).segments[1]).map(each => each.message)
+}
+
+fn date_errors(values: Str, notation: Str = "an..35") -> List<Text> {
+  errors(" composite M/  when M {notation} dated/  form C n3", values)
 }
 
 test "each form accepts its first and last dates, and a leap day" {
@@ -36,4 +41,41 @@ test date_errors {
   ":102"      => ["DTM's when (element 1, component 1) is missing"]
   "SOON:0102" => [`DTM's form (element 1, component 2) is "0102", but its format is n3`]
   "SOON:1?02" => [`DTM's when (element 1, component 1) is "SOON", but there's no such date in form 102`]
+}
+
+test errors {
+  " composite C/  x M a1/  y C a1", ":+"  => []
+  " composite C/  x M a1/  y C a1", ":B"  => ["DTM's x (element 1, component 1) is missing"]
+  " composite M/  x C a1/  y M a1", ""    => ["DTM's y (element 1, component 2) is missing"]
+  " composite M/  x C a1/  y C a1", ":::" => ["DTM's element 1 is missing"]
+  " composite M/  x C a1/  y C a1", "::C" => ["DTM's element 1 has more than 2 components"]
+  " composite M/  x C a1", ""             => ["DTM's element 1 is missing"]
+  " composite M/  x M a1", ""             => ["DTM's x (element 1) is missing"]
+}
+
+// Each byte that needn't be released is, with this chance in four.
+fn escaped(edit rng: random.Rng, value: Str, chance: Int) -> List<u8> {
+  var bytes = List<u8>()
+  for byte in value.bytes {
+    if ":+?'".has(byte) or rng.below(4) < chance { bytes.push('?') }
+    bytes.push(byte)
+  }
+
+  bytes
+}
+
+test "a value gets the same errors however much of it is escaped" (seed: u64) {
+  var rng = random.new(seed)
+  pieces = ["1", "1", "27", "0106", "-", ".", ",", "A", "b", "é", "€", ":", "+", "?", "'"]
+  value = List.filled_by(1 + rng.below(4), _ => pieces[rng.below(pieces.size)]).join("")
+  length = value.char_count()
+  for notation in ["an{length}", "an..2", "a..{length}", "n{length}", "n..{length}"] {
+    elements = " composite M/  x M {notation} dated/  form C n3"
+    form = ["", ":101"][rng.below(2)]
+    plain = errors(elements, concat([escaped(edit rng, value, 0), form]))
+    if notation == "an{length}" and form == "" { expect plain.is_empty() }
+    for chance in [2, 4] {
+      expect errors(elements, concat([escaped(edit rng, value, chance), form])) == plain
+    }
+  }
 }
