@@ -50,7 +50,9 @@ pub spec fn fills(
     return true
   }
 
-  if used >= entry.limit or from >= to or not starts_entry(body, entry, used + 1, depth, from) {
+  if used >= entry.limit
+      or from >= to
+      or not starts_entry(body, group, entry, used + 1, depth, from) {
     return false
   }
 
@@ -63,26 +65,46 @@ pub spec fn fills(
 
 // The segment `at` can take the entry. If the entry is a group, it's that group's first segment,
 // and is one level further in, under the group's name and number.
-pub spec fn starts_entry(body: Body, entry: Entry, number: Int, depth: Int, at: Int) -> Bool {
+pub spec fn starts_entry(
+  body: Body,
+  group: Int,
+  entry: Entry,
+  number: Int,
+  depth: Int,
+  at: Int,
+) -> Bool {
   body.tokens.get(at) is some(token)
     and can_take(token, entry)
     and body.rows.get(at) is some(row)
-    and is_row(body.table, entry, number, depth, row)
+    and is_row(body.table, group, entry, number, depth, row)
 }
 
-pub spec fn is_row(table: Grammar, entry: Entry, number: Int, depth: Int, row: Row) -> Bool {
-  inner = entry.group else return row.depth == depth and row.headings.size == 0
-  row.depth == depth + 1
+// `group` is the one that has the entry.
+pub spec fn is_row(
+  table: Grammar,
+  group: Int,
+  entry: Entry,
+  number: Int,
+  depth: Int,
+  row: Row,
+) -> Bool {
+  inner = entry.group
+    else return row.group is some(own)
+      and own == group
+      and row.depth == depth
+      and row.headings.size == 0
+  row.group == inner
+    and row.depth == depth + 1
     and row.headings is [heading]
-    and table.groups.get(inner) is some(group)
-    and heading.bytes == group.name.bytes + ['['] + signed_decimal(number) + [']']
+    and table.groups.get(inner) is some(opened)
+    and heading.bytes == opened.name.bytes + ['['] + signed_decimal(number) + [']']
 }
 
 // Whether this is the row of a segment that makes this move.
 pub spec fn shows_move(table: Grammar, frames: [Frame], move: Move, depth: Int, row: Row) -> Bool {
   frame = frames.get(move.depth) else return false
   entry = entries_of(table, frame.group).get(move.index) else return false
-  is_row(table, entry, times_used(frame, move.index) + 1, depth + move.depth, row)
+  is_row(table, frame.group, entry, times_used(frame, move.index) + 1, depth + move.depth, row)
 }
 
 // The frames after the first `count` of these moves.

@@ -23,8 +23,41 @@ pub fn Format.parse(text: Str, numeric: Kind) -> Format? {
   Format { text, kind, length, is_exact: not text[end..].starts_with("..") }
 }
 
+// What it means for a value that isn't empty to fit. Counting its characters is only tested.
+pub spec fn fits(format: Format, value: [u8], dialect: Dialect) -> Bool {
+  unsigned = if value.size > 0 and value[0] == '-' { value[1..] } else { value }
+  match format.kind {
+    :letters => has_length(format, value.size)
+      and every byte in value { byte is 'A'..='Z' | 'a'..='z' }
+    :digits => has_length(format, value.size) and are_digits(value)
+    :number => (has_length(format, unsigned.size) and are_digits(unsigned))
+      or (has_length(format, unsigned.size - 1) and has_one_mark(unsigned, dialect))
+    :anything => value.size <= 1 << 48 and has_length(format, dialect.charset.length_of(value))
+  }
+}
+
+pub spec fn has_length(format: Format, length: Int) -> Bool {
+  length == format.length or (length < format.length and not format.is_exact)
+}
+
+pub spec fn are_digits(bytes: [u8]) -> Bool {
+  bytes.size > 0 and every byte in bytes { byte is '0'..='9' }
+}
+
+pub spec fn has_one_mark(bytes: [u8], dialect: Dialect) -> Bool {
+  any at in 0..bytes.size {
+    bytes[at] is not '0'..='9'
+      and (bytes[at] == dialect.decimal_mark
+        or (dialect.decimal_mark is none and bytes[at] is '.' | ','))
+      and are_digits(bytes[..at])
+      and are_digits(bytes[at + 1..])
+  }
+}
+
 // The value's escapes have to be undone already.
 pub fn Format.allows(self, value: [u8], dialect: Dialect) -> Bool {
+  claim if value.size > 0 { result == fits(self, value, dialect) }
+
   length = @kind.length_of(value, dialect) else return false
   if @is_exact { length == @length } else { length <= @length }
 }

@@ -55,9 +55,11 @@ pub type Grammar { pub readonly groups: List<Group> }
       and first.is_required
       and first.limit == 1
       and first.group is none
+      and (if group.parent is some(outer) { outer < number } else { number == 0 })
       and every index, entry in group.entries {
         if entry.group is some(inner) {
           0 < inner < groups.size
+            and groups[inner].parent == number
             and groups[inner].entries.size > 0
             and entry.tag == groups[inner].entries[0].tag
             and entry.section == groups[inner].entries[0].section
@@ -70,8 +72,18 @@ pub type Grammar { pub readonly groups: List<Group> }
 
 // The group, and then each one around it, as far as the message.
 pub fn Grammar.outward_from(self, group: Size) -> List<Size> {
+  claim result.first() == group
+  claim every at, each in result {
+    each < @groups.size and @groups[each].parent == result.get(at + 1)
+  }
+
   var found: List<Size> = [group], inner = group
   while @groups[inner].parent is some(outer) {
+    invariant found.last() == inner
+    invariant every at in 0..found.size - 1 {
+      found[at] < @groups.size and @groups[found[at]].parent == found[at + 1]
+    }
+
     found.push(outer)
     inner = outer
   }

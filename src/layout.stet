@@ -2,7 +2,7 @@
 import ./calendar { Form }
 import ./format { Format }
 import ./problem { Problem }
-import ./segment { Segment }
+import ./segment { Dialect, Segment, elements_of }
 
 // The component after a `dated` field gives its form.
 pub type Meaning = unchecked | date | time_of_day | dated
@@ -19,8 +19,40 @@ pub fn simple(field: Field) -> Element {
   Element { is_required: field.is_required, components: [field] }
 }
 
+// What it means for a segment's values, with their escapes undone, to keep a layout. The tag is
+// element 0.
+pub spec fn keeps_layout(expected: [Element], elements: [[[u8]]], dialect: Dialect) -> Bool {
+  every at, element in expected {
+    keeps_element(element, elements.get(at + 1) else [], dialect)
+  } and every at in expected.size + 1..elements.size { is_blank_from(elements[at], 0) }
+}
+
+pub spec fn keeps_element(element: Element, values: [[u8]], dialect: Dialect) -> Bool {
+  if is_blank_from(values, 0) { return not element.is_required }
+  is_blank_from(values, element.components.size) and every at, field in element.components {
+    keeps_field(field, values.get(at) else [], values.get(at + 1) else [], dialect)
+  }
+}
+
+pub spec fn keeps_field(field: Field, value: [u8], next: [u8], dialect: Dialect) -> Bool {
+  if value.size == 0 { return not field.is_required }
+  format.fits(field.format, value, dialect) and match field.meaning {
+    :unchecked => true
+    :date => calendar.is_in_calendar(value)
+    :time_of_day => calendar.is_on_clock(value)
+    :dated => calendar.keeps_form(value, next)
+  }
+}
+
+pub spec fn is_blank_from(values: [[u8]], start: Size) -> Bool {
+  every at in start..values.size { values[at].size == 0 }
+}
+
 // Empty elements and components after the last one are allowed.
 pub fn check_elements(expected: [Element], each: Segment) -> List<Problem> {
+  claim result.is_empty() == keeps_layout(expected, elements_of(each), each.dialect)
+  claim every problem in result { problem.offset == each.offset }
+
   elements = each.elements()
   var mistakes = List<Text>()
   for at, element in expected {
@@ -37,6 +69,8 @@ pub fn check_elements(expected: [Element], each: Segment) -> List<Problem> {
 }
 
 fn Element.mistakes(self, number: Int, values: [List<u8>], within: Segment) -> List<Text> {
+  claim result.is_empty() == keeps_element(self, values, within.dialect)
+
   if not has_text(values) {
     if not @is_required { return [] }
     if not @components.any(field => field.is_required) { return ["element {number} is missing"] }
@@ -44,6 +78,10 @@ fn Element.mistakes(self, number: Int, values: [List<u8>], within: Segment) -> L
 
   var found = List<Text>()
   for at, field in @components {
+    invariant found.is_empty() == every i in 0..at {
+      keeps_field(@components[i], values.get(i) else [], values.get(i + 1) else [], within.dialect)
+    }
+
     mistake = field.mistake(component(values, at), component(values, at + 1), within) else continue
     place = if @components.size == 1 { "" } else { ", component {at + 1}" }
     found.push("{field.name} (element {number}{place}) {mistake}")
@@ -59,6 +97,8 @@ fn Element.mistakes(self, number: Int, values: [List<u8>], within: Segment) -> L
 }
 
 fn Field.mistake(self, value: [u8], next: [u8], within: Segment) -> Text? {
+  claim (result is none) == keeps_field(self, value, next, within.dialect)
+
   if value.is_empty() {
     return if @is_required { "is missing" } else { none }
   }

@@ -61,11 +61,15 @@ pub fn Segment.end(self) -> Int { @offset + @raw.size }
 
 // Each element's components, as ordinary text.
 pub fn Segment.elements(self) -> List<List<List<u8>>> {
-  claim result == escapes.parts_of(@raw, @separators.element, @separators.release)
-    .map(element => components_of(element, @separators))
+  claim result == elements_of(self)
 
   escapes.split(@raw, @separators.element, @separators.release)
     .map(element => components(element, @separators))
+}
+
+pub spec fn elements_of(each: Segment) -> [[[u8]]] {
+  escapes.parts_of(each.raw, each.separators.element, each.separators.release)
+    .map(element => components_of(element, each.separators))
 }
 
 pub spec fn components_of(element: [u8], separators: Separators) -> [[u8]] {

@@ -73,6 +73,30 @@ pub spec fn has_right_rows(
 }
 
 pub fn validate(table: Grammar, input: [u8], layouts: Layouts = Map()) -> Findings {
+  claim result.segments == reader.read_segments(input).segments
+
+  // A file is refused if it breaks a rule, and only then.
+  claim result.is_valid()
+    == (reader.read_segments(input).problems.is_empty()
+      and every each in result.segments { check_segment(each).is_empty() }
+      and is_in_order(table, result.segments)
+      and contents.all_keep_layouts(table, layouts, result.segments, result.rows))
+
+  // In a valid file, every closing count and reference agrees with the contents.
+  claim if result.is_valid() {
+    every end in 0..result.segments.size { controls.agrees_with_contents(result.segments, end) }
+  }
+
+  // No trailer is missing from a valid file, and each of its segments is in the right group.
+  claim if result.is_valid() { nesting.is_every_header_closed(result.segments) }
+  claim if result.is_valid() { has_right_groups(table, result.segments, result.rows) }
+
+  // Layouts never move a segment, and never hide an error.
+  claim result.rows == check_without_layouts(table, input).rows
+  claim every problem in check_without_layouts(table, input).problems {
+    result.problems.has(problem)
+  }
+
   var findings = check_without_layouts(table, input)
   findings.problems.append(
     contents.check_contents(table, layouts, findings.segments, findings.rows)
@@ -85,23 +109,16 @@ pub fn validate(table: Grammar, input: [u8], layouts: Layouts = Map()) -> Findin
 
 // This is never given the layouts, so they can't move a segment or hide an error. Its problems
 // aren't sorted yet.
-fn check_without_layouts(table: Grammar, input: [u8]) -> Findings {
+pub fn check_without_layouts(table: Grammar, input: [u8]) -> Findings {
   claim result.segments == reader.read_segments(input).segments
-
-  // A file is refused if it breaks a rule, and only then.
   claim result.is_valid()
     == (reader.read_segments(input).problems.is_empty()
       and every each in result.segments { check_segment(each).is_empty() }
       and is_in_order(table, result.segments))
-
-  // In a valid file, every closing count and reference agrees with the contents.
   claim if result.is_valid() {
-    every end in 0..result.segments.size { controls.agrees_with_contents(result.segments, end) }
+    nesting.is_every_header_closed(result.segments)
+      and has_right_groups(table, result.segments, result.rows)
   }
-
-  // No trailer is missing from a valid file, and each of its segments is in the right group.
-  claim if result.is_valid() { nesting.is_every_header_closed(result.segments) }
-  claim if result.is_valid() { has_right_groups(table, result.segments, result.rows) }
 
   file = reader.read_segments(input)
   segments = file.segments
