@@ -4,7 +4,8 @@ import ./format { Format }
 import ./problem { Problem }
 import ./segment { Dialect, Segment, elements_of }
 
-// The component after a `dated` field gives its form.
+// Only UNB and UNG have a `date` or a `time_of_day`, and their formats ensure the right digits. The
+// component after a `dated` field gives its form.
 pub type Meaning = unchecked | date | time_of_day | dated
 
 pub data Field { name: Text, format: Format, is_required: Bool, meaning: Meaning = :unchecked }

@@ -72,6 +72,41 @@ pub proof fn reads_back(
   element_reads_back(elements[0], separators)
 }
 
+// The bytes are one way to write the text: its separators are released, and any other byte may be.
+pub spec fn spells(bytes: [u8], text: [u8], separators: Separators) -> Bool {
+  if bytes.size == 0 or text.size == 0 { return bytes.size == text.size }
+  if bytes[0] == separators.release {
+    return bytes.get(1) == text[0] and spells(bytes[2..], text[1..], separators)
+  }
+
+  bytes[0] == text[0] and not separators.has(bytes[0]) and spells(bytes[1..], text[1..], separators)
+}
+
+// The same values are read whichever bytes were escaped. `layout.check_elements` claims that its
+// verdict depends only on those values, so escaping can't change it.
+pub proof fn any_spelling_reads_back(each: Segment, spellings: [[[u8]]], elements: [[[u8]]]) {
+  spec separators = each.separators
+  spec parts = spellings.map(element => joined(element, separators.component))
+
+  require separators.are_distinct(), each.raw == joined(parts, separators.element)
+  require 0 < spellings.size == elements.size
+  require every i, element in spellings {
+    0 < element.size == elements[i].size
+      and every j, bytes in element { spells(bytes, elements[i][j], separators) }
+  }
+
+  claim segment.elements_of(each) == elements
+
+  prove every i in 0..parts.size {
+    is_whole(parts[i], separators.element, separators.release)
+      and segment.components_of(parts[i], separators) == elements[i]
+  } by {
+    spelled_element_reads_back(spellings[i], elements[i], separators)
+  }
+
+  split_undoes_join(parts, separators.element, separators.release)
+}
+
 // There's no bare separator in these bytes, and they don't end halfway through an escape.
 spec fn is_whole(bytes: [u8], separator: u8, release: u8?) -> Bool {
   if bytes.size == 0 { return true }
@@ -164,5 +199,40 @@ proof fn element_reads_back(components: [[u8]], separators: Separators) {
     value_reads_back(components[i], separators, separators.component)
   }
 
+  split_undoes_join(parts, separators.component, separators.release)
+}
+
+proof fn spelling_reads_back(bytes: [u8], text: [u8], separators: Separators) {
+  require spells(bytes, text, separators)
+
+  claim is_whole(bytes, separators.component, separators.release)
+    and is_whole(bytes, separators.element, separators.release)
+    and text_of(bytes, separators.release) == text
+
+  if text.size > 0 {
+    spelling_reads_back(
+      bytes[if bytes[0] == separators.release { 2 } else { 1 }..],
+      text[1..],
+      separators,
+    )
+  }
+}
+
+proof fn spelled_element_reads_back(parts: [[u8]], components: [[u8]], separators: Separators) {
+  require separators.are_distinct(), 0 < parts.size == components.size
+  require every i, bytes in parts { spells(bytes, components[i], separators) }
+
+  claim is_whole(joined(parts, separators.component), separators.element, separators.release)
+  claim segment.components_of(joined(parts, separators.component), separators) == components
+
+  prove every i in 0..parts.size {
+    is_whole(parts[i], separators.component, separators.release)
+      and is_whole(parts[i], separators.element, separators.release)
+      and text_of(parts[i], separators.release) == components[i]
+  } by {
+    spelling_reads_back(parts[i], components[i], separators)
+  }
+
+  join_is_whole(parts, separators.component, separators.element, separators.release)
   split_undoes_join(parts, separators.component, separators.release)
 }
