@@ -1,8 +1,9 @@
 # cusdec
 
 Checks UN/EDIFACT D.96B CUSDEC customs declarations before you submit them: their ISO 9735 syntax,
-their segment groups, and their closing counts and references. It prints each declaration's
-structure, and says where each error is. Code lists, national rules and security are left out.
+their segment groups, their segments' contents, and their closing counts and references. It prints
+each declaration's structure, and says where each error is. Code lists, national rules and security
+are left out.
 
     stet build
     tmp/main --table samples/cusdec.table samples/valid.edi
@@ -48,12 +49,51 @@ group, write `group` and a name in place of the tag, and indent its entries with
     DTM C 5
     UNT M 1
 
-The table starts with `UNH M 1` and ends with `UNT M 1`. Each group has a name of its own, and
+The entries start with `UNH M 1` and end with `UNT M 1`. Each group has a name of its own, and
 starts with a segment that's `M 1`. A tag may be in any number of places.
 
 If the table has exactly two UNS lines, at any depth, UNS+D can take only the first, and UNS+S only
 the second. A conditional UNS may still be absent, so the table can let totals follow a lone UNS+D.
 In any other table, the letters decide no places.
+
+## Layouts
+Layouts may follow the table's `UNT M 1`. Each lists a segment's elements, in order.
+
+    layout CST in SG30
+      item M n..5
+    layout DTM
+      composite M
+        qualifier M an..3
+        date C an..35 dated
+        form C an..3
+
+An element is a field, or a `composite` with fields indented below it. A field has a name (letters,
+digits, `_` and `-`), `M` or `C`, and a format. Missing values, wrong formats, and extra components
+or elements are errors. An empty conditional composite needs nothing, and a required one needs at
+least one value.
+
+**An unescaped separator passes if the pieces happen to fit.** With the sample table,
+`FTX+AAA+++Keep: dry` is valid, as the two components `Keep` and ` dry`.
+
+- **Formats.** Write `a` (A to Z and a to z, with no spaces or accents), `n` (a number) or `an`
+  (anything). Then give an exact length, as in `a3`, or the greatest, as in `an..35`. Lengths count
+  characters, with escapes undone.
+- **Numbers** may have a leading minus, and one decimal mark with digits on both sides. Neither
+  counts toward the length. The mark is the one in the interchange's UNA. With no UNA, or in syntax
+  version 4, it's a point or a comma. Service segments allow only digits.
+- **Dates.** The component after a `dated` field gives its form: 101 is YYMMDD, 102 is CCYYMMDD, and
+  203 is CCYYMMDDHHMM. The date and time have to exist. With any other form, or none, only the
+  field's format is checked.
+- **Which layout.** A segment takes the layout of the innermost group around it that has one for its
+  tag, or else the one without `in`. With neither, its contents aren't checked. A group's first
+  segment is in that group, and guessed groups count. A segment that fits nowhere takes only the
+  layout without `in`, and a message that isn't CUSDEC:D:96B:UN takes none.
+
+The table is refused, with the line's number, for:
+- a malformed line, a nested composite, or an empty layout or composite
+- a second layout with the same heading, or one for UNB, UNG, UNH, UNS, UNT, UNE or UNZ
+- an unknown group, or a tag that the table or the named group doesn't hold at any depth
+- `dated` on a field with no next component.
 
 ## What's proved
 Each of these is about a run that finishes, and about the table as the program has read it. The
@@ -84,6 +124,15 @@ version 4 is only tested.
   `SG30[2]`, are those of a reading that the table allows. If there are several, it's the one that
   NOTES.md prefers. Turning depths and headings into printed lines is only tested.
 - **A guess at a lost segment never makes a file pass,** and none is made in a message that fits.
+- **A file never passes with a segment that breaks its layout,** which is that of the innermost
+  group that has one. This covers missing and extra values, formats, numbers and dates. Reading the
+  layouts, taking the decimal mark from UNA, and counting the characters of an `an` value are only
+  tested.
+- **A segment that keeps its layout is never blamed for it.** In an invalid file, finding the group
+  that decides its layout is only tested.
+- **Escaping a character never changes whether a value fits its format.**
+- **Layouts never move a segment or hide an error.** With or without them, the structure is the
+  same, and each error that's found without them is still found.
 - **Nothing else makes a file invalid,** except being empty, or an error in its syntax. So a message
   that keeps the table is never blamed for its structure. The checks of syntax are only tested: UNA's
   and UNB's settings, the bytes between segments, tags, characters, the layouts of service segments,
@@ -91,9 +140,10 @@ version 4 is only tested.
 - **The exit code is 0** just if as many files were checked as were named, and each was valid.
   Reading the command line and the files, and writing the report, are only tested.
 
-The claims are on `validate`, `read_segments`, `reads_back` and `main`. The terms that they use are
-defined in src/conformance.stet, src/readings.stet, src/sections.stet, src/nesting.stet,
-src/controls.stet and src/duplicates.stet.
+The claims are on `validate`, `check_contents`, `read_segments`, `reads_back`,
+`any_spelling_reads_back` and `main`. The terms that they use are defined in src/conformance.stet,
+src/readings.stet, src/sections.stet, src/nesting.stet, src/controls.stet, src/duplicates.stet,
+src/contents.stet, src/layout.stet, src/format.stet and src/calendar.stet.
 
 ## What's checked as it runs
 If one of these fails, the program crashes and doesn't give a verdict.
@@ -109,8 +159,10 @@ If one of these fails, the program crashes and doesn't give a verdict.
 - **What's said about an invalid file:** which segments are blamed, their groups, and each error's
   words, line and column. So is the choice between exit codes 1 and 2. Where no limit is reached,
   a model that tries every reading checks the segments that are blamed, the guesses and the groups.
+  Another checks which layout each segment takes, in generated tables and damaged messages.
 - **That a damaged file gets a report,** and doesn't crash the program or make it run forever.
-- **Speed.** A message of 999,999 segments takes a few seconds and about 250 MB. Where a run of
+- **Speed.** A message of 999,999 segments takes a few seconds and under 300 MB, with or without
+  layouts. With two layout errors in every segment, it takes about 5 s and 1 GB. Where a run of
   segments can be one repeat of a group or two, 40,000 of them take under a second.
 
 One kind of table can still be slow. It has such a run, and inside the same group another entry with
