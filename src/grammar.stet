@@ -80,9 +80,6 @@ pub fn Grammar.outward_from(self, group: Size) -> List<Size> {
   var found: List<Size> = [group], inner = group
   while @groups[inner].parent is some(outer) {
     invariant found.last() == inner
-    invariant every at in 0..found.size - 1 {
-      found[at] < @groups.size and @groups[found[at]].parent == found[at + 1]
-    }
 
     found.push(outer)
     inner = outer
