@@ -10,9 +10,10 @@ import ./validation
 // Checks UN/EDIFACT D.96B CUSDEC declarations. Exits with 0 if all are valid, 1 if any isn't, and 2
 // if something couldn't be checked.
 data Options {
-  table: cli.File,  // the table of segment order, nesting, required entries and repeat limits
-  quiet: Bool,      // print only the errors and the verdicts
-  files: Files,     // the files to check, or - for standard input
+  // the table of segment order, nesting, required entries, repeat limits and layouts
+  table: cli.File,
+  quiet: Bool,   // print only the errors and the verdicts
+  files: Files,  // the files to check, or - for standard input
 }
 
 type Files = List<cli.FileOrDash> where it.size > 0
@@ -46,6 +47,8 @@ fn check_file(rules: TableFile, file: cli.FileOrDash, is_quiet: Bool) -> Outcome
     validation.validate called
       and every validation.validate returned findings { findings.is_valid() == (result is :valid) }
   }
+
+  claim before validation.validate(_, _, layouts) { identical(layouts, rules.layouts) }
 
   input = io.reader_or_stdin(file.path()).read_all() catch e {
     io.print_error("cusdec: {e.unquoted()}")
