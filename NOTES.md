@@ -1,10 +1,7 @@
 # Notes
 
 ## Open questions about the spec
-- **Should a layout's `a` allow accented letters or spaces?** It allows only A to Z and a to z, as it
-  does in UNB. So a name such as `Crème` needs `an`.
-- **Does a segment outside every message "fit nowhere"?** It takes no layout, since nothing says that
-  it's CUSDEC. Its file fails either way.
+None.
 
 ## Rules that must always hold
 1. An escaped separator in my goods description never splits it, and never changes a count.
@@ -24,6 +21,10 @@
     never blamed for it.
 11. Escaping a character never changes whether a value fits its format.
 12. Layouts never move a segment to another group, and never hide an error that I'd get without them.
+13. An error's line and column always point into the file as I gave it.
+14. A file with no line break inside a segment or a UNA gets the same report with `--wrapped` as
+    without it.
+15. Without `--wrapped`, no lines are joined, and the option has no effect on any file's report.
 
 ## Other rules
 Syntax
@@ -35,8 +36,8 @@ Syntax
   level B's control characters if IS3 follows UNB. A space in place of the release character means
   that there's none.
 - UNA or UNB followed by a letter, a digit or a space is only a word, and is reported as a bad tag.
-- Line breaks between segments are ignored. One inside a segment is an error, so a file that's
-  wrapped at 80 columns fails. Other blanks between segments, and a byte order mark, are errors too.
+- Line breaks between segments are ignored. One inside a segment is an error, except with
+  `--wrapped`. Other blanks between segments, and a byte order mark, are always errors.
 - Text has to be in the character set that UNB names, so UNOA allows no small letters. A released
   separator is always allowed. UNOD to UNOK allow any printable byte, and UNOX isn't supported.
 - Empty elements and components at the end of a segment are allowed. Components in a tag aren't.
@@ -45,6 +46,17 @@ Syntax
 - In UNB and UNG, a date has to be in the calendar. A two-digit year is 20YY, and there's no year
   0000. A time is from 0000 to 2359, with minutes up to 59. A value that's missing or breaks its
   format gets only that error.
+
+With `--wrapped`
+- It applies to every file of the run, standard input included, and never to the table.
+- A break is LF, CR or any run of them, at any width. It's no part of a tag, a value or UNA's six
+  characters, and never ends a segment. Spaces next to it are kept.
+- A break may come between the bytes of one character, or after a release character, which then
+  releases the first character after the break.
+- An error has the words and the character that it would have in the joined file. Its line and column
+  are that character's in the wrapped file.
+- Breaks at the very start of a file aren't wraps, because of rule 14. So a byte order mark after
+  them is part of a bad tag, and a file of nothing but breaks is empty at line 1, column 1.
 
 Envelopes
 - A file has one interchange or more, and every message has to be in one. No envelope may be empty.
@@ -74,6 +86,7 @@ Layouts
 - A date's form is compared exactly, so `0102` isn't 102. It counts even if it breaks its own format.
 - A segment that's placed in a group against the rules, such as one repeat too many, still takes that
   group's layout. Layouts apply in a message that has no UNT, too.
+- A segment outside every message takes no layout.
 - A segment's layout errors are at its first column. They follow its errors of structure, in the
   order of its elements.
 
