@@ -19,7 +19,7 @@ const level_b_separators = Separators {
 
 const advice_size = 9
 const byte_order_mark: [u8] = [0xef, 0xbb, 0xbf]
-const line_breaks = ascii_set("\r\n")
+pub const line_breaks = ascii_set("\r\n")
 const blanks = ascii_set(" \t\r\n")
 
 // Where the reading goes on after these segments: the first byte after them that isn't blank.
