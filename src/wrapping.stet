@@ -13,3 +13,21 @@ pub fn join_lines(file: [u8]) -> List<u8> {
 
   text
 }
+
+// Where the bytes at these offsets in `join_lines(file)` are in the file itself.
+pub fn offsets_in_file(file: [u8], offsets: [Size]) -> List<Size> {
+  require offsets.is_sorted()
+
+  start = file.skip(0, line_breaks)
+  var found = List<Size>(), in_file = start, in_text = start
+  for offset in offsets {
+    while in_text < offset {
+      in_file = file.skip(in_file + 1, line_breaks)
+      in_text += 1
+    }
+
+    found.push(if offset < start { offset } else { in_file })
+  }
+
+  found
+}
