@@ -6,20 +6,22 @@ import ./report
 import ./table_file { TableFile }
 import ./table_lines { TableError }
 import ./validation
+import ./wrapping
 
 // Checks UN/EDIFACT D.96B CUSDEC declarations. Exits with 0 if all are valid, 1 if any isn't, and 2
 // if something couldn't be checked.
 data Options {
   // the table of segment order, nesting, required entries, repeat limits and layouts
   table: cli.File,
-  quiet: Bool,   // print only the errors and the verdicts
-  files: Files,  // the files to check, or - for standard input
+  quiet: Bool,    // print only the errors and the verdicts
+  wrapped: Bool,  // ignore line breaks inside segments, for files cut at a fixed width
+  files: Files,   // the files to check, or - for standard input
 }
 
 type Files = List<cli.FileOrDash> where it.size > 0
 
 Options is cli.Cli {
-  table as "-t --table TABLE", quiet as "-q --quiet", files as "FILE"
+  table as "-t --table TABLE", quiet as "-q --quiet", wrapped as "-w --wrapped", files as "FILE"
 }
 
 // A run exits with the highest code of any of its files.
@@ -42,7 +44,7 @@ fn load_table(file: cli.File) -> TableFile? {
 }
 
 // Fails only if the output can't be written.
-fn check_file(rules: TableFile, file: cli.FileOrDash, is_quiet: Bool) -> Outcome {
+fn check_file(rules: TableFile, file: cli.FileOrDash, is_quiet: Bool, is_wrapped: Bool) -> Outcome {
   claim if succeeds and result is not :not_checked {
     validation.validate called
       and every validation.validate returned findings { findings.is_valid() == (result is :valid) }
@@ -56,9 +58,10 @@ fn check_file(rules: TableFile, file: cli.FileOrDash, is_quiet: Bool) -> Outcome
   }
 
   name = printf.replace_control_chars(file.text())
-  findings = validation.validate(rules.table, input, rules.layouts)
+  text: [u8] = if is_wrapped { wrapping.join_lines(input) } else { input }
+  findings = validation.validate(rules.table, text, rules.layouts)
   if not is_quiet { io.write_stdout("{name}\n{report.structure(findings)}") }
-  io.write_stdout(report.errors_and_verdict(name, findings))
+  io.write_stdout(report.errors_and_verdict(name, findings, if is_wrapped { input } else { none }))
   if findings.is_valid() { :valid } else { :invalid }
 }
 
@@ -82,7 +85,7 @@ fn main() -> u8 {
     invariant check_file.calls.size == at and check_file never failed
     invariant (exit_code == 0) == every check_file returned outcome { outcome is :valid }
 
-    outcome = check_file(rules, file, options.quiet) catch e {
+    outcome = check_file(rules, file, options.quiet, options.wrapped) catch e {
       return io.report(Outcome.not_checked.exit_code, "cusdec: the report is incomplete: {e}")
     }
 

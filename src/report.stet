@@ -2,6 +2,7 @@
 import ./outline { Row }
 import ./segment { Segment }
 import ./validation { Findings }
+import ./wrapping
 
 // One line for each segment, under a heading for each envelope and group. The margin has the
 // segment's number in its message, after a ! if it has an error.
@@ -35,11 +36,16 @@ fn shown(each: Segment) -> Text {
   elements.map(element => element.join(":")).join(" ")
 }
 
-// Each error with its line and column, and then the verdict.
-pub fn errors_and_verdict(name: Str, findings: Findings) -> Text {
-  var text = "", position = Position(findings.input), trail = Trail {}
-  for problem in findings.problems {
-    position.advance(findings.input, problem.offset)
+// Each error with its line and column, and then the verdict. If a file's lines were joined to check
+// it, `wrapped` is the file as it was given, which is where the errors have to be found.
+pub fn errors_and_verdict(name: Str, findings: Findings, wrapped: [u8]? = none) -> Text {
+  file = wrapped else findings.input
+  var offsets = findings.problems.map(problem => problem.offset)
+  if wrapped is not none { offsets = wrapping.offsets_in_file(file, offsets) }
+
+  var text = "", position = Position(file), trail = Trail {}
+  for index, problem in findings.problems {
+    position.advance(file, offsets[index])
     text.add("{name}:{position.line}:{position.column()}: error: {problem.message}\n")
     at = segment_at(findings.segments, problem.offset) else continue
     trail.advance(findings.rows, at)
