@@ -52,6 +52,21 @@ fn check_file(rules: TableFile, file: cli.FileOrDash, is_quiet: Bool, is_wrapped
 
   claim before validation.validate(_, _, layouts) { identical(layouts, rules.layouts) }
 
+  // Lines are joined just if that was asked for, and errors are then located in what was read.
+  claim before validation.validate(_, checked, _) {
+    any io.Reader.read_all returned given {
+      checked == if is_wrapped { wrapping.joined(given) } else { given }
+    }
+  }
+
+  claim before report.errors_and_verdict(_, _, wrapped) {
+    if wrapped is some(bytes) {
+      is_wrapped and any io.Reader.read_all returned given { bytes == given }
+    } else {
+      not is_wrapped
+    }
+  }
+
   input = io.reader_or_stdin(file.path()).read_all() catch e {
     io.print_error("cusdec: {e.unquoted()}")
     return :not_checked
