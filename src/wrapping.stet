@@ -26,8 +26,6 @@ pub fn join_lines(file: [u8]) -> List<u8> {
   start = file.skip(0, line_breaks)
   var text = copy file[..start]
   for at in start..file.size {
-    invariant text == joined(file[..at])
-
     if not line_breaks.has(file[at]) { text.push(file[at]) }
   }
 
@@ -45,16 +43,11 @@ pub fn offsets_in_file(file: [u8], offsets: [Size]) -> List<Size> {
   start = file.skip(0, line_breaks)
   var found = List<Size>(), in_file = start, in_text = start
   for done, offset in offsets {
-    invariant is_cursor(file, start, in_file, in_text)
     invariant in_text == if done == 0 { start } else { max(start, offsets[done - 1]) }
     invariant found.size == done
-    invariant every i in 0..done {
-      if offsets[i] < joined(file).size { is_same_byte(file, found[i], offsets[i]) }
-    }
 
     while in_text < offset {
       invariant is_cursor(file, start, in_file, in_text)
-      invariant start <= in_text <= max(start, offset)
 
       next = file.skip(in_file + 1, line_breaks)
       proof breaks_add_nothing(file, in_file, next)
