@@ -40,12 +40,13 @@ fn shown(each: Segment) -> Text {
 // it, `wrapped` is the file as it was given, which is where the errors have to be found.
 pub fn errors_and_verdict(name: Str, findings: Findings, wrapped: [u8]? = none) -> Text {
   file = wrapped else findings.input
-  var offsets = findings.problems.map(problem => problem.offset)
-  if wrapped is not none { offsets = wrapping.offsets_in_file(file, offsets) }
+  moved = wrapped.map(bytes => {
+    wrapping.offsets_in_file(bytes, findings.problems.map(problem => problem.offset))
+  })
 
   var text = "", position = Position(file), trail = Trail {}
   for index, problem in findings.problems {
-    position.advance(file, offsets[index])
+    position.advance(file, if moved is some(offsets) { offsets[index] } else { problem.offset })
     text.add("{name}:{position.line}:{position.column()}: error: {problem.message}\n")
     at = segment_at(findings.segments, problem.offset) else continue
     trail.advance(findings.rows, at)
