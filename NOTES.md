@@ -24,7 +24,7 @@ None.
 13. An error's line and column always point into the file as I gave it.
 14. A file with no line break inside a segment or a UNA gets the same report with `--wrapped` as
     without it.
-15. Without `--wrapped`, no lines are joined, and the option has no effect on any file's report.
+15. Without `--wrapped`, every file's report is what it would be if there were no such option.
 
 ## Other rules
 Syntax

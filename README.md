@@ -37,6 +37,23 @@ The group is numbered and counts toward its limit, but the lost segment doesn't 
 
     f.edi:13:1: error: SG30[1] is missing its required segment CST before this segment
 
+## Wrapped files
+Some systems export an interchange as one long line, cut every 80 columns. Check those with
+`--wrapped`, or `-w`. It applies to all the files of a run, standard input included, and not to the
+table.
+
+    tmp/main --table samples/cusdec.table --wrapped export.edi
+
+A line break inside a segment or a UNA is then no error. It's no part of a tag or a value, adds
+nothing to a length, and isn't shown. A break is LF, CR or any run of them, and lines may have any
+widths. Spaces next to a break aren't trimmed. Each error has the words that it would have if you
+joined the lines, but its line and column are in the file as you gave it.
+
+- **A terminator that's lost at the end of a line can't be told from a wrap,** so the two segments
+  are read as one.
+- **A line break is never one of UNA's six characters.** A file that uses one as its terminator has
+  to be checked without the option.
+
 ## The table
 List the segments in order, each with `M` (required) or `C` (conditional) and a repeat limit. For a
 group, write `group` and a name in place of the tag, and indent its entries with spaces.
@@ -98,7 +115,7 @@ The table is refused, with the line's number, for:
 ## What's proved
 Each of these is about a run that finishes, and about the table as the program has read it. The
 separators are those of components, elements and segments. The repetition separator of syntax
-version 4 is only tested.
+version 4 is only tested. With `--wrapped`, what's said of a file holds once its lines are joined.
 
 - **Escaped text is never split.** If a segment's values are written with their separators and
   release characters escaped, that segment ends at its own terminator, and exactly those values are
@@ -137,13 +154,19 @@ version 4 is only tested.
   that keeps the table is never blamed for its structure. The checks of syntax are only tested: UNA's
   and UNB's settings, the bytes between segments, tags, characters, the layouts of service segments,
   their dates and times, and what a UNG names.
-- **The exit code is 0** just if as many files were checked as were named, and each was valid.
+- **Without `--wrapped`, a file is checked exactly as it was read.** With it, nothing but line breaks
+  is taken out, and cutting a line anywhere after the file's first character that isn't a break
+  changes nothing in what's checked.
+- **A byte of the joined text is traced back to that very byte in the wrapped file.** Using that for
+  each error, and counting its line and column, are only tested.
+ just if as many files were checked as were named, and each was valid.
   Reading the command line and the files, and writing the report, are only tested.
 
 The claims are on `validate`, `check_contents`, `read_segments`, `reads_back`,
-`any_spelling_reads_back` and `main`. The terms that they use are defined in src/conformance.stet,
-src/readings.stet, src/sections.stet, src/nesting.stet, src/controls.stet, src/duplicates.stet,
-src/contents.stet, src/layout.stet, src/format.stet and src/calendar.stet.
+`any_spelling_reads_back`, `check_file` and `main`, and in src/wrapping.stet. The terms that they use
+are defined there, and in src/conformance.stet, src/readings.stet, src/sections.stet,
+src/nesting.stet, src/controls.stet, src/duplicates.stet, src/contents.stet, src/layout.stet,
+src/format.stet and src/calendar.stet.
 
 ## What's checked as it runs
 If one of these fails, the program crashes and doesn't give a verdict.
@@ -160,10 +183,14 @@ If one of these fails, the program crashes and doesn't give a verdict.
   words, line and column. So is the choice between exit codes 1 and 2. Where no limit is reached,
   a model that tries every reading checks the segments that are blamed, the guesses and the groups.
   Another checks which layout each segment takes, in generated tables and damaged messages.
-- **That a damaged file gets a report,** and doesn't crash the program or make it run forever.
+- **A wrapped file's report.** Damaged files are cut at random, and have to get the joined file's
+  report, with each error moved to its character. Generated files whose breaks are all between
+  segments have to get the same report with `--wrapped` as without it.
+ gets a report,** and doesn't crash the program or make it run forever.
 - **Speed.** A message of 999,999 segments takes a few seconds and under 300 MB, with or without
   layouts. With two layout errors in every segment, it takes about 5 s and 1 GB. Where a run of
   segments can be one repeat of a group or two, 40,000 of them take under a second.
+  `--wrapped` adds a second copy of the file in memory, and about 40 MB for a million errors.
 
 One kind of table can still be slow. It has such a run, and inside the same group another entry with
 the same tag, and both have large limits. If a message has more of that tag than either limit, the
