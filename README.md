@@ -113,54 +113,57 @@ The table is refused, with the line's number, for:
 - `dated` on a field with no next component.
 
 ## What's proved
-Each of these is about a run that finishes, and about the table as the program has read it. The
-separators are those of components, elements and segments. The repetition separator of syntax
-version 4 is only tested. With `--wrapped`, what's said of a file holds once its lines are joined.
+Each of these is about a run that finishes, and about the table as the program has read it. With
+`--wrapped`, what's said of a file holds once its lines are joined.
 
-- **Escaped text is never split.** If a segment's values are written with their separators and
-  release characters escaped, that segment ends at its own terminator, and exactly those values are
-  read back, in the same elements and components. This holds for any distinct separators.
+They all rely on these steps, which are only tested: reading the command line, the table and the
+files, handing the right table, file and options to the checks, and printing the report.
+
+- **Escaped text is never split.** If you escape the separators and release characters in a segment's
+  values, the segment ends at its own terminator, and exactly those values are read back, in the
+  same elements and components. This holds whichever separators the interchange chooses. The
+  repetition separator of syntax version 4 is only tested.
 - **No segment is skipped.** Each starts where the one before it ended, apart from blanks and one
   UNA, whose separators it then takes. The reading only stops early at a UNA, and with an error. A
   file whose last segment has no terminator never passes.
-- **A wrong closing count or reference never passes, and nor does a missing trailer.** In a valid
-  file, each UNB, UNG and UNH has its trailer. Each trailer has its own header, repeats that header's
-  reference, and gives the true number of segments, messages or groups.
-- **A valid file's envelopes are properly nested.** None is empty, no segment is outside them, and no
-  two messages or groups in the same one share a reference.
+- **A wrong count or reference in UNT, UNE or UNZ never passes, and nor does a missing trailer.** In a
+  valid file, each UNB, UNG and UNH has its trailer. Each trailer has its own header, repeats that
+  header's reference, and gives the true number of segments, messages or groups.
+- **A valid file's envelopes are properly nested.** None is empty, and no segment is outside them. No
+  two messages or functional groups that are directly in the same envelope share a reference.
+  Messages in different functional groups may.
 - **A file that holds the same interchange twice never passes.** That is, two UNBs with the same
-  sender, recipient and reference. Refusing a UNB that has no reference is only tested. Separate
-  files aren't compared.
+  sender, recipient and reference, byte for byte once escapes are undone. Separate files aren't
+  compared. Refusing a UNB that has no reference is only tested.
 - **A message that breaks the table's order, required entries or limits never passes.** Nor does one
   that isn't CUSDEC:D:96B:UN, that has UNS+D or UNS+S twice, or that has S before D.
-- **In a valid file, UNS+D never takes the summary's entry, nor UNS+S the details'.** So the table's
-  order keeps every other segment on its own side, unless the table puts that UNS in a group that
-  repeats. Marking those two entries as the table is read is only tested, and so is refusing a
-  message in which a UNS has no letter.
+- **If the table has exactly two UNS lines, no segment of a valid file is on the wrong side of its
+  message's UNS+D or UNS+S.** The exception is a UNS that the table puts in a group that repeats.
+  Taking the first line as D and the second as S is only tested, and so is refusing a UNS that has
+  no letter.
 - **In a valid file, each segment is in the right group.** Its depth and its heading, such as
-  `SG30[2]`, are those of a reading that the table allows. If there are several, it's the one that
-  NOTES.md prefers. Turning depths and headings into printed lines is only tested.
+  `SG30[2]`, are ones that the table allows. Where there's a choice, each segment takes the innermost
+  and then the earliest place from which the rest of the message still fits.
 - **A guess at a lost segment never makes a file pass,** and none is made in a message that fits.
 - **A file never passes with a segment that breaks its layout,** which is that of the innermost
-  group that has one. This covers missing and extra values, formats, numbers and dates. Reading the
-  layouts, taking the decimal mark from UNA, and counting the characters of an `an` value are only
-  tested.
+  group that has one. This covers missing and extra values, formats, numbers and dates. Taking the
+  decimal mark from UNA, and counting the characters of an `an` value, are only tested.
 - **A segment that keeps its layout is never blamed for it.** In an invalid file, finding the group
   that decides its layout is only tested.
 - **Escaping a character never changes whether a value fits its format.**
 - **Layouts never move a segment or hide an error.** With or without them, the structure is the
   same, and each error that's found without them is still found.
-- **Nothing else makes a file invalid,** except being empty, or an error in its syntax. So a message
-  that keeps the table is never blamed for its structure. The checks of syntax are only tested: UNA's
-  and UNB's settings, the bytes between segments, tags, characters, the layouts of service segments,
-  their dates and times, and what a UNG names.
-- **Without `--wrapped`, a file is checked exactly as it was read.** With it, nothing but line breaks
-  is taken out, and cutting a line anywhere after the file's first character that isn't a break
-  changes nothing in what's checked.
-- **A byte of the joined text is traced back to that very byte in the wrapped file.** Using that for
+- **A file that keeps the rules above is valid,** unless it's empty or has an error in its syntax. A
+  whole message that keeps the table is never blamed for its structure. The checks of syntax are only
+  tested: UNA's and UNB's settings, the bytes between segments, tags, characters, the layouts of
+  service segments, their dates and times, and what a UNG names.
+- **Without `--wrapped`, a file is checked exactly as it was read.**
+- **With `--wrapped`, only line breaks are taken out,** and where the lines were cut makes no
+  difference to what's checked. Breaks at the very start of the file are left in.
+- **A place in the joined text is traced back to the same byte in your wrapped file.** Doing that for
   each error, and counting its line and column, are only tested.
- just if as many files were checked as were named, and each was valid.
-  Reading the command line and the files, and writing the report, are only tested.
+- **The exit code is 0** just if as many files were checked as were named, each was valid, and their
+  reports were written. Asking for `--help` also gives 0.
 
 The claims are on `validate`, `check_contents`, `read_segments`, `reads_back`,
 `any_spelling_reads_back`, `check_file` and `main`, and in src/wrapping.stet. The terms that they use
@@ -186,10 +189,11 @@ If one of these fails, the program crashes and doesn't give a verdict.
 - **A wrapped file's report.** Damaged files are cut at random, and have to get the joined file's
   report, with each error moved to its character. Generated files whose breaks are all between
   segments have to get the same report with `--wrapped` as without it.
- gets a report,** and doesn't crash the program or make it run forever.
-- **Speed.** A message of 999,999 segments takes a few seconds and under 300 MB, with or without
-  layouts. With two layout errors in every segment, it takes about 5 s and 1 GB. Where a run of
-  segments can be one repeat of a group or two, 40,000 of them take under a second.
+- **That a damaged file gets a report,** and doesn't crash the program or make it run forever.
+- **Speed.** A message of 999,999 short segments takes a few seconds and under 300 MB, with or
+  without layouts. Longer segments take more: about 340 MB for a file of 43 MB. With two layout
+  errors in every segment, it takes about 5 s and 1 GB. Where a run of segments can be one repeat of
+  a group or two, 40,000 of them take under a second.
   `--wrapped` adds a second copy of the file in memory, and about 40 MB for a million errors.
 
 One kind of table can still be slow. It has such a run, and inside the same group another entry with
