@@ -293,3 +293,23 @@ test "an interchange can't be in a file twice, but can be in two files" with sce
   g = first + first.replace("A+B", "A:ZZ+B") + first.replace("A+B", "A+C")
   expect_report("--quiet f g", f, g, stdout: stdout)
 }
+
+// Checks the file f against the table t.
+fn expect_run(arguments: Str, table: Str, file: Str, expected: CommandResult) {
+  scenarios.run(main, autostart: false, files: [("t", table), ("f", file)], () => {
+    expect run_command("--table t {arguments}") == expected
+  })
+}
+
+test "a form feed in an indent doesn't move an entry out of its group" with scenarios {
+  table = "UNH M 1\nBGM M 1\ngroup SG4 C 10\n  TDT M 1\n\u{c}  TPL C 1\nUNT M 1\n"
+  stderr = "cusdec: t:5: indent with spaces, and not with the blank character U+000C\n"
+  expect_run("-q f", table, interchange("BGM+929 TPL+X"), CommandResult { exit_code: 2, stderr })
+}
+
+test "a stray CR in an indent doesn't move a field out of its composite" with scenarios {
+  table = "UNH M 1\nMOA M 1\nUNT M 1\n\nlayout MOA\n  composite M\n    qualifier M an..3\n"
+    + "    amount M n..18\n  \r  currency C a3\n"
+  stderr = "cusdec: t:9: indent with spaces, and not with the blank character U+000D\n"
+  expect_run("-q f", table, interchange("MOA+38:12:EUR"), CommandResult { exit_code: 2, stderr })
+}
