@@ -113,3 +113,46 @@ test "any lines are either refused, or read with no field lost" (pieces: List<(I
     expect elements.sum(element => element.components.size) == text.count("x C")
   }
 }
+
+// Each line is in another place in the nesting, and a field's name may be any word.
+const nested_lines: List<Text> = [
+  "UNH M 1", "group A C 9", "  CST M 1", "  group B C 9", "    PAC M 1", "    DTM C 1", "  DTM C 1",
+  "UNT M 1", "layout DTM", "  composite M", "    x M a1", "    y C a1", "  z C a1", "layout PAC",
+  "  x C a1",
+]
+
+// Every character that shows as nothing, but for a space and the LF that ends a line.
+fn other_blanks() -> List<Text> {
+  var found = List<Text>()
+  for code in 0..=0xffff {
+    character = Char.of(u32(code)) else continue
+    if character is not ' ' | '\n' and "{character}".is_blank() { found.push("{character}") }
+  }
+
+  found
+}
+
+test "only spaces can come before a line's first word" {
+  set_time_limit(120s)
+  for blank in other_blanks() {
+    for index, line in nested_lines {
+      for at in 0..=line.skip(0, " ") {
+        var lines = nested_lines
+        lines[index].insert(at, blank)
+        expect parse("# A table\n{lines.join("\n")}") fails table_lines.TableError {
+          line: index + 2,
+          ..,
+        }
+      }
+    }
+  }
+}
+
+test "blank lines, comments and line ends change nothing, whatever blanks they have" {
+  set_time_limit(120s)
+  plain = parse(nested_lines.join("\n"))
+  for blank in other_blanks() {
+    spaced = parse(nested_lines.join("\r\n {blank} \r\n{blank} # page 2\r\n"))
+    expect spaced.table.groups == plain.table.groups and spaced.layouts == plain.layouts
+  }
+}
