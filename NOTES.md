@@ -25,6 +25,7 @@ None.
 14. A file with no line break inside a segment or a UNA gets the same report with `--wrapped` as
     without it.
 15. Without `--wrapped`, every file's report is what it would be if there were no such option.
+16. A table is read with the nesting that its indents show, or is refused.
 
 ## Other rules
 Syntax
@@ -70,6 +71,10 @@ Envelopes
   files aren't compared.
 - Every message has to be CUSDEC:D:96B:UN, and a UNG mustn't name another type, version or release.
 - A message has at most one UNS+D and one UNS+S, in that order, and no other UNS.
+
+The table
+- A blank is any of Unicode's spaces, a tab, a line or page break, or a zero-width space or joiner.
+  One that's wrongly in an indent is reported before any other mistake in the table.
 
 Groups
 - If the table allows two readings of a message, each segment, from first to last, takes the

@@ -69,6 +69,10 @@ group, write `group` and a name in place of the tag, and indent its entries with
 The entries start with `UNH M 1` and end with `UNT M 1`. Each group has a name of its own, and
 starts with a segment that's `M 1`. A tag may be in any number of places.
 
+Only spaces may come before a line's first word, in entries and layouts alike. The table is refused,
+with the line's number, for a tab, a form feed, a stray CR or any other blank there. Blank lines and
+comment lines are skipped, whatever blanks they have, and lines may end with LF or CRLF.
+
 If the table has exactly two UNS lines, at any depth, UNS+D can take only the first, and UNS+S only
 the second. A conditional UNS may still be absent, so the table can let totals follow a lone UNS+D.
 In any other table, the letters decide no places.

@@ -146,7 +146,7 @@ fn Parser.refuse(self, message: Str) -> never { fail TableError { line: @line, m
 
 fn Parser.add_line(edit self, line: Line) {
   if @is_finished { @refuse("nothing can follow UNT") }
-  parent = @parent_at(line.indent())
+  parent = @parent_at(line.indent)
   match line.words() {
     ["group", name, status, limit] =>
       @add_group(parent, @entry(name, line.is_required(status), limit))

@@ -40,12 +40,11 @@ data Block { line: Line, below: [Line] }
 fn blocks(lines: [Line]) -> List<Block> {
   var found = List<Block>(), rest = lines
   while rest.first() is some(line) {
-    indent = line.indent()
-    if indent != lines[0].indent() {
+    if line.indent != lines[0].indent {
       line.refuse("this line's indent doesn't match the lines above it")
     }
 
-    size = rest[1..].find_where(next => next.indent() <= indent) else (rest.size - 1)
+    size = rest[1..].find_where(next => next.indent <= line.indent) else (rest.size - 1)
     found.push(Block { line, below: rest[1..=size] })
     rest = rest[size + 1..]
   }
@@ -55,7 +54,7 @@ fn blocks(lines: [Line]) -> List<Block> {
 
 // Returns the tag and the group.
 fn parse_heading(table: Grammar, line: Line) -> (List<u8>, Size) {
-  if line.indent() > 0 { line.refuse("a layout's heading can't be indented") }
+  if line.indent > 0 { line.refuse("a layout's heading can't be indented") }
   words = line.words()
   group = match words {
     ["layout", _] => 0

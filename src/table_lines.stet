@@ -2,28 +2,36 @@
 
 pub data TableError { line: Int, message: Text }
 
-// `content` has no comment, and isn't blank.
-pub data Line { number: Int, content: Str }
+// `content` starts at the first word, and has no comment. Only `indent` spaces come before it.
+pub data Line { number: Int, indent: Size, content: Str }
 
 pub fn lines_of(text: Str) -> List<Line> {
   var lines = List<Line>()
   for index, line in text.trim_prefix("\u{feff}").lines() {
     (content, _) = line.cut('#')
-    if not content.is_blank() { lines.push(Line { number: index + 1, content }) }
+    if not content.is_blank() { lines.push(split_indent(index + 1, content)) }
   }
 
   lines
 }
 
+// Any other blank is refused, since there's no telling how far it indents the line.
+fn split_indent(number: Int, text: Str) -> Line {
+  indent = text.skip(0, " ")
+  line = Line { number, indent, content: text[indent..] }
+  (first, _) = text.bytes.decode_char(indent) else panic("the line isn't blank")
+  if first == '\t' { line.refuse("indent with spaces, and not with tabs") }
+  if "{first}".is_blank() {
+    code = Int(first).hex(4).upper_ascii()
+    line.refuse("indent with spaces, and not with the blank character U+{code}")
+  }
+
+  line
+}
+
 pub fn Line.refuse(self, message: Str) -> never { fail TableError { line: @number, message } }
 
 pub fn Line.words(self) -> List<Str> { @content.words().list() }
-
-pub fn Line.indent(self) -> Size {
-  indent = @content.skip(0, " ")
-  if @content[indent] == '\t' { @refuse("indent with spaces, and not with tabs") }
-  indent
-}
 
 pub fn Line.is_required(self, status: Str) -> Bool {
   if status is not "M" | "C" {
