@@ -49,9 +49,26 @@ pub spec fn is_blank_from(values: [[u8]], start: Size) -> Bool {
   every at in start..values.size { values[at].size == 0 }
 }
 
+// Whoever gets the segment has something to read in each required element, and in each required
+// field of an element that's there.
+pub spec fn gives_what_is_required(expected: [Element], elements: [[[u8]]]) -> Bool {
+  every at, element in expected {
+    values = elements.get(at + 1) else []
+    (not element.is_required or any value in values { says_something(value) })
+      and every index, field in element.components {
+        if field.is_required and (element.is_required or not is_blank_from(values, 0)) {
+          index < values.size and says_something(values[index])
+        }
+      }
+  }
+}
+
+pub spec fn says_something(value: [u8]) -> Bool { any byte in value { byte != ' ' } }
+
 // Empty elements and components after the last one are allowed.
 pub fn check_elements(expected: [Element], each: Segment) -> List<Problem> {
   claim result.is_empty() == keeps_layout(expected, elements_of(each), each.dialect)
+  claim if result.is_empty() { gives_what_is_required(expected, elements_of(each)) }
   claim every problem in result { problem.offset == each.offset }
 
   elements = each.elements()

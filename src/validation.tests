@@ -218,3 +218,38 @@ test "any damaged file gets a report" (damages: List<Damage>) {
   expect errors.count(line => line.starts_with("f:") and line.contains(": error: "))
     == findings.problems.size
 }
+
+// An interchange with each of its service segments' required values between < and >.
+fn marked_interchange(version: Int) -> Text {
+  (date, kind, agency): (Str, Str, Str) = if version == 4 {
+    ("20270106", "", "")
+  } else {
+    ("270106", "<CUSDEC>", "<UN>")
+  }
+
+  "UNB+<UNOA>:<{version}>+<A>+<B>+<{date}>:<0900>+<I>+<PASS>:AA'"
+    + "UNG+{kind}+<A>:ZZ+<B>:ZZ+<{date}>:<0900>+<G>+{agency}+<D>:<96B>'"
+    + "UNH+<M>+<CUSDEC>:<D>:<96B>:<UN>++<1>:C'UNS+<D>'UNT+<3>+<M>'UNE+<1>+<G>'UNZ+<1>+<I>'"
+}
+
+// The errors about single values. Those that compare one with another quote it as it is.
+fn value_errors(marked: Str) -> List<Text> {
+  table = table_file.parse("UNH M 1\nUNS C 1\nUNT M 1").table
+  validate(table, marked.replace("<", "").replace(">", "")).problems
+    .map(each => each.message)
+    .filter(error => ["(element ", "character set", "syntax version"].any(w => error.contains(w)))
+}
+
+test "each required value of a service segment is as missing with spaces as it is with nothing" {
+  marked = marked_interchange(each(3, 4))
+  expect value_errors(marked).is_empty()
+  for start in 0..marked.size {
+    if marked[start] != '<' { continue }
+    (before, after) = (marked[..start], marked[start + marked[start..].find_or_end('>')..])
+    missing = value_errors(before + after)
+    expect not missing.is_empty()
+    for spaces in [" ", "? ", " ".repeat(40)] {
+      expect value_errors("{before}{spaces}{after}") == missing
+    }
+  }
+}
