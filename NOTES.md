@@ -26,6 +26,7 @@ None.
     without it.
 15. Without `--wrapped`, every file's report is what it would be if there were no such option.
 16. A table is read with the nesting that its indents show, or is refused.
+17. A file never passes with a required value that's only spaces.
 
 ## Other rules
 Syntax
@@ -47,6 +48,9 @@ Syntax
 - In UNB and UNG, a date has to be in the calendar. A two-digit year is 20YY, and there's no year
   0000. A time is from 0000 to 2359, with minutes up to 59. A value that's missing or breaks its
   format gets only that error.
+- A required value that's only spaces is missing, but is still compared as it is with other values. So
+  a blank letter in UNS also can't start a section, and two blank references are the same.
+- UNB's character set or syntax version is reported as `""` if it's empty or only spaces.
 
 With `--wrapped`
 - It applies to every file of the run, standard input included, and never to the table.
@@ -67,7 +71,7 @@ Envelopes
 - Two messages or groups that are directly in the same envelope can't have the same reference.
 - An interchange with the same sender, recipient and reference as any earlier one in its file gets
   one error, at its UNB. All components of sender and recipient are compared, byte for byte, with
-  escapes undone and empty ones at the end ignored. A missing reference matches nothing. Separate
+  escapes undone and empty ones at the end ignored. An empty reference matches nothing. Separate
   files aren't compared.
 - Every message has to be CUSDEC:D:96B:UN, and a UNG mustn't name another type, version or release.
 - A message has at most one UNS+D and one UNS+S, in that order, and no other UNS.

@@ -96,6 +96,10 @@ least one value.
 **An unescaped separator passes if the pieces happen to fit.** With the sample table,
 `FTX+AAA+++Keep: dry` is valid, as the two components `Keep` and ` dry`.
 
+- **Spaces.** A required field that holds only spaces, escaped or not, is missing. So is a required
+  composite with no required field, if it holds nothing else. This goes for service segments too.
+  Otherwise spaces count: they make a conditional composite present, have to fit a conditional
+  field's format, and are never trimmed.
 - **Formats.** Write `a` (A to Z and a to z, with no spaces or accents), `n` (a number) or `an`
   (anything). Then give an exact length, as in `a3`, or the greatest, as in `an..35`. Lengths count
   characters, with escapes undone.

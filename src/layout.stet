@@ -5,8 +5,9 @@ import ./problem { Problem }
 import ./segment { Dialect, Segment, elements_of }
 
 // Only UNB and UNG have a `date` or a `time_of_day`, and their formats ensure the right digits. The
-// component after a `dated` field gives its form.
-pub type Meaning = unchecked | date | time_of_day | dated
+// component after a `dated` field gives its form. A `setting` is one that UNB has to give, but it's
+// left to the reader to report it if it's missing.
+pub type Meaning = unchecked | date | time_of_day | dated | setting
 
 pub data Field { name: Text, format: Format, is_required: Bool, meaning: Meaning = :unchecked }
 
@@ -30,15 +31,17 @@ pub spec fn keeps_layout(expected: [Element], elements: [[[u8]]], dialect: Diale
 
 pub spec fn keeps_element(element: Element, values: [[u8]], dialect: Dialect) -> Bool {
   if is_blank_from(values, 0) { return not element.is_required }
+  if element.is_required and not any value in values { says_something(value) } { return false }
   is_blank_from(values, element.components.size) and every at, field in element.components {
     keeps_field(field, values.get(at) else [], values.get(at + 1) else [], dialect)
   }
 }
 
 pub spec fn keeps_field(field: Field, value: [u8], next: [u8], dialect: Dialect) -> Bool {
-  if value.size == 0 { return not field.is_required }
+  if field.is_required and not says_something(value) { return false }
+  if value.size == 0 or (field.meaning is :setting and not says_something(value)) { return true }
   format.fits(field.format, value, dialect) and match field.meaning {
-    :unchecked => true
+    :unchecked | :setting => true
     :date => calendar.is_in_calendar(value)
     :time_of_day => calendar.is_on_clock(value)
     :dated => calendar.keeps_form(value, next)
@@ -63,7 +66,9 @@ pub spec fn gives_what_is_required(expected: [Element], elements: [[[u8]]]) -> B
   }
 }
 
-pub spec fn says_something(value: [u8]) -> Bool { any byte in value { byte != ' ' } }
+pub spec fn says_something(value: [u8]) -> Bool {
+  any byte in value { byte != ' ' }
+}
 
 // Empty elements and components after the last one are allowed.
 pub fn check_elements(expected: [Element], each: Segment) -> List<Problem> {
@@ -89,9 +94,11 @@ pub fn check_elements(expected: [Element], each: Segment) -> List<Problem> {
 fn Element.mistakes(self, number: Int, values: [List<u8>], within: Segment) -> List<Text> {
   claim result.is_empty() == keeps_element(self, values, within.dialect)
 
-  if not has_text(values) {
-    if not @is_required { return [] }
-    if not @components.any(field => field.is_required) { return ["element {number} is missing"] }
+  if not @is_required {
+    if not has_text(values) { return [] }
+  } else if values.all(value => segment.is_padding(value))
+      and not @components.any(field => field.is_required) {
+    return ["element {number} is missing"]
   }
 
   var found = List<Text>()
@@ -117,8 +124,9 @@ fn Element.mistakes(self, number: Int, values: [List<u8>], within: Segment) -> L
 fn Field.mistake(self, value: [u8], next: [u8], within: Segment) -> Text? {
   claim (result is none) == keeps_field(self, value, next, within.dialect)
 
-  if value.is_empty() {
-    return if @is_required { "is missing" } else { none }
+  if segment.is_padding(value) {
+    if @is_required { return "is missing" }
+    if value.is_empty() or @meaning is :setting { return none }
   }
 
   if not @format.allows(value, within.dialect) {

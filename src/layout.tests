@@ -53,6 +53,31 @@ test errors {
   " composite M/  x M a1", ""             => ["DTM's x (element 1) is missing"]
 }
 
+test "spaces don't fill what's required, and otherwise count" {
+  (status, x, y, values, expected): (Str, Str, Str, Str, List<Text>) = each(
+    ("M", "C n1", "C n1", " :? : ", ["element 1 is missing"]),
+    ("M", "C n1", "C n1", " :1", [`x (element 1, component 1) is " ", but its format is n1`]),
+    ("M", "M n1", "C an1", " : ", ["x (element 1, component 1) is missing"]),
+    ("M", "M an3", "C an1", " A ", []),
+    ("M", "M an1", "C an1", "A: : ", ["element 1 has more than 2 components"]),
+    ("C", "C an1", "C an1", " : ", []),
+    ("C", "M an1", "C an1", ": ", ["x (element 1, component 1) is missing"]),
+    ("C", "C an1", "C an1", "+ ", ["elements go on past number 1, which has to be the last"]),
+    (
+      "M",
+      "M n1",
+      "C n1",
+      " : ",
+      [
+        "x (element 1, component 1) is missing",
+        `y (element 1, component 2) is " ", but its format is n1`,
+      ],
+    ),
+  )
+  expect errors(" composite {status}/  x {x}/  y {y}", values)
+    == expected.map(error => "DTM's {error}")
+}
+
 // Each byte that needn't be released is, with this chance in four.
 fn escaped(edit rng: random.Rng, value: Str, chance: Int) -> List<u8> {
   var bytes = List<u8>()

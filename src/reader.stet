@@ -215,14 +215,14 @@ fn unusable_advice(offset: Size, reason: Str) -> Problem {
 }
 
 fn read_dialect(header: Segment, advice: Advice?, edit problems: List<Problem>) -> Dialect {
-  identifier = header.value(1, 0)
+  identifier = setting(header, 0)
   known = Charset.named(identifier)
   if known is none {
     message = "the character set {header.quote(identifier)} isn't one of UNOA to UNOK, UNOW or UNOY"
     problems.push(header.problem_at(0, message))
   }
 
-  version = header.value(1, 1)
+  version = setting(header, 1)
   if version is not ['1'..='4'] {
     message = "the syntax version is {header.quote(version)}, and has to be 1, 2, 3 or 4"
     problems.push(header.problem_at(0, message))
@@ -240,6 +240,12 @@ fn read_dialect(header: Segment, advice: Advice?, edit problems: List<Problem>) 
 
   if advice is some(given) { check_old_advice(given, edit problems) }
   Dialect { charset, decimal_mark: advice?.decimal_mark }
+}
+
+// A component of UNB's first element. One that's only spaces is missing, like an empty one.
+fn setting(header: Segment, component: Size) -> List<u8> {
+  value = header.value(1, component)
+  if segment.is_padding(value) { [] } else { value }
 }
 
 // Version 4 ignores the decimal mark, and gives the reserved character a job.

@@ -12,6 +12,8 @@ fn must(name: Str, notation: Str) -> Field {
 
 fn may(name: Str, notation: Str) -> Field { Field { ..must(name, notation), is_required: false } }
 
+fn setting(name: Str, notation: Str) -> Field { Field { ..may(name, notation), meaning: :setting } }
+
 fn composite(is_required: Bool, fields: [Field]) -> Element {
   Element { is_required, components: copy fields }
 }
@@ -32,8 +34,7 @@ const old_layouts = layouts(false)
 const version_4_layouts = layouts(true)
 
 fn interchange_header(is_version_4: Bool) -> List<Element> {
-  // The reader has already reported these two if they're missing.
-  var syntax: List<Field> = [may("character set", "a4"), may("syntax version", "n1")]
+  var syntax: List<Field> = [setting("character set", "a4"), setting("syntax version", "n1")]
   if is_version_4 {
     syntax.extend([
       may("code list version", "an..6"),
@@ -75,12 +76,12 @@ fn date_and_time(is_required: Bool, is_version_4: Bool) -> Element {
 fn group_header(is_version_4: Bool) -> List<Element> {
   is_required = not is_version_4
   [
-    composite(is_required, [must("message type", "an..6")]),
+    simple(if is_version_4 { may("message type", "an..6") } else { must("message type", "an..6") }),
     composite(is_required, [must("sender", "an..35"), may("sender qualifier", "an..4")]),
     composite(is_required, [must("recipient", "an..35"), may("recipient qualifier", "an..4")]),
     date_and_time(is_required, is_version_4),
     simple(must("reference", "an..14")),
-    composite(is_required, [must("agency", if is_version_4 { "an..3" } else { "an..2" })]),
+    simple(if is_version_4 { may("agency", "an..3") } else { must("agency", "an..2") }),
     composite(is_required, [
       must("version", "an..3"),
       must("release", "an..3"),

@@ -67,6 +67,10 @@ test "each value that the standard gives a service segment is allowed, up to its
   }
 }
 
+test "a type or an agency that version 4 doesn't require isn't missing if it's padded" {
+  expect errors("UNB+UNOC:4'UNG+ ++++REF+ '").is_empty()
+}
+
 test "a UNB can give its syntax release" {
   expect errors("UNB+UNOC:4:40101::01+A+B+20270106:0900+REF'").is_empty()
 }
