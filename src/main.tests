@@ -400,3 +400,44 @@ test "other spaces are kept, and a table's blank lines may have form feeds" with
     """
   expect_run("f", table, file, CommandResult { stdout })
 }
+
+const short_table: Str = "UNH M 1\nBGM M 1\nFTX C 9\nUNT M 1\n"
+
+test "a UNG can't name another agency" with scenarios {
+  file = """
+    UNB+UNOA:3+A+B+270106:0900+I'
+    UNG+CUSDEC+A+B+270106:0900+G+XX+D:96B'
+    UNH+1+CUSDEC:D:96B:UN'
+    BGM+929'
+    UNT+3+1'
+    UNE+1+G'
+    UNG+CUSRES+A+B+270106:0900+H+EU+S:96B'
+    UNH+1+CUSDEC:D:96B:UN'
+    BGM+929'
+    UNT+3+1'
+    UNE+1+H'
+    UNZ+2+I'
+
+    """
+  stdout = """
+    f:2:1: error: UNG has "XX" where a group of declarations has UN
+      in interchange "I" > functional group "G"
+    f:7:1: error: UNG has "CUSRES" where a group of declarations has CUSDEC
+      in interchange "I" > functional group "H"
+    f:7:1: error: UNG has "EU" where a group of declarations has UN
+      in interchange "I" > functional group "H"
+    f:7:1: error: UNG has "S" where a group of declarations has D
+      in interchange "I" > functional group "H"
+    f: invalid, 4 errors
+
+    """
+  expect_run("-q f", short_table, file, CommandResult { exit_code: 1, stdout })
+}
+
+test "in syntax version 4, a UNG may leave the agency out" with scenarios {
+  file = interchange("BGM+929")
+    .replace("UNOC:3+A+B+27", "UNOA:4+A+B+2027")
+    .replace("UNH", "UNG+CUSDEC+A+B+20270106:0900+G++D:96B'\nUNH")
+    .replace("UNZ", "UNE+1+G'\nUNZ")
+  expect_run("-q f", short_table, file, CommandResult { stdout: "f: valid, 1 declaration\n" })
+}
