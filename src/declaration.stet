@@ -190,8 +190,20 @@ fn describe_stray(token: Token, table: Grammar, cursor: Cursor) -> Text {
   "{name} isn't in the table"
 }
 
+// The UNG contradicts no part of a declaration's identifier, CUSDEC:D:96B:UN.
+pub spec fn suits_declarations(header: Segment) -> Bool {
+  is_empty_or(value_of(header, 1, 0), "CUSDEC")
+    and is_empty_or(value_of(header, 7, 0), "D")
+    and is_empty_or(value_of(header, 7, 1), "96B")
+    and is_empty_or(value_of(header, 6, 0), "UN")
+}
+
+spec fn is_empty_or(value: [u8], expected: [u8]) -> Bool { value.size == 0 or value == expected }
+
 // A UNG says which messages are in its group, though in syntax version 4 it needn't.
 pub fn check_group_header(each: Segment) -> List<Problem> {
+  claim result.is_empty() == (each.tag != "UNG".bytes or suits_declarations(each))
+
   var problems = List<Problem>()
   if each.tag != "UNG".bytes { return problems }
   for (value, expected) in [

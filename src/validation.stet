@@ -91,6 +91,13 @@ pub fn validate(table: Grammar, input: [u8], layouts: Layouts = Map()) -> Findin
   claim if result.is_valid() { nesting.is_every_header_closed(result.segments) }
   claim if result.is_valid() { has_right_groups(table, result.segments, result.rows) }
 
+  // No functional group in a valid file says that it holds other messages than it does.
+  claim if result.is_valid() {
+    every each in result.segments {
+      if each.tag == "UNG".bytes { declaration.suits_declarations(each) }
+    }
+  }
+
   // Layouts never move a segment, and never hide an error.
   claim result.rows == check_without_layouts(table, input).rows
   claim every problem in check_without_layouts(table, input).problems {
@@ -149,9 +156,10 @@ fn check_segments(segments: [Segment]) -> List<Problem> {
   problems
 }
 
-// The rules that a segment has to keep by itself. These are only tested.
+// The rules that a segment has to keep by itself. Most of these are only tested.
 pub fn check_segment(each: Segment) -> List<Problem> {
   claim if result.is_empty() { segment.is_tag(each.tag) }
+  claim if result.is_empty() and each.tag == "UNG".bytes { declaration.suits_declarations(each) }
 
   syntax.check_syntax(each) + service.check_layout(each) + declaration.check_group_header(each)
 }
