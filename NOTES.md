@@ -73,7 +73,9 @@ Envelopes
   one error, at its UNB. All components of sender and recipient are compared, byte for byte, with
   escapes undone and empty ones at the end ignored. An empty reference matches nothing. Separate
   files aren't compared.
-- Every message has to be CUSDEC:D:96B:UN, and a UNG mustn't name another type, version or release.
+- Every message has to be CUSDEC:D:96B:UN, and a UNG mustn't name another type, agency, version or
+  release. Those are reported in that order. In syntax version 4 it may leave them out, but one
+  that's padded with spaces is another name.
 - A message has at most one UNS+D and one UNS+S, in that order, and no other UNS.
 
 The table

@@ -140,6 +140,8 @@ files, handing the right table, file and options to the checks, and printing the
 - **A valid file's envelopes are properly nested.** None is empty, and no segment is outside them. No
   two messages or functional groups that are directly in the same envelope share a reference.
   Messages in different functional groups may.
+- **A file never passes with a UNG that names another type, agency, version or release** than
+  CUSDEC:D:96B:UN's. That it has to name them before syntax version 4 is only tested.
 - **A file that holds the same interchange twice never passes.** That is, two UNBs with the same
   sender, recipient and reference, byte for byte once escapes are undone. Separate files aren't
   compared. Refusing a UNB that has no reference is only tested.
@@ -164,7 +166,7 @@ files, handing the right table, file and options to the checks, and printing the
 - **A file that keeps the rules above is valid,** unless it's empty or has an error in its syntax. A
   whole message that keeps the table is never blamed for its structure. The checks of syntax are only
   tested: UNA's and UNB's settings, the bytes between segments, tags, characters, the layouts of
-  service segments, their dates and times, and what a UNG names.
+  service segments, and their dates and times.
 - **Without `--wrapped`, a file is checked exactly as it was read.**
 - **With `--wrapped`, only line breaks are taken out,** and where the lines were cut makes no
   difference to what's checked. Breaks at the very start of the file are left in.

@@ -208,6 +208,7 @@ pub fn check_group_header(each: Segment) -> List<Problem> {
   if each.tag != "UNG".bytes { return problems }
   for (value, expected) in [
     (each.value(1), "CUSDEC"),
+    (each.value(6), "UN"),
     (each.value(7, 0), "D"),
     (each.value(7, 1), "96B"),
   ] {
