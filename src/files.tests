@@ -141,6 +141,25 @@ test "a stray word in a message is blamed only there and in the count" (seed: u6
   expect error_places(file, "\n") == ["f:{at + 1}:1:", "f:{trailer + 1}:1:"]
 }
 
+test "a UNA that can't be used inside an interchange is reported like any other word" (seed: u64) {
+  var rng = random.new(seed)
+  file = random_file(edit rng)
+  inside = List
+    .filled_by(file.size, at => at)
+    .filter(at => not file[at].text.starts_with("UNA") and not file[at].text.starts_with("UNB"))
+  at = inside[rng.below(inside.size)]
+  (separator, terminator) = (file[at].text[3..4], file[at].text[file[at].text.size - 1..])
+  rest = ["", ", ROSSO", "-A", "......", "{separator}1"][rng.below(5)]
+  [with_una, with_other] = ["UNA", "ABC"].map(word => {
+    stray = Line { text: "{word}{rest}{terminator}" }
+    input = (file[..at] + [stray] + file[at..]).map(line => line.text).join("\n")
+    findings = validate(table_of(lines), input)
+    report.structure(findings) + report.errors_and_verdict("f", findings)
+  }) else panic("there are two words")
+
+  expect with_una.replace("UNA", "ABC") == with_other and with_una.contains("f: invalid")
+}
+
 test "any shuffle of a file's lines gets a report, whose errors are in the file" (seed: u64) {
   var rng = random.new(seed)
   var file = random_file(edit rng)

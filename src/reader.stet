@@ -71,6 +71,15 @@ pub spec fn comes_next(input: [u8], before: [Segment], next: Segment) -> Bool {
   next.offset == at and next.separators == separators
 }
 
+// A UNA is next, and either an interchange is due there, or it's whole and only blanks follow it.
+pub spec fn may_stop_after(input: [u8], before: [Segment]) -> Bool {
+  at = resumes_at(input, before)
+  is_at_tag(input[at..], "UNA")
+    and (before.size == 0
+      or before[before.size - 1].tag == "UNZ".bytes
+      or (at + 9 <= input.size and past_blanks(input, at + 9) == input.size))
+}
+
 pub fn read_segments(input: [u8]) -> Contents {
   claim terminates
 
@@ -86,14 +95,13 @@ pub fn read_segments(input: [u8]) -> Contents {
     result.segments[i - 1].end() < result.segments[i].offset
   }
 
-  // None is skipped, and the reading only stops early at a UNA, with an error.
+  // None is skipped, and the reading only stops early at a UNA that may end it, with an error.
   claim every i in 0..result.segments.size {
     comes_next(input, result.segments[..i], result.segments[i])
   }
 
   claim resumes_at(input, result.segments) == input.size
-    or (is_at_tag(input[resumes_at(input, result.segments)..], "UNA")
-      and not result.problems.is_empty())
+    or (may_stop_after(input, result.segments) and not result.problems.is_empty())
 
   // A segment that was cut short is an error.
   claim if result.problems.is_empty() {
