@@ -102,7 +102,9 @@ Layouts
   order of its elements.
 
 Errors
-- Checking goes on after every error, except a UNA that can't be used.
+- Checking goes on after every error, except a UNA that can't be used where an interchange is due:
+  before the file's first segment, or straight after a UNZ. Anywhere else, or straight after a usable
+  UNA, it's an ordinary segment, with the separators in force and a bad or unknown tag.
 - In a message that doesn't fit the table, the reading that blames the fewest segments is chosen.
   Where repeat limits decide which that is, it may be missed. A segment that fits nowhere is left
   out, but still counts toward UNT.

@@ -132,8 +132,9 @@ files, handing the right table, file and options to the checks, and printing the
   same elements and components. This holds whichever separators the interchange chooses. The
   repetition separator of syntax version 4 is only tested.
 - **No segment is skipped.** Each starts where the one before it ended, apart from blanks and one
-  UNA, whose separators it then takes. The reading only stops early at a UNA, and with an error. A
-  file whose last segment has no terminator never passes.
+  usable UNA, whose separators it then takes. The reading only stops early at a UNA, and with an
+  error. That UNA is before the first segment, straight after a UNZ, or the last thing in the file.
+  A file whose last segment has no terminator never passes.
 - **A wrong count or reference in UNT, UNE or UNZ never passes, and nor does a missing trailer.** In a
   valid file, each UNB, UNG and UNH has its trailer. Each trailer has its own header, repeats that
   header's reference, and gives the true number of segments, messages or groups.

@@ -3,7 +3,7 @@ import ./charset { Charset }
 import ./problem { Problem }
 import ./segment { Dialect, Segment, Separators, default_separators }
 
-// A UNA isn't a segment, and isn't among these.
+// A UNA that can be used isn't a segment, and isn't among these.
 pub data Contents { segments: List<Segment> = [], problems: List<Problem> = [] }
 
 // What a UNA says.
@@ -44,20 +44,45 @@ pub spec fn is_at_tag(rest: [u8], tag: [u8]) -> Bool {
   rest.starts_with(tag) and rest.get(3) is not some('A'..='Z' | 'a'..='z' | '0'..='9' | ' ')
 }
 
-// Whether `next` is the very next segment. Only blanks and one UNA can be passed over. It has that
-// UNA's separators, or the standard's if it starts an interchange, or else those of the one before.
+// Whether a UNA is next, whose six characters can be used. A space as the release character or the
+// reserved one means that there's none.
+pub spec fn is_at_usable_advice(rest: [u8]) -> Bool {
+  [_, _, _, component, element, mark, release, reserved, terminator, ..] = rest else return false
+  separators = if release == ' ' {
+    [component, element, terminator][..]
+  } else {
+    [component, element, terminator, release][..]
+  }
+
+  is_at_tag(rest, "UNA")
+    and reserved is not 'A'..='Z' | 'a'..='z' | '0'..='9'
+    and every at, byte in separators {
+      byte is not 'A'..='Z' | 'a'..='z' | '0'..='9' | ' '
+        and byte != mark
+        and byte != reserved
+        and every earlier in 0..at { separators[earlier] != byte }
+    }
+}
+
+// Whether `next` is the very next segment. Only blanks and one usable UNA can be passed over. It
+// has that UNA's separators, or the standard's if it starts an interchange, or else those of the
+// one before.
 pub spec fn comes_next(input: [u8], before: [Segment], next: Segment) -> Bool {
   at = resumes_at(input, before)
   rest = input[at..]
-  if is_at_tag(rest, "UNA") {
-    return rest.size >= 9
-      and next.offset == past_blanks(input, at + 9)
+  if is_at_usable_advice(rest) {
+    return next.offset == past_blanks(input, at + 9)
       and next.separators == Separators {
         component: rest[3],
         element: rest[4],
         release: if rest[6] == ' ' { none } else { rest[6] },
         terminator: rest[8],
       }
+  }
+
+  // Any other UNA is only taken for a segment where no interchange is due.
+  if is_at_tag(rest, "UNA") and (before.size == 0 or before[before.size - 1].tag == "UNZ".bytes) {
+    return false
   }
 
   separators = if is_at_tag(rest, "UNB") {
@@ -71,13 +96,13 @@ pub spec fn comes_next(input: [u8], before: [Segment], next: Segment) -> Bool {
   next.offset == at and next.separators == separators
 }
 
-// A UNA is next, and either an interchange is due there, or it's whole and only blanks follow it.
+// A UNA is next, and either an interchange is due there, or it's usable and only blanks follow.
 pub spec fn may_stop_after(input: [u8], before: [Segment]) -> Bool {
   at = resumes_at(input, before)
   is_at_tag(input[at..], "UNA")
     and (before.size == 0
       or before[before.size - 1].tag == "UNZ".bytes
-      or (at + 9 <= input.size and past_blanks(input, at + 9) == input.size))
+      or (is_at_usable_advice(input[at..]) and past_blanks(input, at + 9) == input.size))
 }
 
 pub fn read_segments(input: [u8]) -> Contents {
@@ -126,12 +151,17 @@ pub fn read_segments(input: [u8]) -> Contents {
 
     var advice: Advice? = none
     if starts_with_tag(input[at..], "UNA") {
-      given = read_advice(input, at) catch problem {
-        problems.push(problem)
-        break
-      }
+      advice = read_advice(input, at) catch problem {
+        if is_interchange_due(segments) {
+          problems.push(problem)
+          break
+        }
 
-      advice = given
+        none  // It's read as an ordinary segment, which no table has a place for.
+      }
+    }
+
+    if advice is some(given) {
       separators = given.separators
       next = skip_gap(input, at + advice_size, edit problems)
       if not starts_with_tag(input[next..], "UNB") {
@@ -164,6 +194,11 @@ pub fn read_segments(input: [u8]) -> Contents {
   Contents { segments, problems }
 }
 
+fn is_interchange_due(before: [Segment]) -> Bool {
+  last = before.last() else return true
+  last.tag == "UNZ".bytes
+}
+
 // The separators aren't known yet, but they can't be letters, digits or spaces.
 fn starts_with_tag(rest: [u8], tag: [u8]) -> Bool {
   claim result == is_at_tag(rest, tag)
@@ -191,6 +226,7 @@ fn skip_gap(input: [u8], from: Size, edit problems: List<Problem>) -> Size {
 // Reads the UNA that's at `offset`. Its six characters are taken as they are, with no escapes.
 fn read_advice(input: [u8], offset: Size) -> Advice {
   require offset <= input.size
+  claim if is_at_tag(input[offset..], "UNA") { succeeds == is_at_usable_advice(input[offset..]) }
   claim if succeeds {
     result.separators.are_distinct() and offset + advice_size <= input.size
   }

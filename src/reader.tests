@@ -48,7 +48,7 @@ test problems_in {
   "UNB+UNOX:3'"          => [`0: the character set "UNOX" isn't one of UNOA to UNOK, UNOW or UNOY`]
 }
 
-test "a UNA that can't be used ends the reading" {
+test "a UNA that can't be used ends the reading just where an interchange is due" {
   (advice, reason) = each(
     ("UNA:+.", "has fewer than six characters"),
     ("UNA::.? 'UNB:A'", "gives one character two jobs"),
@@ -60,4 +60,9 @@ test "a UNA that can't be used ends the reading" {
   )
   expect values("UNZ+X'{advice}") == ["X"]
   expect problems_in("UNZ+X'{advice}") == ["6: UNA {reason}, so the rest of the file can't be read"]
+  expect values(advice).is_empty()
+  expect problems_in(advice) == ["0: UNA {reason}, so the rest of the file can't be read"]
+  expect values("UNT+X'{advice}'UNZ+Y'").last() == "Y"
+  expect problems_in("UNT+X'{advice}'UNZ+Y'")
+    == problems_in("UNT+X'{advice.replace("UNA", "ABC")}'UNZ+Y'")
 }
