@@ -37,3 +37,21 @@ expect_valid 800 DNDDNNNNNDNNNNNDNNNNNDNNNNNDNNNNN
 grep -qF 'ITEM[999]' out
 expect_valid 999 DNDDDDDDDDDDNNNNNDDDDDDDDDDNNNN
 grep -qF 'ITEM[999]' out
+
+# Draws the small limits, and an item that keeps them. In many of these, the reading that's
+# preferred at first would have too many items.
+awk '
+  function below(n) { seed = seed * 16807 % 2147483647; return seed % n }
+  function run(letter, size, text) { while (size-- > 0) text = text letter; return text }
+  BEGIN {
+    for (seed = draws = 1; draws <= 30; draws++) {
+      g1 = 5 + below(5); dates = 5 + below(5); g2 = 5 + below(5); names = 5 + below(5)
+      item = "DN" run("D", below(2) ? below(2) : dates)
+      for (n = g2 - below(2); n > 0; n--) item = item "D" run("N", names - below(2))
+      print g1, dates, g2, names, item
+    }
+  }' > draws
+while read -r g1 dates g2 names item; do
+  write_table "$g1" "$dates" "$g2" "$names"
+  expect_valid 999 "$item"
+done < draws
