@@ -85,7 +85,7 @@ The table
 Groups
 - If the table allows two readings of a message, each segment, from first to last, takes the
   innermost and then the earliest place from which the rest of the message still fits.
-- Such an ambiguous table is allowed, even the slow kind that README.md describes.
+- Such an ambiguous table is allowed, even if it's slow, as README.md describes.
 - Letters decide no places in a message whose letters are already wrong: missing, unknown, repeated,
   or S before D. Where they do decide, a UNS that's out of place is named with its letter.
 

@@ -207,6 +207,19 @@ If one of these fails, the program crashes and doesn't give a verdict.
   a group or two, 40,000 of them take under a second.
   `--wrapped` adds a second copy of the file in memory, and about 40 MB for a million errors.
 
-One kind of table can still be slow. It has such a run, and inside the same group another entry with
-the same tag, and both have large limits. If a message has more of that tag than either limit, the
-time can grow with the cube of the limits: about 5 s at 999, and far longer at 9999.
+## What can be slow
+**Any ambiguous table can be slow,** and no time is promised for one. A table is ambiguous if the
+same segments can be read in more than one way. The verdict and the structure are the same however
+long they take.
+
+It's slowest where repeat limits decide among the readings, which doesn't need any limit to be large.
+Take an entry's limit and those of the groups around it, leave out the largest, and multiply the
+rest. At worst, the time for each segment grows with the square of that product, and the memory with
+the product itself. Both also grow with the number of places that a tag has. These were measured:
+
+- **One large limit, around limits of 9, 5 and 5,** as in test/ambiguous.sh. 30,000 segments take
+  under a second, and a million take about 12 s and 1.1 GB.
+- **Three to five levels of ambiguous groups, with limits from 2 to 99 inside one of 99 or 999.**
+  20,000 segments usually take under a second, but some take 10 s or more.
+- **Two large limits, one inside the other,** where a message has more of a tag than either allows.
+  3,600 segments take 2 s at 999. At 9999, 36,000 hadn't finished after 100 s and 750 MB.

@@ -11,9 +11,6 @@ import ./walk { Cursor, Frame, Move }
 // finished.
 pub type Ceilings { before: List<List<Cursor>>, entries: ProofOnly<List<List<Cursor>>> }
 
-// Any more at one entry are merged, which only lets some hopeless readings go on for longer.
-const max_per_entry = 8
-
 pub spec fn Ceilings.are_for(self, table: Grammar, tokens: [Token]) -> Bool {
   @entries.size == tokens.size + 1
     and @before.size == tokens.size + 1
@@ -86,7 +83,10 @@ pub fn Ceilings.allow(self, at: Size, cursor: Cursor) -> Bool {
   @before[at].any(ceiling => cursor.is_within(ceiling))
 }
 
-pub fn find(table: Grammar, tokens: [Token]) -> Ceilings {
+// If one entry has more than `max_per_entry` ceilings they're merged, which only lets some hopeless
+// readings go on for longer. None is merged once that's the product of the limits of an entry and
+// the groups around it, leaving out the largest.
+pub fn find(table: Grammar, tokens: [Token], max_per_entry: Size) -> Ceilings {
   claim result.are_for(table, tokens) and result.know(0, readings.start())
 
   // Each list starts as the entries that can be reached there, and is then replaced.
@@ -105,7 +105,7 @@ pub fn find(table: Grammar, tokens: [Token]) -> Ceilings {
       covers_entries(table, entries[i], tokens[i], before[i + 1], before[i])
     }
 
-    before[at] = ceilings_before(table, before[at], tokens[at], before[at + 1])
+    before[at] = ceilings_before(table, before[at], tokens[at], before[at + 1], max_per_entry)
   }
 
   Ceilings { before, entries: proof_only(entries) }
@@ -136,6 +136,7 @@ fn ceilings_before(
   entries: [Cursor],
   token: Token,
   goals: [Cursor],
+  max_per_entry: Size,
 ) -> List<Cursor> {
   claim covers_entries(table, entries, token, goals, result)
 
@@ -146,7 +147,7 @@ fn ceilings_before(
       invariant covers_entries(table, entries[..at], token, goals, found)
 
       spec earlier = found
-      add_for_move(edit found, table, from, move, goals)
+      add_for_move(edit found, table, from, move, goals, max_per_entry)
       proof still_covers_entries(table, entries[..at], token, goals, earlier, found)
       proof still_covers_moves(table, from, moves[..index], goals, earlier, found)
     }
@@ -161,6 +162,7 @@ fn add_for_move(
   from: Cursor,
   move: Move,
   goals: [Cursor],
+  max_per_entry: Size,
 ) {
   claim is_raised(old ceilings, ceilings) and covers_move(table, from, move, goals, ceilings)
 
@@ -171,12 +173,12 @@ fn add_for_move(
 
     if not emptiest.is_within(goal) { continue }
     spec earlier = ceilings
-    add(edit ceilings, from.fullest_before(table, move, goal))
+    add(edit ceilings, from.fullest_before(table, move, goal), max_per_entry)
     proof still_covers(table, from, move, goals[..at], earlier, ceilings)
   }
 }
 
-fn add(edit ceilings: List<Cursor>, take ceiling: Cursor) {
+fn add(edit ceilings: List<Cursor>, take ceiling: Cursor, max_per_entry: Size) {
   claim is_raised(old ceilings, ceilings) and is_covered(ceilings, (old ceiling).frames)
 
   if ceilings.any(other => ceiling.is_within(other)) { return }

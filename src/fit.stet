@@ -21,6 +21,8 @@ const first_width = 8
 
 // `tokens` are those after UNH. Each takes the innermost and then the earliest place from which the
 // rest still fit. If `width` readings aren't enough, it finds the ceilings, and only then widens.
+// It widens the ceilings too. Some messages have few readings and many ceilings, and others have
+// the opposite, so it's done as soon as there's room for either.
 pub fn first_fit(table: Grammar, tokens: [Token], take width: Size = first_width) -> List<Move>? {
   claim result == first_reading(table, start(), tokens)
 
@@ -29,10 +31,9 @@ pub fn first_fit(table: Grammar, tokens: [Token], take width: Size = first_width
     match take follow(table, tokens, width, limits) {
       :found(moves) => return moves
       :does_not_fit => return none
-      :undecided => if limits is none {
-        limits = ceilings.find(table, tokens)
-      } else {
-        width = 2 * width + 1
+      :undecided => {
+        if limits.take() is not none { width = 2 * width + 1 }
+        limits = ceilings.find(table, tokens, width)
       }
     }
   }

@@ -19,3 +19,22 @@ test "the width doesn't change the answer" (seed: u64) {
     words.insert(rng.below(words.size + 1), model_tags[rng.below(3)])
   }
 }
+
+// So the width that's needed doesn't depend on the largest limit, or on the message's length.
+test "one reading is enough, once there's a ceiling for each count of the small limits" (
+  seed: u64,
+) {
+  set_time_limit(120s)
+  var rng = random.new(seed)
+  var nodes = random_nodes(edit rng, "G", 3)
+  raise_limits(edit rng, edit nodes, 40)
+  table = table_of(table_lines(nodes, ""))
+  var words = random_message(edit rng, nodes)
+  words.truncate(300)
+  words.push("UNT")
+  tokens = words.map(word => Token { tag: word })
+
+  // An entry is in three groups at most, and all but one of those four limits are 3 or less.
+  limits = ceilings.find(table, tokens, 3 * 3 * 3)
+  expect follow(table, tokens, 1, limits) is not :undecided
+}
