@@ -42,7 +42,7 @@ Some systems export an interchange as one long line, cut every 80 columns. Check
 `--wrapped`, or `-w`. It applies to all the files of a run, standard input included, and not to the
 table.
 
-    tmp/main --table samples/cusdec.table --wrapped export.edi
+    tmp/main --table samples/cusdec.table --wrapped samples/wrapped.edi
 
 A line break inside a segment or a UNA is then no error. It's no part of a tag or a value, adds
 nothing to a length, and isn't shown. A break is LF, CR or any run of them, and lines may have any

@@ -52,6 +52,13 @@ test "the valid sample has the same report at any width, even if a character is 
   }
 }
 
+const wrapped_sample: [u8] = embed "../samples/wrapped.edi"
+
+test "the wrapped sample is the valid one, and needs its lines joined" {
+  expect wrapped_report(wrapped_sample) == plain_report(valid)
+  expect plain_report(wrapped_sample).contains("f: invalid")
+}
+
 const damages: List<Text> = ["", "'", "''", "' ", "?", "+", ":", "x", "\t", "UNA", "'UNA:+;? '"]
 
 // The valid sample on one line, with a few mistakes.
