@@ -52,6 +52,12 @@ pub spec fn has_only_declarations(table: Grammar, segments: [Segment]) -> Bool {
   }
 }
 
+pub spec fn names_only_declarations(segments: [Segment]) -> Bool {
+  every each in segments {
+    if each.tag == "UNG".bytes { declaration.suits_declarations(each) }
+  }
+}
+
 pub spec fn has_right_groups(table: Grammar, segments: [Segment], rows: [Row]) -> Bool {
   every end in 0..=segments.size {
     every start in 0..end {
@@ -92,11 +98,7 @@ pub fn validate(table: Grammar, input: [u8], layouts: Layouts = Map()) -> Findin
   claim if result.is_valid() { has_right_groups(table, result.segments, result.rows) }
 
   // No functional group in a valid file says that it holds other messages than it does.
-  claim if result.is_valid() {
-    every each in result.segments {
-      if each.tag == "UNG".bytes { declaration.suits_declarations(each) }
-    }
-  }
+  claim if result.is_valid() { names_only_declarations(result.segments) }
 
   // Layouts never move a segment, and never hide an error.
   claim result.rows == check_without_layouts(table, input).rows
@@ -125,6 +127,7 @@ pub fn check_without_layouts(table: Grammar, input: [u8]) -> Findings {
   claim if result.is_valid() {
     nesting.is_every_header_closed(result.segments)
       and has_right_groups(table, result.segments, result.rows)
+      and names_only_declarations(result.segments)
   }
 
   file = reader.read_segments(input)
@@ -150,6 +153,8 @@ fn check_segments(segments: [Segment]) -> List<Problem> {
   claim if result.is_empty() {
     every each in segments { segment.is_tag(each.tag) }
   }
+
+  claim if result.is_empty() { names_only_declarations(segments) }
 
   var problems = List<Problem>()
   for each in segments { problems.append(check_segment(each)) }
