@@ -159,6 +159,9 @@ files, handing the right table, file and options to the checks, and printing the
 - **A file never passes with a segment that breaks its layout,** which is that of the innermost
   group that has one. This covers missing and extra values, formats, numbers and dates. Taking the
   decimal mark from UNA, and counting the characters of an `an` value, are only tested.
+- **A segment never keeps its layout with a required value that's only spaces.** Service segments go
+  through the same check, but which of their values are required is only tested, and so are UNB's
+  character set and syntax version.
 - **A segment that keeps its layout is never blamed for it.** In an invalid file, finding the group
   that decides its layout is only tested.
 - **Escaping a character never changes whether a value fits its format.**
@@ -176,11 +179,11 @@ files, handing the right table, file and options to the checks, and printing the
 - **The exit code is 0** just if as many files were checked as were named, each was valid, and their
   reports were written. Asking for `--help` also gives 0.
 
-The claims are on `validate`, `check_contents`, `read_segments`, `reads_back`,
-`any_spelling_reads_back`, `check_file` and `main`, and in src/wrapping.stet. The terms that they use
-are defined there, and in src/conformance.stet, src/readings.stet, src/sections.stet,
-src/nesting.stet, src/controls.stet, src/duplicates.stet, src/contents.stet, src/layout.stet,
-src/format.stet and src/calendar.stet.
+The claims are on `validate`, `check_contents`, `check_elements`, `check_group_header`,
+`read_segments`, `reads_back`, `any_spelling_reads_back`, `check_file` and `main`, and in
+src/wrapping.stet. The terms that they use are defined there, and in src/conformance.stet,
+src/readings.stet, src/sections.stet, src/nesting.stet, src/controls.stet, src/duplicates.stet,
+src/contents.stet, src/format.stet and src/calendar.stet.
 
 ## What's checked as it runs
 If one of these fails, the program crashes and doesn't give a verdict.
@@ -191,8 +194,10 @@ If one of these fails, the program crashes and doesn't give a verdict.
 ## What's only tested
 - **Reading the table, and printing the structure.** Generated tables and messages of up to 300
   segments go through both, and the printed lines are compared with a backtracking model's.
+  Each kind of blank is tried at each place in a table's indents.
 - **The checks of syntax,** and the separators that apply without a UNA. Generated files with every
   envelope, character set and syntax version have to pass, and there are examples of each error.
+  An unusable UNA inside an interchange has to get the report that any other word would.
 - **What's said about an invalid file:** which segments are blamed, their groups, and each error's
   words, line and column. So is the choice between exit codes 1 and 2. Where no limit is reached,
   a model that tries every reading checks the segments that are blamed, the guesses and the groups.
@@ -220,6 +225,6 @@ the product itself. Both also grow with the number of places that a tag has. The
 - **One large limit, around limits of 9, 5 and 5,** as in test/ambiguous.sh. 30,000 segments take
   under a second, and a million take about 12 s and 1.1 GB.
 - **Three to five levels of ambiguous groups, with limits from 2 to 99 inside one of 99 or 999.**
-  20,000 segments usually take under a second, but some take 10 s or more.
+  20,000 segments usually take under a second, but some of 5,000 that were tried took 8 s.
 - **Two large limits, one inside the other,** where a message has more of a tag than either allows.
   3,600 segments take 2 s at 999. At 9999, 36,000 hadn't finished after 100 s and 750 MB.
