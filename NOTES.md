@@ -48,8 +48,8 @@ Syntax
 - In UNB and UNG, a date has to be in the calendar. A two-digit year is 20YY, and there's no year
   0000. A time is from 0000 to 2359, with minutes up to 59. A value that's missing or breaks its
   format gets only that error.
-- A required value that's only spaces is missing, but is still compared as it is with other values. So
-  a blank letter in UNS also can't start a section, and two blank references are the same.
+- A required value that's only spaces is missing, but is still compared as it is with other values.
+  So a blank letter in UNS also can't start a section, and two blank references are the same.
 - UNB's character set or syntax version is reported as `""` if it's empty or only spaces.
 
 With `--wrapped`
@@ -103,8 +103,8 @@ Layouts
 
 Errors
 - Checking goes on after every error, except a UNA that can't be used where an interchange is due:
-  before the file's first segment, or straight after a UNZ. Anywhere else, or straight after a usable
-  UNA, it's an ordinary segment, with the separators in force and a bad or unknown tag.
+  before the file's first segment, or straight after a UNZ. Anywhere else, or straight after a
+  usable UNA, it's an ordinary segment, with the separators in force and a bad or unknown tag.
 - In a message that doesn't fit the table, the reading that blames the fewest segments is chosen.
   Where repeat limits decide which that is, it may be missed. A segment that fits nowhere is left
   out, but still counts toward UNT.
