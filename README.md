@@ -217,7 +217,7 @@ If one of these fails, the program crashes and doesn't give a verdict.
 same segments can be read in more than one way. The verdict and the structure are the same however
 long they take.
 
-It's slowest where repeat limits decide among the readings, which doesn't need any limit to be large.
+It's slowest where repeat limits decide among the readings, even if no limit is large.
 Take an entry's limit and those of the groups around it, leave out the largest, and multiply the
 rest. At worst, the time for each segment grows with the square of that product, and the memory with
 the product itself. Both also grow with the number of places that a tag has. These were measured:
