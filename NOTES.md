@@ -1,10 +1,5 @@
 # Notes
 
-## Open questions about the spec
-Should a stray UNB be read with the separators in force, as an unusable UNA is? Today UNB and a
-punctuation mark always bring back the default separators. So where a UNA has made `~` the
-terminator, the text `D~UNB, ROSSO` hides the rest of the file. The file fails either way.
-
 ## Rules that must always hold
 1. An escaped separator in my goods description never splits it, and never changes a count.
 2. Each segment lands in the right group, even when its tag is allowed at several depths.

@@ -13,9 +13,6 @@ Name any number of files, or `-` for standard input. `--quiet` leaves out the st
 code is 0 if every file is valid, 1 if any has an error, and 2 if a file or the table couldn't be
 used, or the report couldn't be written. Everything in samples/ is made up, **including the table**.
 
-**CNT's totals aren't compared with the contents,** so a wrong one passes. Only the counts in UNT,
-UNE and UNZ are checked.
-
 ## The report
 Each segment is under its groups, with its number in the message and a `!` if it has an error.
 `SG30[2]` is the second SG30. Values are in quotes, with their escapes undone. Spaces divide
@@ -32,8 +29,8 @@ Each error then follows, with its line and column, and the file's verdict comes 
       in interchange "IC1002" > message "DEC2" > SG30[2] > SG33[1], segment 8
 
 If a message doesn't fit the table, a group may be shown without its first segment, where that
-blames fewer segments. **This is a guess at what was lost,** so check it before you mend the file.
-The group is numbered and counts toward its limit, but the lost segment doesn't count toward UNT.
+blames fewer segments. The group is numbered and counts toward its limit, but the lost segment
+doesn't count toward UNT.
 
     f.edi:13:1: error: SG30[1] is missing its required segment CST before this segment
 
@@ -48,11 +45,6 @@ A line break inside a segment or a UNA is then no error. It's no part of a tag o
 nothing to a length, and isn't shown. A break is LF, CR or any run of them, and lines may have any
 widths. Spaces next to a break aren't trimmed. Each error has the words that it would have if you
 joined the lines, but its line and column are in the file as you gave it.
-
-- **A terminator that's lost at the end of a line can't be told from a wrap,** so the two segments
-  are read as one.
-- **A line break is never one of UNA's six characters.** A file that uses one as its terminator has
-  to be checked without the option.
 
 ## The table
 List the segments in order, each with `M` (required) or `C` (conditional) and a repeat limit. For a
@@ -74,8 +66,7 @@ with the line's number, for a tab, a form feed, a stray CR or any other blank th
 comment lines are skipped, whatever blanks they have, and lines may end with LF or CRLF.
 
 If the table has exactly two UNS lines, at any depth, UNS+D can take only the first, and UNS+S only
-the second. A conditional UNS may still be absent, so the table can let totals follow a lone UNS+D.
-In any other table, the letters decide no places.
+the second. In any other table, the letters decide no places.
 
 ## Layouts
 Layouts may follow the table's `UNT M 1`. Each lists a segment's elements, in order.
@@ -93,9 +84,6 @@ digits, `_` and `-`), `M` or `C`, and a format. Missing values, wrong formats, a
 or elements are errors. An empty conditional composite needs nothing, and a required one needs at
 least one value.
 
-**An unescaped separator passes if the pieces happen to fit.** With the sample table,
-`FTX+AAA+++Keep: dry` is valid, as the two components `Keep` and ` dry`.
-
 - **Spaces.** A required field that holds only spaces, escaped or not, is missing. So is a required
   composite with no required field, if it holds nothing else. This goes for service segments too.
   Otherwise spaces count: they make a conditional composite present, have to fit a conditional
@@ -107,8 +95,7 @@ least one value.
   counts toward the length. The mark is the one in the interchange's UNA. With no UNA, or in syntax
   version 4, it's a point or a comma. Service segments allow only digits.
 - **Dates.** The component after a `dated` field gives its form: 101 is YYMMDD, 102 is CCYYMMDD, and
-  203 is CCYYMMDDHHMM. The date and time have to exist. With any other form, or none, only the
-  field's format is checked.
+  203 is CCYYMMDDHHMM. The date and time have to exist.
 - **Which layout.** A segment takes the layout of the innermost group around it that has one for its
   tag, or else the one without `in`. With neither, its contents aren't checked. A group's first
   segment is in that group, and guessed groups count. A segment that fits nowhere takes only the
@@ -119,6 +106,65 @@ The table is refused, with the line's number, for:
 - a second layout with the same heading, or one for UNB, UNG, UNH, UNS, UNT, UNE or UNZ
 - an unknown group, or a tag that the table or the named group doesn't hold at any depth
 - `dated` on a field with no next component.
+
+## Limits
+### Mistakes that can pass
+- **Code lists, national rules and security features aren't checked.**
+- **CNT's totals aren't compared with the contents,** so a wrong one passes. Only the counts in UNT,
+  UNE and UNZ are checked.
+- **Nothing says which segments had no layout.** Their contents aren't checked, so if your table has
+  lost its layout for MOA, `MOA+38:TWELVE` passes with no warning.
+- **Text that should have been escaped passes if the pieces happen to fit.** With the sample table,
+  `FTX+AAA+++Keep: dry` is valid, as the two components `Keep` and ` dry`. `Keep? dry` loses its
+  question mark. `BOLTS 5'MEA` starts a new segment, and passes if UNT counts that one too.
+- **UTF-8 text in a UNOC interchange may pass.** `Café` does, though the recipient will read it as
+  `CafÃ©`. Such text only fails if one of its bytes isn't printable in Latin-1.
+- **`1,200` may be read as 1.2.** A comma is a decimal mark if UNA says so, if there's no UNA, or in
+  syntax version 4. So a thousands separator can pass for one.
+- **A layout's `n` can't ask for digits alone.** It always allows a minus and a decimal mark, so
+  `-1.5` passes as an item number.
+- **A date that doesn't exist passes if its form isn't 101, 102 or 203,** or is left out, as in
+  `DTM+137:20271399`. Only the field's format is then checked.
+- **The same declaration can pass twice.** Separate files aren't compared, and nor are messages in
+  different functional groups or interchanges.
+- **A loose table lets a segment into the wrong section.** With only one UNS line, goods items may
+  follow UNS+S. A conditional UNS may be absent, so totals may follow a lone UNS+D. If a UNS is in a
+  group that repeats, the next repeat may have segments from above it.
+
+### Reports that can mislead
+- **A stray UNB can hide the rest of the file.** A segment that starts with UNB and a punctuation
+  mark brings back the default separators, since that's how the interchange after one that was cut
+  short is found. So where a UNA has chosen `~` as the terminator, nothing after the text
+  `D~UNB, ROSSO` is read properly. The file still fails. Mend the first error, and check it again.
+- **A UNA that can't be used stops the checking** if it's before the file's first segment, or
+  straight after a UNZ.
+- **A group that's shown without its first segment is a guess at what was lost,** so check it before
+  you mend the file. No guess is made if it would blame as many segments, so a loss may go unnamed.
+- **The segment that's blamed may not be the one that's wrong.** Near a repeat limit, the report may
+  blame more segments than it needs to. If UNS+D is mistyped as UNS+S, the later UNS+S is blamed.
+
+### With `--wrapped`
+- **A terminator that's lost at the end of a line can't be told from a wrap,** so the two segments
+  are read as one. The file can pass if UNT also counts them as one.
+- **A line break is never one of UNA's six characters.** A file that uses one as its terminator has
+  to be checked without the option.
+
+### What can be slow
+**Any ambiguous table can be slow,** and no time is promised for one. A table is ambiguous if the
+same segments can be read in more than one way. The verdict and the structure are the same however
+long they take.
+
+It's slowest where repeat limits decide among the readings, even if no limit is large.
+Take an entry's limit and those of the groups around it, leave out the largest, and multiply the
+rest. At worst, the time for each segment grows with the square of that product, and the memory with
+the product itself. Both also grow with the number of places that a tag has. These were measured:
+
+- **One large limit, around limits of 9, 5 and 5,** as in test/ambiguous.sh. 30,000 segments take
+  under a second, and a million take about 12 s and 1.1 GB.
+- **Three to five levels of ambiguous groups, with limits from 2 to 99 inside one of 99 or 999.**
+  20,000 segments usually take under a second, but some of 5,000 that were tried took 8 s.
+- **Two large limits, one inside the other,** where a message has more of a tag than either allows.
+  3,600 segments take 2 s at 999. At 9999, 36,000 hadn't finished after 100 s and 750 MB.
 
 ## What's proved
 Each of these is about a run that finishes, and about the table as the program has read it. With
@@ -211,20 +257,3 @@ If one of these fails, the program crashes and doesn't give a verdict.
   errors in every segment, it takes about 5 s and 1 GB. Where a run of segments can be one repeat of
   a group or two, 40,000 of them take under a second.
   `--wrapped` adds a second copy of the file in memory, and about 40 MB for a million errors.
-
-## What can be slow
-**Any ambiguous table can be slow,** and no time is promised for one. A table is ambiguous if the
-same segments can be read in more than one way. The verdict and the structure are the same however
-long they take.
-
-It's slowest where repeat limits decide among the readings, even if no limit is large.
-Take an entry's limit and those of the groups around it, leave out the largest, and multiply the
-rest. At worst, the time for each segment grows with the square of that product, and the memory with
-the product itself. Both also grow with the number of places that a tag has. These were measured:
-
-- **One large limit, around limits of 9, 5 and 5,** as in test/ambiguous.sh. 30,000 segments take
-  under a second, and a million take about 12 s and 1.1 GB.
-- **Three to five levels of ambiguous groups, with limits from 2 to 99 inside one of 99 or 999.**
-  20,000 segments usually take under a second, but some of 5,000 that were tried took 8 s.
-- **Two large limits, one inside the other,** where a message has more of a tag than either allows.
-  3,600 segments take 2 s at 999. At 9999, 36,000 hadn't finished after 100 s and 750 MB.
