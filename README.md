@@ -35,9 +35,9 @@ doesn't count toward UNT.
     f.edi:13:1: error: SG30[1] is missing its required segment CST before this segment
 
 ## Wrapped files
-Some systems export an interchange as one long line, cut every 80 columns. Check those with
-`--wrapped`, or `-w`. It applies to all the files of a run, standard input included, and not to the
-table.
+A line break inside a segment is usually an error. But some systems export an interchange as one long
+line, cut every 80 columns. Check those with `--wrapped`, or `-w`. It applies to all the files of a
+run, standard input included, and not to the table.
 
     tmp/main --table samples/cusdec.table --wrapped samples/wrapped.edi
 
@@ -69,7 +69,9 @@ If the table has exactly two UNS lines, at any depth, UNS+D can take only the fi
 the second. In any other table, the letters decide no places.
 
 ## Layouts
-Layouts may follow the table's `UNT M 1`. Each lists a segment's elements, in order.
+A layout lists a segment's elements, in order. The service segments, which are UNB, UNG, UNH, UNS,
+UNT, UNE and UNZ, are always checked against the standard's layouts. You may give layouts for the
+other segments after the table's `UNT M 1`.
 
     layout CST in SG30
       item M n..5
@@ -103,7 +105,7 @@ least one value.
 
 The table is refused, with the line's number, for:
 - a malformed line, a nested composite, or an empty layout or composite
-- a second layout with the same heading, or one for UNB, UNG, UNH, UNS, UNT, UNE or UNZ
+- a second layout with the same heading, or one for a service segment
 - an unknown group, or a tag that the table or the named group doesn't hold at any depth
 - `dated` on a field with no next component.
 
