@@ -1,7 +1,7 @@
 // Compares what's printed for a message that doesn't fit with a model that follows every reading.
 import random
 import ./grammar { Grammar, Token }
-import ./helpers { table_of }
+import ./helpers { interchange, table_of }
 import ./report
 import ./trees { Node, model_tags, random_message, random_nodes, table_lines }
 import ./validation
@@ -81,8 +81,7 @@ fn model_structure(table: Grammar, tags: [Text], has_limits: Bool) -> Text {
 
 // The lines after UNH and up to UNT, without their numbers, their values or the envelopes' indent.
 fn structure_of(table: Grammar, tags: [Text]) -> Text {
-  input = "UNB+UNOA:3+A+B+270106:0900+I'UNH+M+CUSDEC:D:96B:UN'"
-    + "{tags.map(tag => "{tag}'").join("")}UNT+{tags.size + 2}+M'UNZ+1+I'"
+  input = interchange(tags.join(" "))
   printed = report.structure(validation.validate(table, input))
   lines = printed.lines()
   lines[4..lines.size - 1].map(line => "{line[..1]}{line[13..].cut_text(` "`).0}\n").join("")

@@ -1,36 +1,35 @@
 import random
-import ./helpers { described }
-import ./table_file
+import ./helpers { described, interchange, table_file_of }
 import ./trees { Node, model_tags, random_message, random_nodes, table_lines }
 import ./validation
 
 const lines: Str = "UNH M 1/FTX C 1/group A C 9/ CST M 1/ FTX C 1/UNT M 1"
   + "/layout FTX/ remark M a1/layout FTX in A/ composite M/  goods M n1"
 
-fn errors(after_unh: Str) -> List<Text> {
-  rules = table_file.parse(lines.replace("/", "\n"))
-  input = "UNB+UNOA:3+A+B+270106:0900+I'UNH+M+CUSDEC:D:96B:UN'{after_unh}UNZ+1+I'"
+fn errors(input: Str) -> List<Text> {
+  rules = table_file_of(lines)
   validation.validate(rules.table, input, rules.layouts).problems.map(each => each.message)
 }
 
 test "a repeat too many still takes its group's layout" {
-  expect errors("CST'FTX+1'FTX+A'UNT+5+M'") == [
+  expect errors(interchange("CST FTX+1 FTX+A")) == [
     "A[1] has segment FTX more than 1 time",
     `FTX's goods (element 1) is "A", but its format is n1`,
   ]
 }
 
 test "layouts apply in a message that has no UNT" {
-  expect errors("FTX'")
-    == [`message "M" ends here without its UNT`, "FTX's remark (element 1) is missing"]
+  expect errors(interchange("FTX").replace("UNT+3+1'", ""))
+    == [`message "1" ends here without its UNT`, "FTX's remark (element 1) is missing"]
 }
 
 test "a segment outside every message takes no layout" {
-  expect errors("UNT+2+M'FTX'FTX'") == ["this segment isn't in a message: UNH has to come first"]
+  expect errors(interchange("").replace("UNZ", "FTX'FTX'UNZ"))
+    == ["this segment isn't in a message: UNH has to come first"]
 }
 
 test "a layout's error doesn't hide a bad character" {
-  expect errors("FTX+@'UNT+3+M'") == [
+  expect errors(interchange("FTX+@").replace("UNOC", "UNOA")) == [
     `FTX's remark (element 1) is "@", but its format is a1`,
     `"@" isn't in the character set that UNB names`,
   ]
@@ -87,12 +86,11 @@ test "layouts only add errors, each by the innermost layout, however a message i
   nodes = random_nodes(edit rng, "G", 3) + random_nodes(edit rng, "H", 2)
   headings = random_headings(edit rng, nodes, "")
   layouts = headings.map(heading => "/layout {heading}/ {heading.replace(" ", "-")} M a1").join("")
-  rules = table_file.parse("UNH M 1/{table_lines(nodes, "")}UNT M 1{layouts}".replace("/", "\n"))
+  rules = table_file_of("UNH M 1/{table_lines(nodes, "")}UNT M 1{layouts}")
   var tags = random_message(edit rng, nodes)
   tags.truncate(60)
   for _ in 0..4 {
-    input = "UNB+UNOA:3+A+B+270106:0900+I'UNH+M+CUSDEC:D:96B:UN'"
-      + "{tags.map(tag => "{tag}'").join("")}UNT+{tags.size + 2}+M'UNZ+1+I'"
+    input = interchange(tags.join(" "))
     bare = validation.validate(rules.table, input)
     found = validation.validate(rules.table, input, rules.layouts)
     expect found.rows == bare.rows

@@ -1,4 +1,5 @@
-import ./table_file
+import ./helpers { table_file_of }
+import ./samples
 import ./table_lines { lines_of }
 
 test "indents nest the groups, and each group takes the tag that opens it" {
@@ -12,15 +13,10 @@ test "indents nest the groups, and each group takes the tag that opens it" {
     == Entry { name: "B", tag: "PAC", is_required: false, limit: 2, group: 2 }
 }
 
-const sample: [u8] = embed "../samples/cusdec.table"
+test "the sample table is accepted" { expect samples.rules.table.groups.size == 18 }
 
-test "the sample table is accepted" {
-  expect table_file.parse(sample.utf8_lossy()).table.groups.size == 18
-}
-
-// A slash stands for a line break.
 fn refusal(text: Str) -> Text {
-  _ = parse(lines_of(text.replace("/", "\n"))) catch e { return "{e.line}: {e.message}" }
+  _ = table_file_of(text) catch e { return "{e.line}: {e.message}" }
   "accepted"
 }
 

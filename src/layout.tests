@@ -1,11 +1,10 @@
 import random
+import ./helpers { table_file_of }
 import ./reader
-import ./table_file
 
-// The errors in a DTM that has this layout and these values. A slash stands for a line break.
+// The errors in a DTM that has this layout and these values.
 fn errors(elements: Str, values: [u8]) -> List<Text> {
-  lines = "UNH M 1/DTM C 1/UNT M 1/layout DTM/{elements}"
-  layouts = table_file.parse(lines.replace("/", "\n")).layouts
+  layouts = table_file_of("UNH M 1/DTM C 1/UNT M 1/layout DTM/{elements}").layouts
   expected = layouts.get("DTM".bytes)?.get(0) else panic("DTM has a layout")
   input = concat(["UNB+UNOY:3'DTM+", values, "'"])
   check_elements(expected, reader.read_segments(input).segments[1]).map(each => each.message)

@@ -1,5 +1,6 @@
 // The broker's examples of layouts, through the real main on a simulated machine.
 import server/scenarios { CommandResult, run_command }
+import ./helpers { interchange }
 import ./main
 
 const entries: Str = """
@@ -330,13 +331,6 @@ test "a dated value has to be a date in its form, if that's 101, 102 or 203" wit
 
     """
   expect_run("--quiet f", layouts, file, CommandResult { exit_code: 1, stdout })
-}
-
-// An interchange with one message, and a line for each segment. Spaces divide those in `body`.
-fn interchange(body: Str) -> Text {
-  segments = "UNB+UNOC:3+S+R+270106:0900+I UNH+1+CUSDEC:D:96B:UN {body} "
-    + "UNT+{body.words().count() + 2}+1 UNZ+1+I "
-  segments.replace(" ", "'\n")
 }
 
 test "a table with a bad layout is refused, at its line" with scenarios {

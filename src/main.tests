@@ -1,5 +1,6 @@
 // These tests run the real main on a simulated machine.
 import server/scenarios { CommandResult, run_command, start_command, write_file }
+import ./helpers { interchange }
 
 const good: Str = """
   UNA:+.? '
@@ -144,13 +145,6 @@ const section_table: Str = """
     MOA C 1
   UNT M 1
   """
-
-// An interchange with one message, and a line for each segment. Spaces divide those in `body`.
-fn interchange(body: Str) -> Text {
-  segments = "UNB+UNOC:3+A+B+270106:0900+I UNH+1+CUSDEC:D:96B:UN {body} "
-    + "UNT+{body.words().count() + 2}+1 UNZ+1+I "
-  segments.replace(" ", "'\n")
-}
 
 // Checks the files f and g against that table.
 fn expect_report(arguments: Str, f: Str, g: Str = "", exit_code: u8 = 1, stdout: Str = "") {

@@ -1,7 +1,7 @@
 // Compares the structure that's printed for a whole file with a model's.
 import random
 import ./grammar { Grammar }
-import ./helpers { table_of }
+import ./helpers { interchange, table_of }
 import ./trees { Node, model_tags, raise_limits, random_message, random_nodes, table_lines }
 
 // The entries that are left in an open group. The first has been used `used` times.
@@ -45,8 +45,7 @@ fn model_line(number: Str, depth: Int, text: Str) -> Text {
 }
 
 fn expect_model_agrees(nodes: [Node], table: Grammar, tags: [Text]) {
-  input = "UNB+UNOA:3+A+B+270106:0900+I'UNH+M+CUSDEC:D:96B:UN'"
-    + "{tags.map(tag => "{tag}'").join("")}UNT+{tags.size + 2}+M'UNZ+1+I'"
+  input = interchange(tags.join(" "))
   findings = validation.validate(table, input)
   var model = Model { tags }
   reading = model.lines_from([Pending { nodes }], 0)

@@ -1,6 +1,6 @@
 // Tries UNS's letters against generated tables, wherever those put their UNS entries.
 import random
-import ./helpers { table_of }
+import ./helpers { interchange, table_of }
 import ./outline
 import ./trees { Node, random_message, random_nodes, table_lines }
 import ./validation
@@ -9,9 +9,7 @@ import ./validation
 data Verdict { rows: List<outline.Row>, errors: List<Text> }
 
 fn verdict_on(lines: Str, body: Str) -> Verdict {
-  input = "UNB+UNOA:3+A+B+270106:0900+I'UNH+M+CUSDEC:D:96B:UN'"
-    + "{body}UNT+{body.count("'") + 2}+M'UNZ+1+I'"
-  findings = validation.validate(table_of(lines), input)
+  findings = validation.validate(table_of(lines), interchange(body))
   Verdict { rows: findings.rows, errors: findings.problems.map(each => each.message) }
 }
 
@@ -55,7 +53,7 @@ fn random_body(edit rng: random.Rng, nodes: [Node]) -> Text {
     tags.swap(details, summary)
   }
 
-  tags.map(tag => "{tag}'").join("")
+  tags.join(" ")
 }
 
 fn with_letters(text: Str) -> Text { text.replace("DDD", "UNS+D").replace("SSS", "UNS+S") }
@@ -97,19 +95,19 @@ const three_parts: Str = "BGM C 9/UNS C 1/group ITEM C 9/ CST M 1/UNS C 1/CNT C 
 
 test "letters that are already wrong decide no places" {
   (first, second) = each(("S", "D"), ("D", "D"), ("S", "S"), ("S", "X"), ("S", ""), ("DD", "D"))
-  (before, between, after) = (each("", "CST'"), each("", "CST'", "CNT'"), each("", "CST'", "CNT'"))
-  expect placing(three_parts, "{before}UNS+{first}'{between}UNS+{second}'{after}")
-    == placing(three_parts, "{before}UNS'{between}UNS'{after}")
+  (before, between, after) = (each("", "CST"), each("", "CST", "CNT"), each("", "CST", "CNT"))
+  expect placing(three_parts, "{before} UNS+{first} {between} UNS+{second} {after}")
+    == placing(three_parts, "{before} UNS {between} UNS {after}")
 }
 
 // This tries every message of up to five segments, and knows nothing of entries.
 test "no message passes with a segment on the wrong side of its UNS+D or UNS+S" {
   set_time_limit(120s)
-  in_order = ["BGM'", "UNS+D'", "CST'", "UNS+S'", "CNT'"]
+  in_order = ["BGM", "UNS+D", "CST", "UNS+S", "CNT"]
   for size in 0..=5 {
     for code in 0..5.pow(size) {
       ranks = List.filled_by(size, at => code / 5.pow(at) % 5)
-      body = ranks.map(rank => in_order[rank]).join("")
+      body = ranks.map(rank => in_order[rank]).join(" ")
       is_right = ranks.is_sorted() and body.count("+D") <= 1 and body.count("+S") <= 1
       expect (body, verdict_on(three_parts, body).errors.is_empty()) == (body, is_right)
     }

@@ -1,8 +1,10 @@
-// These take ten lines. A slash stands for a line break.
+import ./helpers { table_file_of }
+
+// These take ten lines.
 const entries: Str = "UNH M 1/DTM C 1/UNS C 1/group A C 9/ CST M 1/ group B C 9/  PAC M 1"
   + "/group C C 9/ MOA M 1/UNT M 1/"
 
-fn parsed(lines: Str) -> Layouts { parse("{entries}{lines}".replace("/", "\n")).layouts }
+fn parsed(lines: Str) -> Layouts { table_file_of("{entries}{lines}").layouts }
 
 fn shown(layouts: Layouts, tag: Str, group: Size) -> List<Text> {
   elements = layouts.get(tag.bytes)?.get(group) else return []

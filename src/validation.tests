@@ -1,19 +1,14 @@
 // Whole files, against the sample table.
+import ./helpers { interchange, table_of }
 import ./report
-import ./table_file
+import ./samples { rules, valid, with_errors }
 
-const table_bytes: [u8] = embed "../samples/cusdec.table"
-const valid: [u8] = embed "../samples/valid.edi"
-const with_errors: [u8] = embed "../samples/errors.edi"
-
-fn sample_table() -> Grammar { table_file.parse(table_bytes.utf8_lossy()).table }
-fn sample_layouts() -> Layouts { table_file.parse(table_bytes.utf8_lossy()).layouts }
 fn is_accepted(table: Grammar, input: [u8]) -> Bool { validate(table, input).is_valid() }
 
 fn headings(findings: Findings) -> Text { findings.rows.flat_map(row => row.headings).join(" ") }
 
 test "the valid sample's segments land in their groups" {
-  findings = validate(sample_table(), valid, sample_layouts())
+  findings = validate(rules.table, valid, rules.layouts)
   expect findings.is_valid()
   expect headings(findings)
     == `interchange "IC1001" message "DEC1" SG1[1] SG6[1] SG8[1] SG9[1] `
@@ -30,7 +25,7 @@ test "the valid sample's segments land in their groups" {
 }
 
 test "the faulty sample's errors are all found" {
-  findings = validate(sample_table(), with_errors, sample_layouts())
+  findings = validate(rules.table, with_errors, rules.layouts)
   expect report.errors_and_verdict("f", findings) == """
     f:6:19: error: the tag "s wrenches" isn't three capital letters or digits
       in interchange "IC1002" > message "DEC2" > SG30[1], segment 6
@@ -64,18 +59,16 @@ test "the sample's layouts catch an unescaped plus, an amount in words and a 13t
     ),
   )
   input = valid.replace(from, to)
-  expect validate(sample_table(), input, sample_layouts()).problems.map(each => each.message)
-    == [error]
-  expect is_accepted(sample_table(), input)
+  expect validate(rules.table, input, rules.layouts).problems.map(each => each.message) == [error]
+  expect is_accepted(rules.table, input)
 }
 
 test "an unescaped separator passes if the pieces happen to fit" {
-  expect validate(sample_table(), valid.replace("Keep dry", "Keep: dry"), sample_layouts())
-    .is_valid()
+  expect validate(rules.table, valid.replace("Keep dry", "Keep: dry"), rules.layouts).is_valid()
 }
 
 test "a file whose lines end with CR alone gets the same report" {
-  (table, input) = (sample_table(), with_errors.replace("\n", "\r"))
+  (table, input) = (rules.table, with_errors.replace("\n", "\r"))
   expect report.errors_and_verdict("f", validate(table, input))
     == report.errors_and_verdict("f", validate(table, with_errors))
 }
@@ -88,27 +81,27 @@ test "each kind of check can fail a file by itself" {
     ("UNS+S", "UNS+D"),
     ("DTM+137", "DTX+137"),
   )
-  expect validate(sample_table(), valid.replace(from, to)).problems.size == 1
+  expect validate(rules.table, valid.replace(from, to)).problems.size == 1
 }
 
 test "CNT isn't compared with the contents" {
   input = valid.replace("UNS+S'", "UNS+S'CNT+5:99'").replace("UNT+25", "UNT+26")
-  expect is_accepted(sample_table(), input)
+  expect is_accepted(rules.table, input)
 }
 
 test "a space in a version 4 UNA means that there's no repetition separator" {
   input = valid.replace("UNOC:3", "UNOC:4").replace("+270106", "+20270106").replace("dry", "2*3")
-  expect is_accepted(sample_table(), input)
+  expect is_accepted(rules.table, input)
 }
 
 test "a group isn't opened without its first segment if that blames no fewer" {
-  expect validate(sample_table(), valid.replace("PCI", "PCX")).problems.map(each => each.message)
+  expect validate(rules.table, valid.replace("PCI", "PCX")).problems.map(each => each.message)
     == ["PCX isn't in the table", "FTX is out of place after PAC"]
 }
 
 test "a lost CST is one error, at the segment after it" {
   input = valid.replace("CST+1+73181500'\n", "").replace("UNT+25", "UNT+24")
-  expect report.errors_and_verdict("f", validate(sample_table(), input)) == """
+  expect report.errors_and_verdict("f", validate(rules.table, input)) == """
     f:13:1: error: SG30[1] is missing its required segment CST before this segment
       in interchange "IC1001" > message "DEC1" > SG30[1], segment 11
     f: invalid, 1 error
@@ -117,10 +110,9 @@ test "a lost CST is one error, at the segment after it" {
 }
 
 test "a mistake in the first goods item isn't blamed on those after it" {
-  (first, later) = ("FTX'{"TAX'MOA'GIS'".repeat(3)}", "CST'FTX'PAC'DOC'TAX'MOA'".repeat(20))
-  input = "UNB+UNOA:3+A+B+270106:0900+I'UNH+M+CUSDEC:D:96B:UN'BGM'UNS+D'CTS'{first}{later}"
-    + "UNS+S'UNT+136+M'UNZ+1+I'"
-  findings = validate(sample_table(), input)
+  (first, later) = ("FTX {"TAX MOA GIS ".repeat(3)}", "CST FTX PAC DOC TAX MOA ".repeat(20))
+  input = interchange("BGM UNS+D CTS {first}{later}UNS+S")
+  findings = validate(rules.table, input)
   expect not findings.is_valid()
   expect findings.problems.count(each => input[each.offset..].starts_with("PAC")) == 0
   expect headings(findings).contains("SG30[20]")
@@ -129,7 +121,7 @@ test "a mistake in the first goods item isn't blamed on those after it" {
 test "a word that starts like UNA or UNB isn't taken for one" {
   word = each("UNASSEMBLED", "UNBLEACHED")
   input = valid.replace("?", "\\").replace("Keep dry", "GOODS '{word}")
-  expect validate(sample_table(), input).problems.map(each => each.message) == [
+  expect validate(rules.table, input).problems.map(each => each.message) == [
     "the tag \"{word}\" isn't three capital letters or digits",
     `UNT's count is "25", but the message has 26 segments`,
   ]
@@ -139,18 +131,18 @@ test "several interchanges, with or without functional groups, can share a file"
   group = "UNG+CUSDEC+A+B+270106:0900+G1+UN+D:96B'"
   grouped = valid.replace("UNH", "{group}UNH").replace("UNZ", "UNE+1+G1'UNZ")
   input = concat([valid, grouped.replace("IC1001", "IC1002")])
-  findings = validate(sample_table(), input)
+  findings = validate(rules.table, input)
   expect findings.is_valid() and findings.message_count == 2
-  expect not is_accepted(sample_table(), input.replace("UNG+CUSDEC", "UNG+INVOIC"))
+  expect not is_accepted(rules.table, input.replace("UNG+CUSDEC", "UNG+INVOIC"))
 }
 
 test "a file that's cut short anywhere fails" {
-  table = sample_table()
+  table = rules.table
   for size in 0..valid.trim_end().size { expect not is_accepted(table, valid[..size]) }
 }
 
 test "a file fails if any segment is lost or doubled" {
-  (table, lines) = (sample_table(), valid.lines())
+  (table, lines) = (rules.table, valid.lines())
   for at in 1..lines.size {
     expect not is_accepted(table, concat(lines[..at] + lines[at + 1..]))
     expect not is_accepted(table, concat(lines[..=at] + lines[at..]))
@@ -184,7 +176,7 @@ test "no description changes the structure" (pieces: List<Piece>, has_own_separa
   }
 
   input = file.replace("Keep dry", escaped)
-  (findings, before) = (validate(sample_table(), input), validate(sample_table(), valid))
+  (findings, before) = (validate(rules.table, input), validate(rules.table, valid))
   expect findings.is_valid() and findings.rows == before.rows
   expect findings.segments[15].elements()[4] == [copy description.bytes]
 }
@@ -212,7 +204,7 @@ test "any damaged file gets a report" (damages: List<Damage>) {
     }
   }
 
-  findings = validate(sample_table(), input, sample_layouts())
+  findings = validate(rules.table, input, rules.layouts)
   expect report.structure(findings).lines().size >= findings.segments.size
   errors = report.errors_and_verdict("f", findings).lines()
   expect errors.count(line => line.starts_with("f:") and line.contains(": error: "))
@@ -234,7 +226,7 @@ fn marked_interchange(version: Int) -> Text {
 
 // The errors about single values. Those that compare one with another quote it as it is.
 fn value_errors(marked: Str) -> List<Text> {
-  table = table_file.parse("UNH M 1\nUNS C 1\nUNT M 1").table
+  table = table_of("UNS C 1")
   validate(table, marked.replace("<", "").replace(">", "")).problems
     .map(each => each.message)
     .filter(error => ["(element ", "character set", "syntax version"].any(w => error.contains(w)))

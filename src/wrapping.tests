@@ -1,6 +1,6 @@
 import random
 import ./report
-import ./table_file
+import ./samples { rules, valid }
 import ./validation { validate }
 
 fn as_one_line(file: Str) -> Text { join_lines(file).utf8_lossy() }
@@ -23,10 +23,6 @@ test "a byte that follows a break is found after it, not on it" {
 test "an empty file's error stays at its start" {
   expect offsets_in_file(each("", "\n", "\r\n\r\n"), [0]) == [0]
 }
-
-const table_bytes: [u8] = embed "../samples/cusdec.table"
-const valid: [u8] = embed "../samples/valid.edi"
-const rules = table_file.parse(table_bytes.utf8_lossy())
 
 fn plain_report(file: [u8]) -> Text {
   findings = validate(rules.table, file, rules.layouts)
@@ -52,11 +48,9 @@ test "the valid sample has the same report at any width, even if a character is 
   }
 }
 
-const wrapped_sample: [u8] = embed "../samples/wrapped.edi"
-
 test "the wrapped sample is the valid one, and needs its lines joined" {
-  expect wrapped_report(wrapped_sample) == plain_report(valid)
-  expect plain_report(wrapped_sample).contains("f: invalid")
+  expect wrapped_report(samples.wrapped) == plain_report(valid)
+  expect plain_report(samples.wrapped).contains("f: invalid")
 }
 
 const damages: List<Text> = ["", "'", "''", "' ", "?", "+", ":", "x", "\t", "UNA", "'UNA:+;? '"]
