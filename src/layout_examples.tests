@@ -1,7 +1,7 @@
-// The broker's examples of layouts, through the real main on a simulated machine.
-import server/scenarios { CommandResult, run_command }
+// The broker's examples of layouts.
+import server/scenarios { CommandResult }
 import ./helpers { interchange }
-import ./main
+import ./tool { run_tool }
 
 const entries: Str = """
   UNH M 1
@@ -20,12 +20,7 @@ const entries: Str = """
   UNT M 1
   """
 
-fn expect_run(arguments: Str, layouts: Str, file: Str, expected: CommandResult) {
-  table = "{entries}\n{layouts}\n"
-  scenarios.run(main.main, autostart: false, files: [("t", table[..]), ("f", file)], () => {
-    expect run_command("--table t {arguments}") == expected
-  })
-}
+fn table_with(layouts: Str) -> Text { "{entries}\n{layouts}\n" }
 
 const common_layouts: Str = """
 
@@ -90,7 +85,8 @@ test "segments that keep their layouts pass, whatever is escaped" with scenarios
     f: valid, 1 declaration
 
     """
-  expect_run("f", common_layouts, file, CommandResult { stdout })
+  expect run_tool("--table t f", [("t", table_with(common_layouts)), ("f", file)])
+    == CommandResult { stdout }
 }
 
 test "missing values, wrong formats and extras are reported as for UNB" with scenarios {
@@ -132,7 +128,8 @@ test "missing values, wrong formats and extras are reported as for UNB" with sce
     f: invalid, 10 errors
 
     """
-  expect_run("--quiet f", common_layouts, file, CommandResult { exit_code: 1, stdout })
+  expect run_tool("--table t --quiet f", [("t", table_with(common_layouts)), ("f", file)])
+    == CommandResult { exit_code: 1, stdout }
 }
 
 const group_layouts: Str = """
@@ -181,7 +178,8 @@ test "a segment takes the layout of the innermost group that has one" with scena
     f: invalid, 5 errors
 
     """
-  expect_run("--quiet f", group_layouts, file, CommandResult { exit_code: 1, stdout })
+  expect run_tool("--table t --quiet f", [("t", table_with(group_layouts)), ("f", file)])
+    == CommandResult { exit_code: 1, stdout }
 }
 
 test "guessed groups count, a stray is in no group, and CUSRES takes no layout" with scenarios {
@@ -215,12 +213,9 @@ test "guessed groups count, a stray is in no group, and CUSRES takes no layout" 
     f: invalid, 5 errors
 
     """
-  expect_run(
-    "--quiet f",
-    "{group_layouts}\nlayout PAC in SG30\n  count M n..8",
-    file,
-    CommandResult { exit_code: 1, stdout },
-  )
+  layouts = "{group_layouts}\nlayout PAC in SG30\n  count M n..8"
+  expect run_tool("--table t --quiet f", [("t", table_with(layouts)), ("f", file)])
+    == CommandResult { exit_code: 1, stdout }
 }
 
 test "a number's decimal mark is that of its own interchange" with scenarios {
@@ -284,7 +279,8 @@ test "a number's decimal mark is that of its own interchange" with scenarios {
     f: invalid, 7 errors
 
     """
-  expect_run("--quiet f", layouts, file, CommandResult { exit_code: 1, stdout })
+  expect run_tool("--table t --quiet f", [("t", table_with(layouts)), ("f", file)])
+    == CommandResult { exit_code: 1, stdout }
 }
 
 test "a dated value has to be a date in its form, if that's 101, 102 or 203" with scenarios {
@@ -330,7 +326,8 @@ test "a dated value has to be a date in its form, if that's 101, 102 or 203" wit
     f: invalid, 6 errors
 
     """
-  expect_run("--quiet f", layouts, file, CommandResult { exit_code: 1, stdout })
+  expect run_tool("--table t --quiet f", [("t", table_with(layouts)), ("f", file)])
+    == CommandResult { exit_code: 1, stdout }
 }
 
 test "a table with a bad layout is refused, at its line" with scenarios {
@@ -344,5 +341,6 @@ test "a table with a bad layout is refused, at its line" with scenarios {
       "cusdec: t:19: there's already a layout with this heading\n",
     ),
   )
-  expect_run("f", layouts, interchange("BGM"), CommandResult { exit_code: 2, stderr })
+  expect run_tool("--table t f", [("t", table_with(layouts)), ("f", interchange("BGM"))])
+    == CommandResult { exit_code: 2, stderr }
 }

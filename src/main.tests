@@ -1,6 +1,7 @@
 // These tests run the real main on a simulated machine.
-import server/scenarios { CommandResult, run_command, start_command, write_file }
+import server/scenarios { CommandResult, start_command }
 import ./helpers { interchange }
+import ./tool { run_tool }
 
 const good: Str = """
   UNA:+.? '
@@ -15,15 +16,8 @@ const good: Str = """
 
 const item_table: Str = "UNH M 1\ngroup ITEM M 9\n  CST M 1\n  FTX C 1\nUNT M 1\n"
 
-fn with_tool(scene: fn()) {
-  bad = good.replace("UNT+4", "UNT+5")
-  scenarios.run(
-    main,
-    autostart: false,
-    files: [("table", item_table), ("good", good), ("bad", bad[..])],
-    scene,
-  )
-}
+const bad = good.replace("UNT+4", "UNT+5")
+const files: [(Str, [u8])] = [("table", item_table), ("good", good), ("bad", bad)]
 
 const bad_errors: Str = """
   bad:6:1: error: UNT's count is "5", but the message has 4 segments
@@ -47,18 +41,14 @@ test "a valid file's structure is printed" with scenarios {
     good: valid, 1 declaration
 
     """
-  with_tool(() => {
-    expect run_command("-t table good") == CommandResult { stdout }
-  })
+  expect run_tool("-t table good", files) == CommandResult { stdout }
 }
 
 test "an error is marked in the structure, and then located" with scenarios {
-  with_tool(() => {
-    result = run_command("-t table bad")
-    expect result.exit_code == 1 and result.stdout.ends_with(bad_errors)
-    expect result.stdout.lines().filter(line => line.starts_with("!"))
-      == [`!     4      UNT "5" "M1"`]
-  })
+  result = run_tool("-t table bad", files)
+  expect result.exit_code == 1 and result.stdout.ends_with(bad_errors)
+  expect result.stdout.lines().filter(line => line.starts_with("!"))
+    == [`!     4      UNT "5" "M1"`]
 }
 
 test "errors on one line are told apart by their columns" with scenarios {
@@ -70,19 +60,15 @@ test "errors on one line are told apart by their columns" with scenarios {
 
     """
   input = "\u{feff}" + good.replace("\n", "").replace("UNZ+1+I1", "UNZ+1+I2")
-  with_tool(() => {
-    expect run_command("-t table -q -", input: input) == CommandResult { exit_code: 1, stdout }
-  })
+  expect run_tool("-t table -q -", files, input: input) == CommandResult { exit_code: 1, stdout }
 }
 
 test "every file is checked, and the worst decides the exit code" with scenarios {
-  with_tool(() => {
-    stdout = "{bad_errors}good: valid, 1 declaration\n"
-    expect run_command("-t table -q bad good") == CommandResult { exit_code: 1, stdout }
-    expect run_command("-t table -q lost bad good")
-      == CommandResult { exit_code: 2, stdout, stderr: "cusdec: lost: no such file or folder\n" }
-    expect run_command("-t table -q").exit_code == 2
-  })
+  stdout = "{bad_errors}good: valid, 1 declaration\n"
+  expect run_tool("-t table -q bad good", files) == CommandResult { exit_code: 1, stdout }
+  expect run_tool("-t table -q lost bad good", files)
+    == CommandResult { exit_code: 2, stdout, stderr: "cusdec: lost: no such file or folder\n" }
+  expect run_tool("-t table -q", files).exit_code == 2
 }
 
 test "an error in a group names the group" with scenarios {
@@ -93,31 +79,26 @@ test "an error in a group names the group" with scenarios {
 
     """
   input = good.replace("UNT+4", "CST+2'\nXYZ'\nUNT+6")
-  with_tool(() => {
-    expect run_command("-t table -q -", input: input) == CommandResult { exit_code: 1, stdout }
-  })
+  expect run_tool("-t table -q -", files, input: input) == CommandResult { exit_code: 1, stdout }
 }
 
 test "nothing is checked without a usable table" with scenarios {
-  with_tool(() => {
-    write_file("broken", "UNH M 1\nBGM M 0\n")
-    stderr = "cusdec: broken:2: the repeat limit has to be a whole number, from 1 up\n"
-    expect run_command("-t broken good") == CommandResult { exit_code: 2, stderr }
-    expect run_command("-t lost good")
-      == CommandResult { exit_code: 2, stderr: "cusdec: lost: no such file or folder\n" }
-    expect run_command("good").exit_code == 2
-  })
+  broken = "UNH M 1\nBGM M 0\n"
+  stderr = "cusdec: broken:2: the repeat limit has to be a whole number, from 1 up\n"
+  expect run_tool("-t broken good", [("broken", broken), ("good", good)])
+    == CommandResult { exit_code: 2, stderr }
+  expect run_tool("-t lost good", files)
+    == CommandResult { exit_code: 2, stderr: "cusdec: lost: no such file or folder\n" }
+  expect run_tool("good", files).exit_code == 2
 }
 
 test "an empty file isn't valid" with scenarios {
   stdout = "-:1:1: error: the file is empty\n-: invalid, 1 error\n"
-  with_tool(() => {
-    expect run_command("-t table -q -") == CommandResult { exit_code: 1, stdout }
-  })
+  expect run_tool("-t table -q -", files) == CommandResult { exit_code: 1, stdout }
 }
 
 test "a report that can't be written isn't a pass" with scenarios {
-  with_tool(() => {
+  scenarios.run(main, autostart: false, files: files, () => {
     process = start_command("-t table good")
     process.close_output()
     expect process.wait_for_exit(1m) == 2
@@ -146,13 +127,6 @@ const section_table: Str = """
   UNT M 1
   """
 
-// Checks the files f and g against that table.
-fn expect_report(arguments: Str, f: Str, g: Str = "", exit_code: u8 = 1, stdout: Str = "") {
-  scenarios.run(main, autostart: false, files: [("t", section_table), ("f", f), ("g", g)], () => {
-    expect run_command("--table t {arguments}") == CommandResult { exit_code, stdout }
-  })
-}
-
 test "goods items can't be in the summary, or before the details" with scenarios {
   stdout = """
     f:4:1: error: UNS+S is out of place after BGM
@@ -165,7 +139,8 @@ test "goods items can't be in the summary, or before the details" with scenarios
     """
   f = interchange("BGM+929 UNS+S CST+1 FTX+AAA")
   g = interchange("BGM+929 CST+1 FTX+AAA UNS+D")
-  expect_report("--quiet f g", f, g, stdout: stdout)
+  expect run_tool("--table t --quiet f g", [("t", section_table), ("f", f), ("g", g)])
+    == CommandResult { exit_code: 1, stdout }
 }
 
 test "a TAX after a lone UNS+S is in the summary" with scenarios {
@@ -185,7 +160,8 @@ test "a TAX after a lone UNS+S is in the summary" with scenarios {
     f: valid, 1 declaration
 
     """
-  expect_report("f", interchange("BGM+929 UNS+S TAX+3 MOA+161:44"), exit_code: 0, stdout: stdout)
+  f = interchange("BGM+929 UNS+S TAX+3 MOA+161:44")
+  expect run_tool("--table t f", [("t", section_table), ("f", f)]) == CommandResult { stdout }
 }
 
 test "a group that has lost its first segment is printed and numbered" with scenarios {
@@ -215,7 +191,8 @@ test "a group that has lost its first segment is printed and numbered" with scen
 
     """
   f = interchange("BGM+929 UNS+D FTX+AAA MEA+WT PAC+12 PCI+24 CST+2 FTX+AAA UNS+S")
-  expect_report("f", f, stdout: stdout)
+  expect run_tool("--table t f", [("t", section_table), ("f", f)])
+    == CommandResult { exit_code: 1, stdout }
 }
 
 test "a first segment that's mistyped or lost is named, and isn't counted" with scenarios {
@@ -234,7 +211,8 @@ test "a first segment that's mistyped or lost is named, and isn't counted" with 
     """
   f = interchange("BGM+929 UNS+D CTS+1 FTX+AAA MEA+WT PAC+12 UNS+S")
   g = interchange("BGM+929 UNS+D CST+1 FTX+AAA PCI+24 PCI+25 UNS+S").replace("UNT+9", "UNT+10")
-  expect_report("--quiet f g", f, g, stdout: stdout)
+  expect run_tool("--table t --quiet f g", [("t", section_table), ("f", f), ("g", g)])
+    == CommandResult { exit_code: 1, stdout }
 }
 
 test "nothing is guessed on a tie, and a repeated UNS+D is only one error" with scenarios {
@@ -249,7 +227,8 @@ test "nothing is guessed on a tie, and a repeated UNS+D is only one error" with 
     """
   f = interchange("BGM+929 UNS+D CST+1 FTX+AAA PCI+24 UNS+S")
   g = interchange("BGM+929 UNS+D CST+1 FTX+AAA UNS+D")
-  expect_report("--quiet f g", f, g, stdout: stdout)
+  expect run_tool("--table t --quiet f g", [("t", section_table), ("f", f), ("g", g)])
+    == CommandResult { exit_code: 1, stdout }
 }
 
 test "an impossible date or time is an error, unless its format already is" with scenarios {
@@ -271,7 +250,8 @@ test "an impossible date or time is an error, unless its format already is" with
     .replace("270106:0900", "280229:2359")
     .replace("UNH", "UNG+CUSDEC+A+B+270229:24X0+G+UN+D:96B'\nUNH")
     .replace("UNZ", "UNE+1+G'\nUNZ")
-  expect_report("--quiet f g", f, g, stdout: stdout)
+  expect run_tool("--table t --quiet f g", [("t", section_table), ("f", f), ("g", g)])
+    == CommandResult { exit_code: 1, stdout }
 }
 
 test "an interchange can't be in a file twice, but can be in two files" with scenarios {
@@ -285,27 +265,23 @@ test "an interchange can't be in a file twice, but can be in two files" with sce
   first = interchange("BGM+929")
   f = first + first.replace("+I'", "+J'") + first.replace("A+B+270106:0900", "A:+B+270107:1000")
   g = first + first.replace("A+B", "A:ZZ+B") + first.replace("A+B", "A+C")
-  expect_report("--quiet f g", f, g, stdout: stdout)
-}
-
-// Checks the file f against the table t.
-fn expect_run(arguments: Str, table: Str, file: Str, expected: CommandResult) {
-  scenarios.run(main, autostart: false, files: [("t", table), ("f", file)], () => {
-    expect run_command("--table t {arguments}") == expected
-  })
+  expect run_tool("--table t --quiet f g", [("t", section_table), ("f", f), ("g", g)])
+    == CommandResult { exit_code: 1, stdout }
 }
 
 test "a form feed in an indent doesn't move an entry out of its group" with scenarios {
   table = "UNH M 1\nBGM M 1\ngroup SG4 C 10\n  TDT M 1\n\u{c}  TPL C 1\nUNT M 1\n"
   stderr = "cusdec: t:5: indent with spaces, and not with the blank character U+000C\n"
-  expect_run("-q f", table, interchange("BGM+929 TPL+X"), CommandResult { exit_code: 2, stderr })
+  expect run_tool("--table t -q f", [("t", table), ("f", interchange("BGM+929 TPL+X"))])
+    == CommandResult { exit_code: 2, stderr }
 }
 
 test "a stray CR in an indent doesn't move a field out of its composite" with scenarios {
   table = "UNH M 1\nMOA M 1\nUNT M 1\n\nlayout MOA\n  composite M\n    qualifier M an..3\n"
     + "    amount M n..18\n  \r  currency C a3\n"
   stderr = "cusdec: t:9: indent with spaces, and not with the blank character U+000D\n"
-  expect_run("-q f", table, interchange("MOA+38:12:EUR"), CommandResult { exit_code: 2, stderr })
+  expect run_tool("--table t -q f", [("t", table), ("f", interchange("MOA+38:12:EUR"))])
+    == CommandResult { exit_code: 2, stderr }
 }
 
 const padded_table: Str = """
@@ -363,7 +339,8 @@ test "a required value that's only spaces is missing" with scenarios {
     f: invalid, 7 errors
 
     """
-  expect_run("-q f", padded_table, file, CommandResult { exit_code: 1, stdout })
+  expect run_tool("--table t -q f", [("t", padded_table), ("f", file)])
+    == CommandResult { exit_code: 1, stdout }
 }
 
 test "other spaces are kept, and a table's blank lines may have form feeds" with scenarios {
@@ -392,7 +369,7 @@ test "other spaces are kept, and a table's blank lines may have form feeds" with
     f: valid, 1 declaration
 
     """
-  expect_run("f", table, file, CommandResult { stdout })
+  expect run_tool("--table t f", [("t", table), ("f", file)]) == CommandResult { stdout }
 }
 
 const short_table: Str = "UNH M 1\nBGM M 1\nFTX C 9\nUNT M 1\n"
@@ -425,7 +402,8 @@ test "a UNG can't name another agency" with scenarios {
     f: invalid, 4 errors
 
     """
-  expect_run("-q f", short_table, file, CommandResult { exit_code: 1, stdout })
+  expect run_tool("--table t -q f", [("t", short_table), ("f", file)])
+    == CommandResult { exit_code: 1, stdout }
 }
 
 test "in syntax version 4, a UNG may leave the agency out" with scenarios {
@@ -433,7 +411,8 @@ test "in syntax version 4, a UNG may leave the agency out" with scenarios {
     .replace("UNOC:3+A+B+27", "UNOA:4+A+B+2027")
     .replace("UNH", "UNG+CUSDEC+A+B+20270106:0900+G++D:96B'\nUNH")
     .replace("UNZ", "UNE+1+G'\nUNZ")
-  expect_run("-q f", short_table, file, CommandResult { stdout: "f: valid, 1 declaration\n" })
+  expect run_tool("--table t -q f", [("t", short_table), ("f", file)])
+    == CommandResult { stdout: "f: valid, 1 declaration\n" }
 }
 
 test "an apostrophe before UNA doesn't hide the rest of the file" with scenarios {
@@ -459,7 +438,8 @@ test "an apostrophe before UNA doesn't hide the rest of the file" with scenarios
     f: invalid, 4 errors
 
     """
-  expect_run("-q f", short_table, file, CommandResult { exit_code: 1, stdout })
+  expect run_tool("--table t -q f", [("t", short_table), ("f", file)])
+    == CommandResult { exit_code: 1, stdout }
 }
 
 test "a UNA that can't be used still stops the checking after a UNZ" with scenarios {
@@ -470,5 +450,6 @@ test "a UNA that can't be used still stops the checking after a UNZ" with scenar
     f: invalid, 1 error
 
     """
-  expect_run("-q f", short_table, file, CommandResult { exit_code: 1, stdout })
+  expect run_tool("--table t -q f", [("t", short_table), ("f", file)])
+    == CommandResult { exit_code: 1, stdout }
 }

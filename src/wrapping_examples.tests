@@ -1,6 +1,6 @@
-// The broker's examples of wrapped files, through the real main on a simulated machine.
-import server/scenarios { CommandResult, run_command, write_file }
-import ./main
+// The broker's examples of wrapped files.
+import server/scenarios { CommandResult }
+import ./tool { run_tool }
 
 const item_table: Str = """
   UNH M 1
@@ -24,10 +24,6 @@ const item_table: Str = """
 
   """
 
-fn with_tool(scene: fn()) {
-  scenarios.run(main.main, autostart: false, files: [("t", item_table)], scene)
-}
-
 test "a file that's cut every 80 columns is read as if it weren't" with scenarios {
   f = "UNA:+.? 'UNB+UNOC:3+HARBOUR BROKERS+CUSTOMS+270106:0900+IC1'UNH+DEC1+CUSDEC:D:96\n"
     + "B:UN'BGM+929+IMP-1+9'DTM+137:20270106:102'CST+1+73181500'FTX+AAA+++Steel screws \n"
@@ -49,10 +45,8 @@ test "a file that's cut every 80 columns is read as if it weren't" with scenario
     f: valid, 1 declaration
 
     """
-  with_tool(() => {
-    write_file("f", f)
-    expect run_command("--table t --wrapped f") == CommandResult { stdout }
-  })
+  expect run_tool("--table t --wrapped f", [("t", item_table), ("f", f)])
+    == CommandResult { stdout }
 }
 
 test "without the option, a break in a segment is an error" with scenarios {
@@ -64,10 +58,8 @@ test "without the option, a break in a segment is an error" with scenarios {
     f: invalid, 1 error
 
     """
-  with_tool(() => {
-    write_file("f", f)
-    expect run_command("-t t -q f") == CommandResult { exit_code: 1, stdout }
-  })
+  expect run_tool("-t t -q f", [("t", item_table), ("f", f)])
+    == CommandResult { exit_code: 1, stdout }
 }
 
 test "standard input may be wrapped at any widths, even in its UNA" with scenarios {
@@ -91,9 +83,7 @@ test "standard input may be wrapped at any widths, even in its UNA" with scenari
     -: valid, 1 declaration
 
     """
-  with_tool(() => {
-    expect run_command("-t t -w -", input: input) == CommandResult { stdout }
-  })
+  expect run_tool("-t t -w -", [("t", item_table)], input: input) == CommandResult { stdout }
 }
 
 test "errors have their lines and columns in the wrapped file" with scenarios {
@@ -109,10 +99,8 @@ test "errors have their lines and columns in the wrapped file" with scenarios {
     f: invalid, 3 errors
 
     """
-  with_tool(() => {
-    write_file("f", f)
-    expect run_command("-t t -q -w f") == CommandResult { exit_code: 1, stdout }
-  })
+  expect run_tool("-t t -q -w f", [("t", item_table), ("f", f)])
+    == CommandResult { exit_code: 1, stdout }
 }
 
 test "a terminator that's lost at the end of a line makes two segments one" with scenarios {
@@ -124,10 +112,8 @@ test "a terminator that's lost at the end of a line makes two segments one" with
     f: invalid, 1 error
 
     """
-  with_tool(() => {
-    write_file("f", f)
-    expect run_command("-t t -q -w f") == CommandResult { exit_code: 1, stdout }
-  })
+  expect run_tool("-t t -q -w f", [("t", item_table), ("f", f)])
+    == CommandResult { exit_code: 1, stdout }
 }
 
 test "the option applies to every file, and CR alone is a break" with scenarios {
@@ -141,21 +127,15 @@ test "the option applies to every file, and CR alone is a break" with scenarios 
     b: invalid, 1 error
 
     """
-  with_tool(() => {
-    write_file("a", a)
-    write_file("b", b)
-    expect run_command("-t t -q --wrapped a b") == CommandResult { exit_code: 1, stdout }
-  })
+  expect run_tool("-t t -q --wrapped a b", [("t", item_table), ("a", a), ("b", b)])
+    == CommandResult { exit_code: 1, stdout }
 }
 
 test "without the option, UNA can make a line break the terminator" with scenarios {
   f = "UNA:+.? \nUNB+UNOA:3+A+B+270106:0900+I\nUNH+1+CUSDEC:D:96B:UN\nBGM+929\nUNT+3+1\n"
     + "UNZ+1+I\n"
   stdout = "f: valid, 1 declaration\n"
-  with_tool(() => {
-    write_file("f", f)
-    expect run_command("-t t -q f") == CommandResult { stdout }
-  })
+  expect run_tool("-t t -q f", [("t", item_table), ("f", f)]) == CommandResult { stdout }
 }
 
 test "with the option, a line break isn't one of UNA's characters" with scenarios {
@@ -166,8 +146,6 @@ test "with the option, a line break isn't one of UNA's characters" with scenario
     f: invalid, 1 error
 
     """
-  with_tool(() => {
-    write_file("f", f)
-    expect run_command("-t t -q -w f") == CommandResult { exit_code: 1, stdout }
-  })
+  expect run_tool("-t t -q -w f", [("t", item_table), ("f", f)])
+    == CommandResult { exit_code: 1, stdout }
 }
