@@ -1,6 +1,6 @@
 // The broker's examples of UNB and UNG, and of their trailers.
 import server/scenarios { CommandResult }
-import ./example_tables { section_table, short_table }
+import ./example_tables { item_table, section_table, short_table }
 import ./helpers { interchange }
 import ./tool { run_tool }
 
@@ -81,4 +81,70 @@ test "in syntax version 4, a UNG may leave the agency out" with scenarios {
     .replace("UNZ", "UNE+1+G'\nUNZ")
   expect run_tool("--table t -q f", [("t", short_table), ("f", file)])
     == CommandResult { stdout: "f: valid, 1 declaration\n" }
+}
+
+test "UNE counts messages, UNZ counts groups, and references are compared exactly" with scenarios {
+  f = """
+    UNB+UNOA:3+A+B+270106:0900+I'
+    UNG+CUSDEC+A+B+270106:0900+G+UN+D:96B'
+    UNH+1+CUSDEC:D:96B:UN'
+    BGM'
+    UNT+3+1'
+    UNH+1+CUSDEC:D:96B:UN'
+    BGM'
+    UNT+3+01'
+    UNE+1+G'
+    UNZ+2+I'
+
+    """
+  stdout = """
+    f:6:1: error: message "1" has the same reference as an earlier one in functional group "G"
+      in interchange "I" > functional group "G" > message "1", segment 1
+    f:8:1: error: UNT's reference is "01", but UNH's is "1"
+      in interchange "I" > functional group "G" > message "1", segment 3
+    f:9:1: error: UNE's count is "1", but the functional group has 2 messages
+      in interchange "I" > functional group "G"
+    f:10:1: error: UNZ's count is "2", but the interchange has 1 functional group
+      in interchange "I"
+    f: invalid, 4 errors
+
+    """
+  expect run_tool("-t t -q f", [("t", item_table), ("f", f)])
+    == CommandResult { exit_code: 1, stdout }
+}
+
+test "in syntax version 4, a UNG may name nothing, but spaces are another name" with scenarios {
+  f = """
+    UNB+UNOA:4+A+B+20270106:0900+I'
+    UNG+ ++++G+ '
+    UNH+1+CUSDEC:D:96B:UN'
+    BGM+2*3'
+    UNT+3+1'
+    UNE+1+G'
+    UNZ+1+I'
+
+    """
+  g = """
+    UNB+UNOA:4+A+B+20270106:0900+I'
+    UNG+++++G'
+    UNH+1+CUSDEC:D:96B:UN'
+    BGM+2?*3'
+    UNT+3+1'
+    UNE+1+G'
+    UNZ+1+I'
+
+    """
+  stdout = """
+    f:2:1: error: UNG has " " where a group of declarations has CUSDEC
+      in interchange "I" > functional group "G"
+    f:2:1: error: UNG has " " where a group of declarations has UN
+      in interchange "I" > functional group "G"
+    f:4:6: error: "*" has to be released, since no element in D.96B repeats
+      in interchange "I" > functional group "G" > message "1", segment 2
+    f: invalid, 3 errors
+    g: valid, 1 declaration
+
+    """
+  expect run_tool("-t t -q f g", [("t", item_table), ("f", f), ("g", g)])
+    == CommandResult { exit_code: 1, stdout }
 }

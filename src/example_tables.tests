@@ -2,6 +2,19 @@
 
 pub const short_table: Str = "UNH M 1\nBGM M 1\nFTX C 9\nUNT M 1\n"
 
+// FTX has a place in a goods item, and another after the items.
+pub const item_table: Str = """
+  UNH M 1
+  BGM M 1
+  group ITEM C 9
+    CST M 1
+    FTX C 1
+  FTX C 1
+  UNS C 1
+  UNT M 1
+
+  """
+
 // Both sections are conditional, and each has a place for TAX.
 pub const section_table: Str = """
   UNH M 1

@@ -70,3 +70,55 @@ test "nothing is guessed on a tie, and a repeated UNS+D is only one error" with 
   expect run_tool("--table t --quiet f g", [("t", section_table), ("f", f), ("g", g)])
     == CommandResult { exit_code: 1, stdout }
 }
+
+test "a group's limit decides what's one repeat or two, and a missing file hides nothing"
+    with scenarios {
+  table = """
+    UNH M 1
+    group PARTY C 2
+      NAD M 1
+      DTM C 5
+      group VISIT C 1
+        DTM M 1
+        NAD C 1
+        DTM C 1
+    UNT M 1
+
+    """
+  f = """
+    UNB+UNOA:3+A+B+270106:0900+I'
+    UNH+1+CUSDEC:D:96B:UN'
+    NAD'
+    DTM'
+    NAD'
+    DTM'
+    NAD'
+    DTM'
+    UNT+8+1'
+    UNZ+1+I'
+
+    """
+  stdout = """
+    f
+             interchange "I"
+               UNB "UNOA":"3" "A" "B" "270106":"0900" "I"
+               message "1"
+          1      UNH "1" "CUSDEC":"D":"96B":"UN"
+                 PARTY[1]
+          2        NAD
+          3        DTM
+                 PARTY[2]
+          4        NAD
+                   VISIT[1]
+          5          DTM
+          6          NAD
+          7          DTM
+          8      UNT "8" "1"
+               UNZ "1" "I"
+    f: valid, 1 declaration
+
+    """
+  stderr = "cusdec: lost: no such file or folder\n"
+  expect run_tool("-t t lost f", [("t", table), ("f", f)])
+    == CommandResult { exit_code: 2, stdout, stderr }
+}

@@ -14,10 +14,10 @@ const good: Str = """
 
   """
 
-const item_table: Str = "UNH M 1\ngroup ITEM M 9\n  CST M 1\n  FTX C 1\nUNT M 1\n"
+const small_table: Str = "UNH M 1\ngroup ITEM M 9\n  CST M 1\n  FTX C 1\nUNT M 1\n"
 
 const bad = good.replace("UNT+4", "UNT+5")
-const files: [(Str, [u8])] = [("table", item_table), ("good", good), ("bad", bad)]
+const files: [(Str, [u8])] = [("table", small_table), ("good", good), ("bad", bad)]
 
 const bad_errors: Str = """
   bad:6:1: error: UNT's count is "5", but the message has 4 segments

@@ -1,5 +1,7 @@
 // The broker's examples of values that are padded with spaces.
 import server/scenarios { CommandResult }
+import ./example_tables { item_table }
+import ./helpers { interchange }
 import ./tool { run_tool }
 
 const padded_table: Str = """
@@ -88,4 +90,50 @@ test "other spaces are kept, and a table's blank lines may have form feeds" with
 
     """
   expect run_tool("--table t f", [("t", table), ("f", file)]) == CommandResult { stdout }
+}
+
+test "a character set, a syntax version or a section that's only spaces is missing" with scenarios {
+  f = """
+    UNB+    : +A+B+270106:0900+I'
+    UNH+1+CUSDEC:D:96B:UN'
+    BGM'
+    UNS+ '
+    UNT+4+1'
+    UNZ+1+I'
+
+    """
+  stdout = """
+    f:1:1: error: the character set "" isn't one of UNOA to UNOK, UNOW or UNOY
+      in interchange "I"
+    f:1:1: error: the syntax version is "", and has to be 1, 2, 3 or 4
+      in interchange "I"
+    f:4:1: error: UNS's section (element 1) is missing
+      in interchange "I" > message "1", segment 3
+    f:4:1: error: UNS can't start section " " here: D comes before S, and each only once
+      in interchange "I" > message "1", segment 3
+    f: invalid, 4 errors
+
+    """
+  expect run_tool("-t t -q f", [("t", item_table), ("f", f)])
+    == CommandResult { exit_code: 1, stdout }
+}
+
+test "a missing character set is one error, and hides no other in UNB" with scenarios {
+  f = interchange("BGM").replace("UNOC:3+A", " :33:X+")
+  stdout = """
+    f:1:1: error: the character set "" isn't one of UNOA to UNOK, UNOW or UNOY
+      in interchange "I"
+    f:1:1: error: the syntax version is "33", and has to be 1, 2, 3 or 4
+      in interchange "I"
+    f:1:1: error: UNB's syntax version (element 1, component 2) is "33", but its format is n1
+      in interchange "I"
+    f:1:1: error: UNB's element 1 has more than 2 components
+      in interchange "I"
+    f:1:1: error: UNB's sender (element 2, component 1) is missing
+      in interchange "I"
+    f: invalid, 5 errors
+
+    """
+  expect run_tool("-t t -q f", [("t", item_table), ("f", f)])
+    == CommandResult { exit_code: 1, stdout }
 }

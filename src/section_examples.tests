@@ -40,3 +40,41 @@ test "a TAX after a lone UNS+S is in the summary" with scenarios {
   f = interchange("BGM+929 UNS+S TAX+3 MOA+161:44")
   expect run_tool("--table t f", [("t", section_table), ("f", f)]) == CommandResult { stdout }
 }
+
+test "a group that starts with UNS takes only its own letter" with scenarios {
+  table = """
+    UNH M 1
+    group DETAILS C 1
+      UNS M 1
+      TAX C 9
+    group SUMMARY C 1
+      UNS M 1
+      TAX C 9
+    UNT M 1
+
+    """
+  f = """
+    UNB+UNOA:3+A+B+270106:0900+I'
+    UNH+1+CUSDEC:D:96B:UN'
+    UNS+S'
+    TAX+3'
+    UNT+4+1'
+    UNZ+1+I'
+
+    """
+  stdout = """
+    f
+             interchange "I"
+               UNB "UNOA":"3" "A" "B" "270106":"0900" "I"
+               message "1"
+          1      UNH "1" "CUSDEC":"D":"96B":"UN"
+                 SUMMARY[1]
+          2        UNS "S"
+          3        TAX "3"
+          4      UNT "4" "1"
+               UNZ "1" "I"
+    f: valid, 1 declaration
+
+    """
+  expect run_tool("-t t f", [("t", table), ("f", f)]) == CommandResult { stdout }
+}

@@ -17,3 +17,10 @@ test "a stray CR in an indent doesn't move a field out of its composite" with sc
   expect run_tool("--table t -q f", [("t", table), ("f", interchange("MOA+38:12:EUR"))])
     == CommandResult { exit_code: 2, stderr }
 }
+
+test "a group with nothing indented below it is refused at its own line" with scenarios {
+  table = "UNH M 1\ngroup A C 9\n# references\n\nRFF M 1\nUNT M 1\n"
+  stderr = "cusdec: t:2: a group needs indented lines below it\n"
+  expect run_tool("-t t f", [("t", table), ("f", interchange(""))])
+    == CommandResult { exit_code: 2, stderr }
+}

@@ -2,7 +2,7 @@
 import server/scenarios { CommandResult }
 import ./tool { run_tool }
 
-const item_table: Str = """
+const table_with_layouts: Str = """
   UNH M 1
   BGM M 1
   DTM C 2
@@ -45,7 +45,7 @@ test "a file that's cut every 80 columns is read as if it weren't" with scenario
     f: valid, 1 declaration
 
     """
-  expect run_tool("--table t --wrapped f", [("t", item_table), ("f", f)])
+  expect run_tool("--table t --wrapped f", [("t", table_with_layouts), ("f", f)])
     == CommandResult { stdout }
 }
 
@@ -58,7 +58,7 @@ test "without the option, a break in a segment is an error" with scenarios {
     f: invalid, 1 error
 
     """
-  expect run_tool("-t t -q f", [("t", item_table), ("f", f)])
+  expect run_tool("-t t -q f", [("t", table_with_layouts), ("f", f)])
     == CommandResult { exit_code: 1, stdout }
 }
 
@@ -83,7 +83,8 @@ test "standard input may be wrapped at any widths, even in its UNA" with scenari
     -: valid, 1 declaration
 
     """
-  expect run_tool("-t t -w -", [("t", item_table)], input: input) == CommandResult { stdout }
+  expect run_tool("-t t -w -", [("t", table_with_layouts)], input: input)
+    == CommandResult { stdout }
 }
 
 test "errors have their lines and columns in the wrapped file" with scenarios {
@@ -99,7 +100,7 @@ test "errors have their lines and columns in the wrapped file" with scenarios {
     f: invalid, 3 errors
 
     """
-  expect run_tool("-t t -q -w f", [("t", item_table), ("f", f)])
+  expect run_tool("-t t -q -w f", [("t", table_with_layouts), ("f", f)])
     == CommandResult { exit_code: 1, stdout }
 }
 
@@ -112,7 +113,7 @@ test "a terminator that's lost at the end of a line makes two segments one" with
     f: invalid, 1 error
 
     """
-  expect run_tool("-t t -q -w f", [("t", item_table), ("f", f)])
+  expect run_tool("-t t -q -w f", [("t", table_with_layouts), ("f", f)])
     == CommandResult { exit_code: 1, stdout }
 }
 
@@ -127,7 +128,7 @@ test "the option applies to every file, and CR alone is a break" with scenarios 
     b: invalid, 1 error
 
     """
-  expect run_tool("-t t -q --wrapped a b", [("t", item_table), ("a", a), ("b", b)])
+  expect run_tool("-t t -q --wrapped a b", [("t", table_with_layouts), ("a", a), ("b", b)])
     == CommandResult { exit_code: 1, stdout }
 }
 
@@ -135,7 +136,7 @@ test "without the option, UNA can make a line break the terminator" with scenari
   f = "UNA:+.? \nUNB+UNOA:3+A+B+270106:0900+I\nUNH+1+CUSDEC:D:96B:UN\nBGM+929\nUNT+3+1\n"
     + "UNZ+1+I\n"
   stdout = "f: valid, 1 declaration\n"
-  expect run_tool("-t t -q f", [("t", item_table), ("f", f)]) == CommandResult { stdout }
+  expect run_tool("-t t -q f", [("t", table_with_layouts), ("f", f)]) == CommandResult { stdout }
 }
 
 test "with the option, a line break isn't one of UNA's characters" with scenarios {
@@ -146,6 +147,6 @@ test "with the option, a line break isn't one of UNA's characters" with scenario
     f: invalid, 1 error
 
     """
-  expect run_tool("-t t -q -w f", [("t", item_table), ("f", f)])
+  expect run_tool("-t t -q -w f", [("t", table_with_layouts), ("f", f)])
     == CommandResult { exit_code: 1, stdout }
 }
