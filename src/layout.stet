@@ -1,4 +1,7 @@
 // The elements that a segment should have, and the check of one segment against them.
+//
+// A value that's required is missing if it's empty or only spaces. Any other value is only left out
+// if it's empty, so spaces make it present, and have to fit its format.
 import ./calendar { Form }
 import ./format { Format }
 import ./problem { Problem }
@@ -26,20 +29,26 @@ pub fn simple(field: Field) -> Element {
 pub spec fn keeps_layout(expected: [Element], elements: [[[u8]]], dialect: Dialect) -> Bool {
   every at, element in expected {
     keeps_element(element, elements.get(at + 1) else [], dialect)
-  } and every at in expected.size + 1..elements.size { is_blank_from(elements[at], 0) }
+  } and every at in expected.size + 1..elements.size { are_empty_from(elements[at], 0) }
 }
 
 pub spec fn keeps_element(element: Element, values: [[u8]], dialect: Dialect) -> Bool {
-  if is_blank_from(values, 0) { return not element.is_required }
-  if element.is_required and not any value in values { says_something(value) } { return false }
-  is_blank_from(values, element.components.size) and every at, field in element.components {
+  if are_empty_from(values, 0) { return not element.is_required }
+  if element.is_required and not any value in values { has_more_than_spaces(value) } {
+    return false
+  }
+
+  are_empty_from(values, element.components.size) and every at, field in element.components {
     keeps_field(field, values.get(at) else [], values.get(at + 1) else [], dialect)
   }
 }
 
 pub spec fn keeps_field(field: Field, value: [u8], next: [u8], dialect: Dialect) -> Bool {
-  if field.is_required and not says_something(value) { return false }
-  if value.size == 0 or (field.meaning is :setting and not says_something(value)) { return true }
+  if field.is_required and not has_more_than_spaces(value) { return false }
+  if value.size == 0 or (field.meaning is :setting and not has_more_than_spaces(value)) {
+    return true
+  }
+
   format.fits(field.format, value, dialect) and match field.meaning {
     :unchecked | :setting => true
     :date => calendar.is_in_calendar(value)
@@ -48,7 +57,7 @@ pub spec fn keeps_field(field: Field, value: [u8], next: [u8], dialect: Dialect)
   }
 }
 
-pub spec fn is_blank_from(values: [[u8]], start: Size) -> Bool {
+pub spec fn are_empty_from(values: [[u8]], start: Size) -> Bool {
   every at in start..values.size { values[at].size == 0 }
 }
 
@@ -57,16 +66,16 @@ pub spec fn is_blank_from(values: [[u8]], start: Size) -> Bool {
 pub spec fn gives_what_is_required(expected: [Element], elements: [[[u8]]]) -> Bool {
   every at, element in expected {
     values = elements.get(at + 1) else []
-    (not element.is_required or any value in values { says_something(value) })
+    (not element.is_required or any value in values { has_more_than_spaces(value) })
       and every index, field in element.components {
-        if field.is_required and (element.is_required or not is_blank_from(values, 0)) {
-          index < values.size and says_something(values[index])
+        if field.is_required and (element.is_required or not are_empty_from(values, 0)) {
+          index < values.size and has_more_than_spaces(values[index])
         }
       }
   }
 }
 
-pub spec fn says_something(value: [u8]) -> Bool {
+pub spec fn has_more_than_spaces(value: [u8]) -> Bool {
   any byte in value { byte != ' ' }
 }
 
@@ -84,7 +93,7 @@ pub fn check_elements(expected: [Element], each: Segment) -> List<Problem> {
   }
 
   if elements.size > expected.size + 1
-      and elements[expected.size + 1..].any(values => has_text(values)) {
+      and elements[expected.size + 1..].any(values => not are_empty(values)) {
     mistakes.push("elements go on past number {expected.size}, which has to be the last")
   }
 
@@ -94,9 +103,11 @@ pub fn check_elements(expected: [Element], each: Segment) -> List<Problem> {
 fn Element.mistakes(self, number: Int, values: [List<u8>], within: Segment) -> List<Text> {
   claim result.is_empty() == keeps_element(self, values, within.dialect)
 
-  if not @is_required {
-    if not has_text(values) { return [] }
-  } else if values.all(value => segment.is_padding(value))
+  if not @is_required and are_empty(values) { return [] }
+
+  // If it has required fields, those are reported as missing instead.
+  if @is_required
+      and values.all(value => segment.is_empty_or_spaces(value))
       and not @components.any(field => field.is_required) {
     return ["element {number} is missing"]
   }
@@ -112,7 +123,7 @@ fn Element.mistakes(self, number: Int, values: [List<u8>], within: Segment) -> L
     found.push("{field.name} (element {number}{place}) {mistake}")
   }
 
-  if values.size > @components.size and has_text(values[@components.size..]) {
+  if values.size > @components.size and not are_empty(values[@components.size..]) {
     found.push(
       "element {number} has more than {@components.size.with_noun("component", "components")}"
     )
@@ -124,7 +135,7 @@ fn Element.mistakes(self, number: Int, values: [List<u8>], within: Segment) -> L
 fn Field.mistake(self, value: [u8], next: [u8], within: Segment) -> Text? {
   claim (result is none) == keeps_field(self, value, next, within.dialect)
 
-  if segment.is_padding(value) {
+  if segment.is_empty_or_spaces(value) {
     if @is_required { return "is missing" }
     if value.is_empty() or @meaning is :setting { return none }
   }
@@ -149,4 +160,4 @@ fn component(values: [List<u8>], at: Size) -> [u8] {
   if at < values.size { values[at] } else { [] }
 }
 
-fn has_text(values: [List<u8>]) -> Bool { values.any(value => not value.is_empty()) }
+fn are_empty(values: [List<u8>]) -> Bool { values.all(value => value.is_empty()) }

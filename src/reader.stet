@@ -289,7 +289,7 @@ fn read_dialect(header: Segment, advice: Advice?, edit problems: List<Problem>) 
 // A component of UNB's first element. One that's only spaces is missing, like an empty one.
 fn setting(header: Segment, component: Size) -> List<u8> {
   value = header.value(1, component)
-  if segment.is_padding(value) { [] } else { value }
+  if segment.is_empty_or_spaces(value) { [] } else { value }
 }
 
 // Version 4 ignores the decimal mark, and gives the reserved character a job.

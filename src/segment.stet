@@ -121,8 +121,8 @@ pub fn Segment.quote(self, value: [u8]) -> Text {
   if value.size > max_quoted_bytes { "{quoted}..." } else { quoted }
 }
 
-// Whether the value is empty or only spaces. If it's required, it's then missing.
-pub fn is_padding(value: [u8]) -> Bool { value.all(byte => byte == ' ') }
+// Such a value is missing, if it's required.
+pub fn is_empty_or_spaces(value: [u8]) -> Bool { value.all(byte => byte == ' ') }
 
 pub fn is_tag(text: [u8]) -> Bool {
   text.size == 3 and text.all(byte => byte is 'A'..='Z' | '0'..='9')
