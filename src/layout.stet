@@ -8,9 +8,8 @@ import ./problem { Problem }
 import ./segment { Dialect, Segment, elements_of }
 
 // Only UNB and UNG have a `date` or a `time_of_day`, and their formats ensure the right digits. The
-// component after a `dated` field gives its form. A `setting` is one that UNB has to give, but it's
-// left to the reader to report it if it's missing.
-pub type Meaning = unchecked | date | time_of_day | dated | setting
+// component after a `dated` field gives its form.
+pub type Meaning = unchecked | date | time_of_day | dated
 
 pub data Field { name: Text, format: Format, is_required: Bool, meaning: Meaning = :unchecked }
 
@@ -19,6 +18,13 @@ pub data Element { is_required: Bool, components: List<Field> }
 
 // The table's layouts, by tag and then by group. One without `in` is the message's, in group 0.
 pub type Layouts = Map<List<u8>, Map<Size, List<Element>>>
+
+// One way in which a segment breaks its layout, in the element with this number.
+pub data Mistake { element: Size, is_missing: Bool = false, text: Text }
+
+pub fn Mistake.problem_in(self, each: Segment) -> Problem {
+  each.problem_at(0, "{each.tag.utf8_lossy()}'s {@text}")
+}
 
 pub fn simple(field: Field) -> Element {
   Element { is_required: field.is_required, components: [field] }
@@ -45,12 +51,10 @@ pub spec fn keeps_element(element: Element, values: [[u8]], dialect: Dialect) ->
 
 pub spec fn keeps_field(field: Field, value: [u8], next: [u8], dialect: Dialect) -> Bool {
   if field.is_required and not has_more_than_spaces(value) { return false }
-  if value.size == 0 or (field.meaning is :setting and not has_more_than_spaces(value)) {
-    return true
-  }
+  if value.size == 0 { return true }
 
   format.fits(field.format, value, dialect) and match field.meaning {
-    :unchecked | :setting => true
+    :unchecked => true
     :date => calendar.is_in_calendar(value)
     :time_of_day => calendar.is_on_clock(value)
     :dated => calendar.keeps_form(value, next)
@@ -79,28 +83,36 @@ pub spec fn has_more_than_spaces(value: [u8]) -> Bool {
   any byte in value { byte != ' ' }
 }
 
-// Empty elements and components after the last one are allowed.
 pub fn check_elements(expected: [Element], each: Segment) -> List<Problem> {
   claim result.is_empty() == keeps_layout(expected, elements_of(each), each.dialect)
   claim if result.is_empty() { gives_what_is_required(expected, elements_of(each)) }
   claim every problem in result { problem.offset == each.offset }
 
+  find_mistakes(expected, each).map(mistake => mistake.problem_in(each))
+}
+
+// Empty elements and components after the last one are allowed.
+pub fn find_mistakes(expected: [Element], each: Segment) -> List<Mistake> {
+  claim result.is_empty() == keeps_layout(expected, elements_of(each), each.dialect)
+  claim if result.is_empty() { gives_what_is_required(expected, elements_of(each)) }
+
   elements = each.elements()
-  var mistakes = List<Text>()
+  var found = List<Mistake>()
   for at, element in expected {
     values = if at + 1 < elements.size { elements[at + 1][..] } else { [] }
-    mistakes.append(element.mistakes(at + 1, values, each))
+    found.append(element.mistakes(at + 1, values, each))
   }
 
   if elements.size > expected.size + 1
       and elements[expected.size + 1..].any(values => not are_empty(values)) {
-    mistakes.push("elements go on past number {expected.size}, which has to be the last")
+    text = "elements go on past number {expected.size}, which has to be the last"
+    found.push(Mistake { element: expected.size + 1, text })
   }
 
-  mistakes.map(mistake => each.problem_at(0, "{each.tag.utf8_lossy()}'s {mistake}"))
+  found
 }
 
-fn Element.mistakes(self, number: Int, values: [List<u8>], within: Segment) -> List<Text> {
+fn Element.mistakes(self, number: Size, values: [List<u8>], within: Segment) -> List<Mistake> {
   claim result.is_empty() == keeps_element(self, values, within.dialect)
 
   if not @is_required and are_empty(values) { return [] }
@@ -109,37 +121,39 @@ fn Element.mistakes(self, number: Int, values: [List<u8>], within: Segment) -> L
   if @is_required
       and values.all(value => segment.is_empty_or_spaces(value))
       and not @components.any(field => field.is_required) {
-    return ["element {number} is missing"]
+    return [Mistake { element: number, is_missing: true, text: "element {number} is missing" }]
   }
 
-  var found = List<Text>()
+  var found = List<Mistake>()
   for at, field in @components {
     invariant found.is_empty() == every i in 0..at {
       keeps_field(@components[i], values.get(i) else [], values.get(i + 1) else [], within.dialect)
     }
 
-    mistake = field.mistake(component(values, at), component(values, at + 1), within) else continue
+    value = component(values, at)
+    reason = field.mistake(value, component(values, at + 1), within) else continue
     place = if @components.size == 1 { "" } else { ", component {at + 1}" }
-    found.push("{field.name} (element {number}{place}) {mistake}")
+    text = "{field.name} (element {number}{place}) {reason}"
+    found.push(Mistake { element: number, is_missing: field.is_missing(value), text })
   }
 
   if values.size > @components.size and not are_empty(values[@components.size..]) {
-    found.push(
-      "element {number} has more than {@components.size.with_noun("component", "components")}"
-    )
+    text = "element {number} has more than {@components.size.with_noun("component", "components")}"
+    found.push(Mistake { element: number, text })
   }
 
   found
 }
 
+fn Field.is_missing(self, value: [u8]) -> Bool {
+  @is_required and segment.is_empty_or_spaces(value)
+}
+
 fn Field.mistake(self, value: [u8], next: [u8], within: Segment) -> Text? {
   claim (result is none) == keeps_field(self, value, next, within.dialect)
 
-  if segment.is_empty_or_spaces(value) {
-    if @is_required { return "is missing" }
-    if value.is_empty() or @meaning is :setting { return none }
-  }
-
+  if @is_missing(value) { return "is missing" }
+  if value.is_empty() { return none }
   if not @format.allows(value, within.dialect) {
     return "is {within.quote(value)}, but its format is {@format.text}"
   }

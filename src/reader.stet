@@ -1,13 +1,13 @@
 // Cuts a file into segments, with the separators that each interchange chooses.
-import ./charset { Charset }
 import ./problem { Problem }
 import ./segment { Dialect, Segment, Separators, default_separators }
+import ./settings
 
 // A UNA that can be used isn't a segment, and isn't among these.
 pub data Contents { segments: List<Segment> = [], problems: List<Problem> = [] }
 
 // What a UNA says.
-data Advice { offset: Size, separators: Separators, decimal_mark: u8, reserved: u8 }
+pub data Advice { offset: Size, separators: Separators, decimal_mark: u8, reserved: u8 }
 
 // Syntax level B's default, which is the control characters IS1, IS3 and IS4.
 const level_b_separators = Separators {
@@ -177,7 +177,10 @@ pub fn read_segments(input: [u8]) -> Contents {
     }
 
     found = Segment.at(input, at, separators)
-    if found.tag == "UNB".bytes { dialect = read_dialect(found, advice, edit problems) }
+    if found.tag == "UNB".bytes {
+      dialect = settings.read_dialect(found, advice, edit problems)
+    }
+
     segments.push(Segment { ..found, dialect })
     if found.end() == input.size {
       problems.push(Problem {
@@ -256,51 +259,4 @@ fn is_alphanumeric(byte: u8) -> Bool { byte.is_letter() or byte.is_digit() }
 
 fn unusable_advice(offset: Size, reason: Str) -> Problem {
   Problem { offset, message: "UNA {reason}, so the rest of the file can't be read" }
-}
-
-fn read_dialect(header: Segment, advice: Advice?, edit problems: List<Problem>) -> Dialect {
-  identifier = setting(header, 0)
-  known = Charset.named(identifier)
-  if known is none {
-    message = "the character set {header.quote(identifier)} isn't one of UNOA to UNOK, UNOW or UNOY"
-    problems.push(header.problem_at(0, message))
-  }
-
-  version = setting(header, 1)
-  if version is not ['1'..='4'] {
-    message = "the syntax version is {header.quote(version)}, and has to be 1, 2, 3 or 4"
-    problems.push(header.problem_at(0, message))
-  }
-
-  charset = known else Charset.eight_bit
-  if version is ['4'] {
-    repetition: u8 = advice?.reserved else '*'
-    return Dialect {
-      charset,
-      is_version_4: true,
-      repetition: if repetition == ' ' { none } else { repetition },
-    }
-  }
-
-  if advice is some(given) { check_old_advice(given, edit problems) }
-  Dialect { charset, decimal_mark: advice?.decimal_mark }
-}
-
-// A component of UNB's first element. One that's only spaces is missing, like an empty one.
-fn setting(header: Segment, component: Size) -> List<u8> {
-  value = header.value(1, component)
-  if segment.is_empty_or_spaces(value) { [] } else { value }
-}
-
-// Version 4 ignores the decimal mark, and gives the reserved character a job.
-fn check_old_advice(advice: Advice, edit problems: List<Problem>) {
-  if advice.decimal_mark is not '.' | ',' {
-    message = "UNA's decimal mark has to be a point or a comma"
-    problems.push(Problem { offset: advice.offset, message })
-  }
-
-  if advice.reserved != ' ' {
-    message = "UNA's fifth character has to be a space before syntax version 4"
-    problems.push(Problem { offset: advice.offset, message })
-  }
 }

@@ -2,6 +2,7 @@
 // from the broker's table.
 import ./format { Format }
 import ./layout { Element, Field, simple }
+import ./settings
 import ./problem { Problem }
 import ./segment { Segment }
 
@@ -11,8 +12,6 @@ fn must(name: Str, notation: Str) -> Field {
 }
 
 fn may(name: Str, notation: Str) -> Field { Field { ..must(name, notation), is_required: false } }
-
-fn setting(name: Str, notation: Str) -> Field { Field { ..may(name, notation), meaning: :setting } }
 
 fn composite(is_required: Bool, fields: [Field]) -> Element {
   Element { is_required, components: copy fields }
@@ -34,7 +33,7 @@ const old_layouts = layouts(false)
 const version_4_layouts = layouts(true)
 
 fn interchange_header(is_version_4: Bool) -> List<Element> {
-  var syntax: List<Field> = [setting("character set", "a4"), setting("syntax version", "n1")]
+  var syntax: List<Field> = [must("character set", "a4"), must("syntax version", "n1")]
   if is_version_4 {
     syntax.extend([
       may("code list version", "an..6"),
@@ -44,7 +43,7 @@ fn interchange_header(is_version_4: Bool) -> List<Element> {
   }
 
   [
-    composite(false, syntax),
+    composite(true, syntax),
     party("sender", is_version_4),
     party("recipient", is_version_4),
     date_and_time(true, is_version_4),
@@ -135,5 +134,12 @@ pub fn check_layout(each: Segment) -> List<Problem> {
     old_layouts.get(tag)
   }) else return []
 
-  layout.check_elements(expected, each)
+  var mistakes = layout.find_mistakes(expected, each)
+
+  // A missing character set or syntax version was reported when the settings were read.
+  if tag == "UNB" {
+    mistakes.retain(mistake => not (mistake.is_missing and mistake.element == settings.element))
+  }
+
+  mistakes.map(mistake => mistake.problem_in(each))
 }
