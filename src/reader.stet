@@ -1,13 +1,14 @@
 // Cuts a file into segments, with the separators that each interchange chooses.
 import ./problem { Problem }
-import ./segment { Dialect, Segment, Separators, default_separators }
+import ./segment { Dialect, Segment, Separators, default_separators, is_at_tag, starts_with_tag }
 import ./settings
+import ./una { Advice, is_at_usable_advice }
 
 // A UNA that can be used isn't a segment, and isn't among these.
-pub data Contents { segments: List<Segment> = [], problems: List<Problem> = [] }
+pub data SplitFile { segments: List<Segment> = [], problems: List<Problem> = [] }
 
-// What a UNA says.
-pub data Advice { offset: Size, separators: Separators, decimal_mark: u8, reserved: u8 }
+// Where a segment starts, and how it's divided. `advice` is the UNA that came just before it.
+data Start { offset: Size, separators: Separators, advice: Advice? = none }
 
 // Syntax level B's default, which is the control characters IS1, IS3 and IS4.
 const level_b_separators = Separators {
@@ -17,7 +18,6 @@ const level_b_separators = Separators {
   terminator: 0x1c,
 }
 
-const advice_size = 9
 const byte_order_mark: [u8] = [0xef, 0xbb, 0xbf]
 pub const line_breaks = ascii_set("\r\n")
 const blanks = ascii_set(" \t\r\n")
@@ -37,31 +37,6 @@ pub spec fn past_blanks(input: [u8], from: Int) -> Int {
   }
 
   if 0 <= from <= input.size { input.skip(from, blanks) } else { input.size }
-}
-
-// Whether this tag is next, and not just the start of a word such as UNBLEACHED.
-pub spec fn is_at_tag(rest: [u8], tag: [u8]) -> Bool {
-  rest.starts_with(tag) and rest.get(3) is not some('A'..='Z' | 'a'..='z' | '0'..='9' | ' ')
-}
-
-// Whether a UNA is next, whose six characters can be used. A space as the release character or the
-// reserved one means that there's none.
-pub spec fn is_at_usable_advice(rest: [u8]) -> Bool {
-  [_, _, _, component, element, mark, release, reserved, terminator, ..] = rest else return false
-  separators = if release == ' ' {
-    [component, element, terminator][..]
-  } else {
-    [component, element, terminator, release][..]
-  }
-
-  is_at_tag(rest, "UNA")
-    and reserved is not 'A'..='Z' | 'a'..='z' | '0'..='9'
-    and every at, byte in separators {
-      byte is not 'A'..='Z' | 'a'..='z' | '0'..='9' | ' '
-        and byte != mark
-        and byte != reserved
-        and every earlier in 0..at { separators[earlier] != byte }
-    }
 }
 
 // Whether `next` is the very next segment. Only blanks and one usable UNA can be passed over. It
@@ -105,7 +80,7 @@ pub spec fn may_stop_after(input: [u8], before: [Segment]) -> Bool {
       or (is_at_usable_advice(input[at..]) and past_blanks(input, at + 9) == input.size))
 }
 
-pub fn read_segments(input: [u8]) -> Contents {
+pub fn read_segments(input: [u8]) -> SplitFile {
   claim terminates
 
   // Each segment is what `Segment.at` reads there, and no byte belongs to two of them.
@@ -133,68 +108,70 @@ pub fn read_segments(input: [u8]) -> Contents {
     every each in result.segments { each.end() < input.size }
   }
 
-  var segments = List<Segment>(), problems = List<Problem>()
-  var separators = default_separators, dialect = Dialect {}, at = 0
-  if input.starts_with(byte_order_mark) {
-    problems.push(Problem { offset: 0, message: "the file starts with a byte order mark" })
-    at = byte_order_mark.size
-  }
-
-  at = skip_gap(input, at, edit problems)
+  var segments = List<Segment>(), problems = List<Problem>(), dialect = Dialect {}
+  var at = skip_file_start(input, edit problems)
   while at < input.size {
-    invariant separators.are_distinct()
-    invariant every each in segments { each.end() < at }
+    decreases input.size - at
+    invariant every each in segments {
+      each.end() < at or (at == input.size and not problems.is_empty())
+    }
+
     invariant at == resumes_at(input, segments)
-    invariant separators
-      == if segments.size > 0 { segments[segments.size - 1].separators } else { default_separators }
     invariant every i in 0..segments.size { comes_next(input, segments[..i], segments[i]) }
 
-    var advice: Advice? = none
-    if starts_with_tag(input[at..], "UNA") {
-      advice = read_advice(input, at) catch problem {
-        if is_interchange_due(segments) {
-          problems.push(problem)
-          break
-        }
-
-        none  // It's read as an ordinary segment, which no table has a place for.
-      }
-    }
-
-    if advice is some(given) {
-      separators = given.separators
-      next = skip_gap(input, at + advice_size, edit problems)
-      if not starts_with_tag(input[next..], "UNB") {
-        problems.push(Problem { offset: at, message: "UNA has to be followed by UNB" })
-      }
-
-      at = next
-      if at == input.size { break }
-    } else if starts_with_tag(input[at..], "UNB") {
-      // A UNA only applies to its own interchange.
-      is_level_b = input.get(at + 3) == level_b_separators.element
-      separators = if is_level_b { level_b_separators } else { default_separators }
-    }
-
-    found = Segment.at(input, at, separators)
+    start = find_start(input, at, segments, edit problems) else break
+    found = Segment.at(input, start.offset, start.separators)
     if found.tag == "UNB".bytes {
-      dialect = settings.read_dialect(found, advice, edit problems)
+      dialect = settings.read_dialect(found, start.advice, edit problems)
     }
 
     segments.push(Segment { ..found, dialect })
-    if found.end() == input.size {
-      problems.push(Problem {
-        offset: at,
-        message: "the file ends before this segment's terminator",
-      })
-
-      break
-    }
-
-    at = skip_gap(input, found.end() + 1, edit problems)
+    at = skip_terminator(input, found, edit problems)
   }
 
-  Contents { segments, problems }
+  SplitFile { segments, problems }
+}
+
+// Returns none if there's no segment that can be read, and has then reported why.
+fn find_start(input: [u8], at: Size, before: [Segment], edit problems: List<Problem>) -> Start? {
+  rest = input[at..]
+  if not starts_with_tag(rest, "UNA") {
+    return Start { offset: at, separators: separators_without_advice(rest, before) }
+  }
+
+  advice = una.read_advice(input, at) catch flaw {
+    // Elsewhere it's read as an ordinary segment, which no table has a place for.
+    if not is_interchange_due(before) {
+      return Start { offset: at, separators: separators_in_force(before) }
+    }
+
+    message = "UNA {flaw.text}, so the rest of the file can't be read"
+    problems.push(Problem { offset: at, message })
+    return none
+  }
+
+  start_after(input, advice, edit problems)
+}
+
+fn start_after(input: [u8], advice: Advice, edit problems: List<Problem>) -> Start? {
+  offset = skip_gap(input, advice.offset + una.size, edit problems)
+  if not starts_with_tag(input[offset..], "UNB") {
+    problems.push(Problem { offset: advice.offset, message: "UNA has to be followed by UNB" })
+  }
+
+  if offset == input.size { return none }
+  Start { offset, separators: advice.separators, advice }
+}
+
+// A UNA only applies to its own interchange. So any UNB brings back the standard's separators, even
+// if no UNZ came before it, which is how the interchange after one that was cut short is found.
+fn separators_without_advice(rest: [u8], before: [Segment]) -> Separators {
+  if not starts_with_tag(rest, "UNB") { return separators_in_force(before) }
+  if rest.get(3) == level_b_separators.element { level_b_separators } else { default_separators }
+}
+
+fn separators_in_force(before: [Segment]) -> Separators {
+  before.last()?.separators else default_separators
 }
 
 fn is_interchange_due(before: [Segment]) -> Bool {
@@ -202,16 +179,21 @@ fn is_interchange_due(before: [Segment]) -> Bool {
   last.tag == "UNZ".bytes
 }
 
-// The separators aren't known yet, but they can't be letters, digits or spaces.
-fn starts_with_tag(rest: [u8], tag: [u8]) -> Bool {
-  claim result == is_at_tag(rest, tag)
-
-  if rest.get(3) is some(next) and (is_alphanumeric(next) or next == ' ') { return false }
-  rest.starts_with(tag)
+// Returns where the first segment or UNA starts.
+fn skip_file_start(input: [u8], edit problems: List<Problem>) -> Size {
+  if not input.starts_with(byte_order_mark) { return skip_gap(input, 0, edit problems) }
+  problems.push(Problem { offset: 0, message: "the file starts with a byte order mark" })
+  skip_gap(input, byte_order_mark.size, edit problems)
 }
 
-// Returns where the next segment starts. Blanks are reported, but skipped so as not to spoil its
-// tag.
+// Returns where the next segment or UNA starts.
+fn skip_terminator(input: [u8], last: Segment, edit problems: List<Problem>) -> Size {
+  if last.end() < input.size { return skip_gap(input, last.end() + 1, edit problems) }
+  problems.push(last.problem_at(0, "the file ends before this segment's terminator"))
+  input.size
+}
+
+// Blanks other than line breaks are reported, but are skipped so as not to spoil the next tag.
 fn skip_gap(input: [u8], from: Size, edit problems: List<Problem>) -> Size {
   require from <= input.size
   claim from <= result <= input.size
@@ -224,39 +206,4 @@ fn skip_gap(input: [u8], from: Size, edit problems: List<Problem>) -> Size {
   }
 
   end
-}
-
-// Reads the UNA that's at `offset`. Its six characters are taken as they are, with no escapes.
-fn read_advice(input: [u8], offset: Size) -> Advice {
-  require offset <= input.size
-  claim if is_at_tag(input[offset..], "UNA") { succeeds == is_at_usable_advice(input[offset..]) }
-  claim if succeeds {
-    result.separators.are_distinct() and offset + advice_size <= input.size
-  }
-
-  [_, _, _, component, element, decimal_mark, release, reserved, terminator, ..] =
-    input[offset..] else fail unusable_advice(offset, "has fewer than six characters")
-  separators = Separators {
-    component,
-    element,
-    release: if release == ' ' { none } else { release },
-    terminator,
-  }
-
-  if not separators.are_distinct() or separators.has(decimal_mark) or separators.has(reserved) {
-    fail unusable_advice(offset, "gives one character two jobs")
-  }
-
-  if separators.has(' ')
-      or [component, element, release, reserved, terminator].any(is_alphanumeric) {
-    fail unusable_advice(offset, "makes a letter, a digit or a space a separator")
-  }
-
-  Advice { offset, separators, decimal_mark, reserved }
-}
-
-fn is_alphanumeric(byte: u8) -> Bool { byte.is_letter() or byte.is_digit() }
-
-fn unusable_advice(offset: Size, reason: Str) -> Problem {
-  Problem { offset, message: "UNA {reason}, so the rest of the file can't be read" }
 }

@@ -124,6 +124,21 @@ pub fn Segment.quote(self, value: [u8]) -> Text {
 // Such a value is missing, if it's required.
 pub fn is_empty_or_spaces(value: [u8]) -> Bool { value.all(byte => byte == ' ') }
 
+pub fn is_alphanumeric(byte: u8) -> Bool { byte.is_letter() or byte.is_digit() }
+
 pub fn is_tag(text: [u8]) -> Bool {
   text.size == 3 and text.all(byte => byte is 'A'..='Z' | '0'..='9')
+}
+
+// Whether this tag is next, and not just the start of a word such as UNBLEACHED.
+pub spec fn is_at_tag(rest: [u8], tag: [u8]) -> Bool {
+  rest.starts_with(tag) and rest.get(3) is not some('A'..='Z' | 'a'..='z' | '0'..='9' | ' ')
+}
+
+// The separators aren't known yet, but they can't be letters, digits or spaces.
+pub fn starts_with_tag(rest: [u8], tag: [u8]) -> Bool {
+  claim result == is_at_tag(rest, tag)
+
+  if rest.get(3) is some(next) and (is_alphanumeric(next) or next == ' ') { return false }
+  rest.starts_with(tag)
 }

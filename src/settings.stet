@@ -1,8 +1,8 @@
 // Judges the settings that an interchange's UNA and UNB give, and works out its dialect from them.
 import ./charset { Charset }
 import ./problem { Problem }
-import ./reader { Advice }
 import ./segment { Dialect, Segment }
+import ./una { Advice }
 
 // The element of UNB that has the character set and the syntax version.
 pub const element = 1
