@@ -4,6 +4,7 @@ import ./format { Format }
 import ./grammar { Grammar }
 import ./layout { Element, Field, Layouts, Meaning }
 import ./service
+import ./table_entries
 import ./table_lines { Line }
 
 pub data TableFile { table: Grammar, layouts: Layouts }
@@ -11,7 +12,7 @@ pub data TableFile { table: Grammar, layouts: Layouts }
 pub fn parse(text: Str) -> TableFile {
   lines = table_lines.lines_of(text)
   start = layouts_start(lines)
-  table = grammar.parse(lines[..start])
+  table = table_entries.parse(lines[..start])
   var layouts: Layouts = Map()
   for block in blocks(lines[start..]) {
     (tag, group) = parse_heading(table, block.line)
@@ -29,8 +30,8 @@ pub fn parse(text: Str) -> TableFile {
 
 // The index of the first heading after UNT, or the size if there's none.
 fn layouts_start(lines: [Line]) -> Size {
-  end = lines.find_where(line => line.words()[0] == "UNT") else return lines.size
-  gap = lines[end..].find_where(line => line.words()[0] == "layout") else return lines.size
+  end = lines.find_where(line => line.first_word() == "UNT") else return lines.size
+  gap = lines[end..].find_where(line => line.first_word() == "layout") else return lines.size
   end + gap
 }
 

@@ -33,6 +33,8 @@ pub fn Line.refuse(self, message: Str) -> never { fail TableError { line: @numbe
 
 pub fn Line.words(self) -> List<Str> { @content.words().list() }
 
+pub fn Line.first_word(self) -> Str { @content.words().first() else panic("the line isn't blank") }
+
 pub fn Line.is_required(self, status: Str) -> Bool {
   if status is not "M" | "C" {
     @refuse("the status has to be M (required) or C (conditional)")
