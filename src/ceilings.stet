@@ -32,48 +32,40 @@ pub spec fn Ceilings.cover(self, at: Int, frames: [Frame]) -> Bool {
   0 <= at < @before.size and is_covered(@before[at], frames)
 }
 
-pub proof fn know_the_next(
-  limits: Ceilings,
+pub proof fn Ceilings.know_the_next(
+  self,
   table: Grammar,
   tokens: [Token],
   at: Int,
   frames: [Frame],
   move: Move,
 ) {
-  require limits.are_for(table, tokens), 0 <= at < tokens.size, limits.know(at, frames)
+  require @are_for(table, tokens), 0 <= at < tokens.size, @know(at, frames)
   require legal(table, frames, tokens[at]).has(move)
 
-  claim limits.know(at + 1, frames_after(table, frames, move))
+  claim @know(at + 1, frames_after(table, frames, move))
 
-  stays_listed(table, limits.entries[at], tokens[at], limits.entries[at + 1], frames, move)
+  stays_listed(table, @entries[at], tokens[at], @entries[at + 1], frames, move)
 }
 
 // The ceilings never rule out a reading that can be finished.
-pub proof fn cover_what_fits(
-  limits: Ceilings,
+pub proof fn Ceilings.cover_what_fits(
+  self,
   table: Grammar,
   tokens: [Token],
   at: Int,
   frames: [Frame],
 ) {
-  require limits.are_for(table, tokens), 0 <= at <= tokens.size, limits.know(at, frames)
+  require @are_for(table, tokens), 0 <= at <= tokens.size, @know(at, frames)
   require fits(table, frames, tokens[at..])
   decreases tokens.size - at
 
-  claim limits.cover(at, frames)
+  claim @cover(at, frames)
 
   if at < tokens.size and readings.first_reading(table, frames, tokens[at..]) is some(moves) {
-    know_the_next(limits, table, tokens, at, frames, moves[0])
-    cover_what_fits(limits, table, tokens, at + 1, frames_after(table, frames, moves[0]))
-    stays_covered(
-      table,
-      limits.entries[at],
-      tokens[at],
-      limits.before[at + 1],
-      limits.before[at],
-      frames,
-      moves[0],
-    )
+    @know_the_next(table, tokens, at, frames, moves[0])
+    @cover_what_fits(table, tokens, at + 1, frames_after(table, frames, moves[0]))
+    stays_covered(table, @entries[at], tokens[at], @before[at + 1], @before[at], frames, moves[0])
   }
 }
 
@@ -86,7 +78,7 @@ pub fn Ceilings.allow(self, at: Size, cursor: Cursor) -> Bool {
 // If one entry has more than `max_per_entry` ceilings they're merged, which only lets some hopeless
 // readings go on for longer. None is merged once that's the product of the limits of an entry and
 // the groups around it, leaving out the largest.
-pub fn find(table: Grammar, tokens: [Token], max_per_entry: Size) -> Ceilings {
+pub fn Ceilings.find(table: Grammar, tokens: [Token], max_per_entry: Size) -> Ceilings {
   claim result.are_for(table, tokens) and result.know(0, readings.start())
 
   // Each list starts as the entries that can be reached there, and is then replaced.

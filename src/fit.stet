@@ -17,32 +17,33 @@ data Reading { cursor: Cursor, history: History<Move> }
 type Outcome = found(List<Move>) | does_not_fit | undecided
 
 // This is enough for most messages. It only affects the speed.
-const first_width = 8
+const first_budget = 8
 
 // `tokens` are those after UNH. Each takes the innermost and then the earliest place from which the
-// rest still fit. If `width` readings aren't enough, it finds the ceilings, and only then widens.
-// It widens the ceilings too. Some messages have few readings and many ceilings, and others have
-// the opposite, so it's done as soon as there's room for either.
-pub fn first_fit(table: Grammar, tokens: [Token], take width: Size = first_width) -> List<Move>? {
+// rest still fit.
+//
+// Some messages have few readings and many ceilings, and others have the opposite. So one `budget`
+// bounds both the readings that are followed and the ceilings at each entry, and it's doubled until
+// there's room for either.
+pub fn first_fit(table: Grammar, tokens: [Token], take budget: Size = first_budget) -> List<Move>? {
   claim result == first_reading(table, start(), tokens)
 
-  var limits: Ceilings? = none
-  loop {
-    match take follow(table, tokens, width, limits) {
-      :found(moves) => return moves
-      :does_not_fit => return none
-      :undecided => {
-        if limits.take() is not none { width = 2 * width + 1 }
-        limits = ceilings.find(table, tokens, width)
-      }
-    }
+  // Most messages need no ceilings, so the first try doesn't spend time on them.
+  var outcome = follow(table, tokens, max_readings: budget, ceilings: none)
+  while outcome is :undecided {
+    // These can be large, so each try's are freed before the next try's are found.
+    ceilings = Ceilings.find(table, tokens, max_per_entry: budget)
+    outcome = follow(table, tokens, max_readings: budget, ceilings: ceilings)
+    budget = 2 * budget + 1
   }
+
+  if take outcome is :found(moves) { moves } else { none }
 }
 
-// Follows at most `width` readings at a time. Those that it drops are less preferred than all that
-// it keeps, so a reading that reaches the end is still the first.
-fn follow(table: Grammar, tokens: [Token], width: Size, limits: Ceilings?) -> Outcome {
-  proved require suit(limits, table, tokens)
+// The readings that it drops are less preferred than all that it keeps, so one that reaches the end
+// is still the first.
+fn follow(table: Grammar, tokens: [Token], max_readings: Size, ceilings: Ceilings?) -> Outcome {
+  proved require suit(ceilings, table, tokens)
   claim if result is :found(moves) { first_reading(table, start(), tokens) == moves }
   claim if result is :does_not_fit { not fits(table, start(), tokens) }
 
@@ -51,11 +52,11 @@ fn follow(table: Grammar, tokens: [Token], width: Size, limits: Ceilings?) -> Ou
     invariant first_finished(table, kept, tokens[at..]) == first_reading(table, start(), tokens)
       or (has_dropped and first_finished(table, kept, tokens[at..]) is none)
 
-    kept = advance(table, kept, tokens, at, limits)
-    if kept.size > width {
+    kept = advance(table, kept, tokens, at, ceilings)
+    if kept.size > max_readings {
       // If any that's kept fits, the first of them is still the answer.
-      proof later_ones_can_go(table, kept, width, tokens[at + 1..])
-      kept.truncate(width)
+      proof later_ones_can_go(table, kept, max_readings, tokens[at + 1..])
+      kept.truncate(max_readings)
       has_dropped = true
     }
 
@@ -74,17 +75,17 @@ fn advance(
   before: [Reading],
   tokens: [Token],
   at: Size,
-  limits: Ceilings?,
+  ceilings: Ceilings?,
 ) -> List<Reading> {
   require at < tokens.size
-  proved require suit(limits, table, tokens) and are_known(limits, at, before)
+  proved require suit(ceilings, table, tokens) and are_known(ceilings, at, before)
   claim first_finished(table, result, tokens[at + 1..])
     == first_finished(table, before, tokens[at..])
-  claim are_known(limits, at + 1, result)
+  claim are_known(ceilings, at + 1, result)
 
   var kept = List<Reading>()
   for done, from in before {
-    invariant are_known(limits, at + 1, kept)
+    invariant are_known(ceilings, at + 1, kept)
     invariant first_finished(table, kept, tokens[at + 1..])
       == first_finished(table, before[..done], tokens[at..])
 
@@ -93,9 +94,9 @@ fn advance(
       invariant first_finished(table, kept, tokens[at + 1..])
         == first_so_far(table, before[..done], tokens[at..], from, moves[..tried])
 
-      proof why_dropped(table, tokens, at, limits, kept, from.cursor.frames, move)
+      proof why_dropped(table, tokens, at, ceilings, kept, from.cursor.frames, move)
       cursor = from.cursor.after(table, move)
-      if limits is some(known) and not known.allow(at + 1, cursor) { continue }
+      if ceilings is some(known) and not known.allow(at + 1, cursor) { continue }
       if kept.any(earlier => earlier.cursor.is_within(cursor)) { continue }
       kept.push(Reading { cursor, history: from.history.then(move) })
     }

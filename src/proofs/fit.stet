@@ -26,14 +26,18 @@ spec fn first_so_far(
   next.history.choices() + later
 }
 
-spec fn are_known(limits: Ceilings?, at: Int, kept: [Reading]) -> Bool {
+spec fn are_known(ceilings: Ceilings?, at: Int, kept: [Reading]) -> Bool {
   every each in kept {
-    if limits is some(known) { known.know(at, each.cursor.frames) }
+    if ceilings is some(known) { known.know(at, each.cursor.frames) }
   }
 }
 
-spec fn suit(limits: Ceilings?, table: Grammar, tokens: [Token]) -> Bool {
-  if limits is some(known) { known.are_for(table, tokens) and known.know(0, start()) } else { true }
+spec fn suit(ceilings: Ceilings?, table: Grammar, tokens: [Token]) -> Bool {
+  if ceilings is some(known) {
+    known.are_for(table, tokens) and known.know(0, start())
+  } else {
+    true
+  }
 }
 
 proof fn later_ones_can_go(table: Grammar, kept: [Reading], count: Int, rest: [Token]) {
@@ -51,18 +55,18 @@ proof fn why_dropped(
   table: Grammar,
   tokens: [Token],
   at: Int,
-  limits: Ceilings?,
+  ceilings: Ceilings?,
   kept: [Reading],
   from: [Frame],
   move: Move,
 ) {
-  require suit(limits, table, tokens),
+  require suit(ceilings, table, tokens),
     0 <= at < tokens.size,
     readings.legal(table, from, tokens[at]).has(move)
-  require if limits is some(known) { known.know(at, from) }
+  require if ceilings is some(known) { known.know(at, from) }
 
   spec frames = readings.frames_after(table, from, move)
-  claim if limits is some(known) {
+  claim if ceilings is some(known) {
     known.know(at + 1, frames)
       and (known.cover(at + 1, frames) or not fits(table, frames, tokens[at + 1..]))
   }
@@ -75,10 +79,10 @@ proof fn why_dropped(
     readings.fits_within(table, earlier.cursor.frames, frames, tokens[at + 1..])
   }
 
-  if limits is some(known) {
-    ceilings.know_the_next(known, table, tokens, at, from, move)
+  if ceilings is some(known) {
+    known.know_the_next(table, tokens, at, from, move)
     if fits(table, frames, tokens[at + 1..]) {
-      ceilings.cover_what_fits(known, table, tokens, at + 1, frames)
+      known.cover_what_fits(table, tokens, at + 1, frames)
     }
   }
 }
