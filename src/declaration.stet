@@ -1,12 +1,13 @@
 // Checks one message against the broker's table, and puts its segments in their groups.
 import ./conformance { frames_at, is_first_structure, is_structure, keeps_table, shows_move }
 import ./grammar { Grammar, Token }
+import ./identifier { names_cusdec }
 import ./outline { Row }
 import ./problem { Problem }
 import ./readings { first_reading, fits, start }
 import ./search
 import ./sections { are_sections_in_order, tokens_after_unh }
-import ./segment { Segment, value_of }
+import ./segment { Segment }
 import ./walk { Cursor, Fault, Guess, Move }
 
 pub spec fn is_declaration(table: Grammar, message: [Segment]) -> Bool {
@@ -14,13 +15,6 @@ pub spec fn is_declaration(table: Grammar, message: [Segment]) -> Bool {
     and names_cusdec(message[0])
     and keeps_table(table, message)
     and are_sections_in_order(message)
-}
-
-pub spec fn names_cusdec(header: Segment) -> Bool {
-  value_of(header, 2, 0) == "CUSDEC".bytes
-    and value_of(header, 2, 1) == "D".bytes
-    and value_of(header, 2, 2) == "96B".bytes
-    and value_of(header, 2, 3) == "UN".bytes
 }
 
 // Other checks report a missing UNT and a malformed tag.
@@ -38,17 +32,7 @@ pub fn check_declaration(table: Grammar, message: [Segment], edit rows: [Row]) -
     is_structure(table, message, rows) and is_first_structure(table, message, rows)
   }
 
-  header = message[0]
-  (kind, version, release, agency) =
-    (header.value(2, 0), header.value(2, 1), header.value(2, 2), header.value(2, 3))
-  if kind != "CUSDEC".bytes
-      or version != "D".bytes
-      or release != "96B".bytes
-      or agency != "UN".bytes {
-    identifier = concat([kind, ":", version, ":", release, ":", agency])
-    reason = "the message is {header.quote(identifier)} and not CUSDEC:D:96B:UN, so the table wasn't applied"
-    return [header.problem_at(0, reason)]
-  }
+  if identifier.check_message_header(message[0]) is some(problem) { return [problem] }
 
   problems = place_segments(table, message, edit rows)
   proof conformance.what_keeps_it_fits(table, message)
@@ -188,39 +172,4 @@ fn describe_stray(token: Token, table: Grammar, cursor: Cursor) -> Text {
   }
 
   "{name} isn't in the table"
-}
-
-// The UNG contradicts no part of a declaration's identifier, CUSDEC:D:96B:UN.
-pub spec fn suits_declarations(header: Segment) -> Bool {
-  is_empty_or(value_of(header, 1, 0), "CUSDEC")
-    and is_empty_or(value_of(header, 7, 0), "D")
-    and is_empty_or(value_of(header, 7, 1), "96B")
-    and is_empty_or(value_of(header, 6, 0), "UN")
-}
-
-spec fn is_empty_or(value: [u8], expected: [u8]) -> Bool { value.size == 0 or value == expected }
-
-// A UNG says which messages are in its group, though in syntax version 4 it needn't.
-pub fn check_group_header(each: Segment) -> List<Problem> {
-  claim result.is_empty() == (each.tag != "UNG".bytes or suits_declarations(each))
-
-  var problems = List<Problem>()
-  if each.tag != "UNG".bytes { return problems }
-  for (value, expected) in [
-    (each.value(1), "CUSDEC"),
-    (each.value(6), "UN"),
-    (each.value(7, 0), "D"),
-    (each.value(7, 1), "96B"),
-  ] {
-    if not value.is_empty() and value != expected.bytes {
-      problems.push(
-        each.problem_at(
-          0,
-          "UNG has {each.quote(value)} where a group of declarations has {expected}",
-        )
-      )
-    }
-  }
-
-  problems
 }

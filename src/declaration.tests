@@ -46,11 +46,3 @@ test "another kind of message isn't checked against the table" {
   expect errors("LIN'UNT'", identifier)
     == ["UNH: the message is \"{identifier}\" and not CUSDEC:D:96B:UN, so the table wasn't applied"]
 }
-
-test "a functional group is for declarations" {
-  headers = reader.read_segments("UNG+CUSDEC++++++D:96B'UNG'UNG+INVOIC++++++D:01B'").segments
-  expect headers.flat_map(each => check_group_header(each)).map(each => each.message) == [
-    `UNG has "INVOIC" where a group of declarations has CUSDEC`,
-    `UNG has "01B" where a group of declarations has 96B`,
-  ]
-}

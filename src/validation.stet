@@ -5,6 +5,7 @@ import ./controls
 import ./declaration
 import ./duplicates
 import ./grammar { Grammar }
+import ./identifier
 import ./layout { Layouts }
 import ./nesting
 import ./outline { Message, Row }
@@ -52,12 +53,6 @@ pub spec fn has_only_declarations(table: Grammar, segments: [Segment]) -> Bool {
   }
 }
 
-pub spec fn names_only_declarations(segments: [Segment]) -> Bool {
-  every each in segments {
-    if each.tag == "UNG".bytes { declaration.suits_declarations(each) }
-  }
-}
-
 pub spec fn has_right_groups(table: Grammar, segments: [Segment], rows: [Row]) -> Bool {
   every end in 0..=segments.size {
     every start in 0..end {
@@ -98,7 +93,7 @@ pub fn validate(table: Grammar, input: [u8], layouts: Layouts = Map()) -> Findin
   claim if result.is_valid() { has_right_groups(table, result.segments, result.rows) }
 
   // No functional group in a valid file says that it holds other messages than it does.
-  claim if result.is_valid() { names_only_declarations(result.segments) }
+  claim if result.is_valid() { identifier.every_ung_agrees_with_cusdec(result.segments) }
 
   // Layouts never move a segment, and never hide an error.
   claim result.rows == check_without_layouts(table, input).rows
@@ -127,7 +122,7 @@ pub fn check_without_layouts(table: Grammar, input: [u8]) -> Findings {
   claim if result.is_valid() {
     nesting.is_every_header_closed(result.segments)
       and has_right_groups(table, result.segments, result.rows)
-      and names_only_declarations(result.segments)
+      and identifier.every_ung_agrees_with_cusdec(result.segments)
   }
 
   file = reader.read_segments(input)
@@ -154,7 +149,7 @@ fn check_segments(segments: [Segment]) -> List<Problem> {
     every each in segments { segment.is_tag(each.tag) }
   }
 
-  claim if result.is_empty() { names_only_declarations(segments) }
+  claim if result.is_empty() { identifier.every_ung_agrees_with_cusdec(segments) }
 
   var problems = List<Problem>()
   for each in segments { problems.append(check_segment(each)) }
@@ -164,9 +159,9 @@ fn check_segments(segments: [Segment]) -> List<Problem> {
 // The rules that a segment has to keep by itself. Most of these are only tested.
 pub fn check_segment(each: Segment) -> List<Problem> {
   claim if result.is_empty() { segment.is_tag(each.tag) }
-  claim if result.is_empty() and each.tag == "UNG".bytes { declaration.suits_declarations(each) }
+  claim if result.is_empty() and each.tag == "UNG".bytes { identifier.agrees_with_cusdec(each) }
 
-  syntax.check_syntax(each) + service.check_layout(each) + declaration.check_group_header(each)
+  syntax.check_syntax(each) + service.check_layout(each) + identifier.check_group_header(each)
 }
 
 fn check_messages(
