@@ -18,7 +18,7 @@ pub spec fn is_declaration(table: Grammar, message: [Segment]) -> Bool {
 }
 
 // Other checks report a missing UNT and a malformed tag.
-pub spec fn is_whole(message: [Segment]) -> Bool {
+pub spec fn has_unt_and_valid_tags(message: [Segment]) -> Bool {
   message.size > 1
     and message[message.size - 1].tag == "UNT".bytes
     and every each in message { segment.is_tag(each.tag) }
@@ -27,8 +27,8 @@ pub spec fn is_whole(message: [Segment]) -> Bool {
 // `message` starts with UNH, and `rows` are its segments' rows in the outline.
 pub fn check_declaration(table: Grammar, message: [Segment], edit rows: [Row]) -> List<Problem> {
   require 0 < message.size == rows.size
-  claim if is_whole(message) { result.is_empty() == is_declaration(table, message) }
-  claim if is_whole(message) and result.is_empty() {
+  claim if has_unt_and_valid_tags(message) { result.is_empty() == is_declaration(table, message) }
+  claim if has_unt_and_valid_tags(message) and result.is_empty() {
     is_structure(table, message, rows) and is_first_structure(table, message, rows)
   }
 
@@ -36,7 +36,7 @@ pub fn check_declaration(table: Grammar, message: [Segment], edit rows: [Row]) -
 
   problems = place_segments(table, message, edit rows)
   proof conformance.what_keeps_it_fits(table, message)
-  proof if is_whole(message) and problems.is_empty() {
+  proof if has_unt_and_valid_tags(message) and problems.is_empty() {
     conformance.first_is_structure(table, message, rows)
   }
 
@@ -49,7 +49,7 @@ fn place_segments(table: Grammar, message: [Segment], edit rows: [Row]) -> List<
     result.is_empty() and is_first_structure(table, message, rows)
   }
 
-  claim if is_whole(message) and result.is_empty() {
+  claim if has_unt_and_valid_tags(message) and result.is_empty() {
     fits(table, start(), tokens_after_unh(message))
   }
 
@@ -67,7 +67,7 @@ fn place_segments(table: Grammar, message: [Segment], edit rows: [Row]) -> List<
         }
     }
 
-    invariant if is_whole(message)
+    invariant if has_unt_and_valid_tags(message)
         and problems.is_empty()
         and fits(table, cursor.frames, tokens[index..]) {
       fits(table, start(), tokens)

@@ -48,14 +48,14 @@ pub proof fn reads_back(
   spec release = separators.release
   spec parts = elements.map(element => written_element(element, separators))
   prove every i in 0..elements.size {
-    is_whole(parts[i], separators.element, release)
-      and is_whole(parts[i], separators.terminator, release)
+    is_one_piece(parts[i], separators.element, release)
+      and is_one_piece(parts[i], separators.terminator, release)
   } by {
-    element_is_whole(elements[i], separators, separators.element)
-    element_is_whole(elements[i], separators, separators.terminator)
+    element_is_one_piece(elements[i], separators, separators.element)
+    element_is_one_piece(elements[i], separators, separators.terminator)
   }
 
-  join_is_whole(parts, separators.element, separators.terminator, release)
+  join_is_one_piece(parts, separators.element, separators.terminator, release)
   passes_over(
     written(elements, separators),
     [separators.terminator] + rest,
@@ -98,7 +98,7 @@ pub proof fn any_spelling_reads_back(each: Segment, spellings: [[[u8]]], element
   claim segment.elements_of(each) == elements
 
   prove every i in 0..parts.size {
-    is_whole(parts[i], separators.element, separators.release)
+    is_one_piece(parts[i], separators.element, separators.release)
       and segment.components_of(parts[i], separators) == elements[i]
   } by {
     spelled_element_reads_back(spellings[i], elements[i], separators)
@@ -108,42 +108,42 @@ pub proof fn any_spelling_reads_back(each: Segment, spellings: [[[u8]]], element
 }
 
 // There's no bare separator in these bytes, and they don't end halfway through an escape.
-spec fn is_whole(bytes: [u8], separator: u8, release: u8?) -> Bool {
+spec fn is_one_piece(bytes: [u8], separator: u8, release: u8?) -> Bool {
   if bytes.size == 0 { return true }
   if bytes[0] == release {
-    return bytes.size > 1 and is_whole(bytes[2..], separator, release)
+    return bytes.size > 1 and is_one_piece(bytes[2..], separator, release)
   }
 
-  bytes[0] != separator and is_whole(bytes[1..], separator, release)
+  bytes[0] != separator and is_one_piece(bytes[1..], separator, release)
 }
 
 proof fn passes_over(front: [u8], back: [u8], separator: u8, release: u8?) {
-  require is_whole(front, separator, release)
+  require is_one_piece(front, separator, release)
 
   claim first_bare(front + back, separator, release)
     == front.size + first_bare(back, separator, release)
-  claim is_whole(front + back, separator, release) == is_whole(back, separator, release)
+  claim is_one_piece(front + back, separator, release) == is_one_piece(back, separator, release)
 
   if front.size > 0 {
     passes_over(front[if front[0] == release { 2 } else { 1 }..], back, separator, release)
   }
 }
 
-proof fn join_is_whole(parts: [[u8]], joiner: u8, separator: u8, release: u8?) {
+proof fn join_is_one_piece(parts: [[u8]], joiner: u8, separator: u8, release: u8?) {
   require joiner != separator, release != joiner
-  require every part in parts { is_whole(part, separator, release) }
+  require every part in parts { is_one_piece(part, separator, release) }
 
-  claim is_whole(joined(parts, joiner), separator, release)
+  claim is_one_piece(joined(parts, joiner), separator, release)
 
   if parts.size > 1 {
-    join_is_whole(parts[1..], joiner, separator, release)
+    join_is_one_piece(parts[1..], joiner, separator, release)
     passes_over(parts[0], [joiner] + joined(parts[1..], joiner), separator, release)
   }
 }
 
 proof fn split_undoes_join(parts: [[u8]], separator: u8, release: u8?) {
   require parts.size > 0, release != separator
-  require every part in parts { is_whole(part, separator, release) }
+  require every part in parts { is_one_piece(part, separator, release) }
 
   claim parts_of(joined(parts, separator), separator, release) == parts
 
@@ -161,24 +161,24 @@ proof fn value_reads_back(text: [u8], separators: Separators, separator: u8) {
     or separator == separators.element
     or separator == separators.terminator
 
-  claim is_whole(escaped(text, separators), separator, separators.release)
+  claim is_one_piece(escaped(text, separators), separator, separators.release)
   claim text_of(escaped(text, separators), separators.release) == text
 
   if text.size > 0 { value_reads_back(text[1..], separators, separator) }
 }
 
-proof fn element_is_whole(components: [[u8]], separators: Separators, separator: u8) {
+proof fn element_is_one_piece(components: [[u8]], separators: Separators, separator: u8) {
   require separators.are_distinct(), separators.release is not none
   require separator == separators.element or separator == separators.terminator
 
-  claim is_whole(written_element(components, separators), separator, separators.release)
+  claim is_one_piece(written_element(components, separators), separator, separators.release)
 
   spec parts = components.map(text => escaped(text, separators))
-  prove every i in 0..parts.size { is_whole(parts[i], separator, separators.release) } by {
+  prove every i in 0..parts.size { is_one_piece(parts[i], separator, separators.release) } by {
     value_reads_back(components[i], separators, separator)
   }
 
-  join_is_whole(parts, separators.component, separator, separators.release)
+  join_is_one_piece(parts, separators.component, separator, separators.release)
 }
 
 proof fn element_reads_back(components: [[u8]], separators: Separators) {
@@ -193,7 +193,7 @@ proof fn element_reads_back(components: [[u8]], separators: Separators) {
 
   spec parts = components.map(text => escaped(text, separators))
   prove every i in 0..parts.size {
-    is_whole(parts[i], separators.component, separators.release)
+    is_one_piece(parts[i], separators.component, separators.release)
       and text_of(parts[i], separators.release) == components[i]
   } by {
     value_reads_back(components[i], separators, separators.component)
@@ -205,8 +205,8 @@ proof fn element_reads_back(components: [[u8]], separators: Separators) {
 proof fn spelling_reads_back(bytes: [u8], text: [u8], separators: Separators) {
   require spells(bytes, text, separators)
 
-  claim is_whole(bytes, separators.component, separators.release)
-    and is_whole(bytes, separators.element, separators.release)
+  claim is_one_piece(bytes, separators.component, separators.release)
+    and is_one_piece(bytes, separators.element, separators.release)
     and text_of(bytes, separators.release) == text
 
   if text.size > 0 {
@@ -222,17 +222,17 @@ proof fn spelled_element_reads_back(parts: [[u8]], components: [[u8]], separator
   require separators.are_distinct(), 0 < parts.size == components.size
   require every i, bytes in parts { spells(bytes, components[i], separators) }
 
-  claim is_whole(joined(parts, separators.component), separators.element, separators.release)
+  claim is_one_piece(joined(parts, separators.component), separators.element, separators.release)
   claim segment.components_of(joined(parts, separators.component), separators) == components
 
   prove every i in 0..parts.size {
-    is_whole(parts[i], separators.component, separators.release)
-      and is_whole(parts[i], separators.element, separators.release)
+    is_one_piece(parts[i], separators.component, separators.release)
+      and is_one_piece(parts[i], separators.element, separators.release)
       and text_of(parts[i], separators.release) == components[i]
   } by {
     spelling_reads_back(parts[i], components[i], separators)
   }
 
-  join_is_whole(parts, separators.component, separators.element, separators.release)
+  join_is_one_piece(parts, separators.component, separators.element, separators.release)
   split_undoes_join(parts, separators.component, separators.release)
 }

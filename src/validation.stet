@@ -171,20 +171,22 @@ fn check_messages(
   edit rows: [Row],
 ) -> List<Problem> {
   require rows.size == segments.size
-  spec is_whole = outline.lists_messages(segments, segments.size, messages)
+
+  // Other checks report broken envelopes and malformed tags.
+  spec are_list_and_tags_right = outline.lists_messages(segments, segments.size, messages)
     and every each in segments { segment.is_tag(each.tag) }
-  claim if is_whole { result.is_empty() == has_only_declarations(table, segments) }
-  claim if is_whole and result.is_empty() { has_right_groups(table, segments, rows) }
+  claim if are_list_and_tags_right { result.is_empty() == has_only_declarations(table, segments) }
+  claim if are_list_and_tags_right and result.is_empty() { has_right_groups(table, segments, rows) }
 
   var problems = List<Problem>()
   for at, message in messages {
-    invariant if is_whole {
+    invariant if are_list_and_tags_right {
       problems.is_empty() == every each in messages[..at] {
         declaration.is_declaration(table, segments[each.start..each.end])
       }
     }
 
-    invariant if is_whole and problems.is_empty() {
+    invariant if are_list_and_tags_right and problems.is_empty() {
       every each in messages[..at] { has_right_rows(table, segments, rows, each.start, each.end) }
     }
 
@@ -195,7 +197,7 @@ fn check_messages(
     )
   }
 
-  prove if is_whole {
+  prove if are_list_and_tags_right {
     every each in messages { is_message(segments, each.start, each.end) }
   }
 
