@@ -109,8 +109,6 @@ fn entries_after(table: Grammar, entries: [Cursor], token: Token) -> List<Cursor
 
   var found = List<Cursor>()
   for at, from in entries {
-    invariant lists_next(table, entries[..at], token, found)
-
     moves = from.legal_moves(table, token)
     for index, move in moves {
       invariant lists_next(table, entries[..at], token, found)
