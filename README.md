@@ -1,32 +1,62 @@
 # cusdec
 
-Checks UN/EDIFACT D.96B CUSDEC customs declarations before you submit them: their ISO 9735 syntax,
-their segment groups, their segments' contents, and their closing counts and references. It prints
-each declaration's structure, and says where each error is. Code lists, national rules and security
-are left out.
+cusdec is a terminal command for customs brokers. It checks a file of UN/EDIFACT D.96B CUSDEC
+declarations before you submit it. It checks the ISO 9735 syntax, the order and nesting of the
+segments, their contents, and the closing counts and references. It then prints each declaration's
+structure, and says where each error is. A file that passes can still be wrong, so read
+[Limits](#limits) too.
 
-    stet build
-    tmp/main --table samples/cusdec.table samples/valid.edi
-    tmp/main --table samples/cusdec.table --quiet samples/errors.edi
+## Checking a declaration
+Run `stet build` in this folder, which writes the program to tmp/main. Give the program your file,
+and a [table](#the-table) of the segments that a declaration may have. This example uses the files in
+samples/. They are all made up, **including the table,** so write your own from your customs office's
+guide.
 
-Name any number of files, or `-` for standard input. `--quiet` leaves out the structure. The exit
-code is 0 if every file is valid, 1 if any has an error, and 2 if a file or the table couldn't be
-used, or the report couldn't be written. Everything in samples/ is made up, **including the table**.
+    $ tmp/main --table samples/cusdec.table --quiet samples/valid.edi
+    samples/valid.edi: valid, 1 declaration
+
+You may name any number of files, or `-` for standard input. The exit code is 0 if every file is
+valid, and 1 if any has an error. It's 2 if a file or the table couldn't be used, or if the report
+couldn't be written.
 
 ## The report
-Each segment is under its groups, with its number in the message and a `!` if it has an error.
-`SG30[2]` is the second SG30. Values are in quotes, with their escapes undone. Spaces divide
-elements, and colons divide components.
+`--quiet` prints only the errors and the verdict. Without it, the structure comes first. The next
+file has an apostrophe that wasn't escaped, a goods item with no description, and a mistyped
+reference.
 
+    $ tmp/main --table samples/cusdec.table samples/errors.edi
+    samples/errors.edi
+             interchange "IC1002"
+               UNB "UNOC":"3" "HARBOUR BROKERS" "CUSTOMS" "270106":"0930" "IC1002"
+               message "DEC2"
+          1      UNH "DEC2" "CUSDEC":"D":"96B":"UN"
+          2      BGM "929" "IMP-2027-0002" "9"
+          3      UNS "D"
+                 SG30[1]
+          4        CST "1" "73181500"
+          5        FTX "AAA" "" "" "Plumber"
+    !     6        "s wrenches"
                  SG30[2]
           7        CST "2" "82041100"
                    SG33[1]
     !     8          MOA "38":"640.50"
-
-Each error then follows, with its line and column, and the file's verdict comes last.
-
+          9      UNS "S"
+    !    10      UNT "9" "DEC2"
+    !          UNZ "1" "IC1020"
+    samples/errors.edi:6:19: error: the tag "s wrenches" isn't three capital letters or digits
+      in interchange "IC1002" > message "DEC2" > SG30[1], segment 6
     samples/errors.edi:8:1: error: SG30[2] is missing its required segment FTX before this segment
       in interchange "IC1002" > message "DEC2" > SG30[2] > SG33[1], segment 8
+    samples/errors.edi:10:1: error: UNT's count is "9", but the message has 10 segments
+      in interchange "IC1002" > message "DEC2", segment 10
+    samples/errors.edi:11:1: error: UNZ's reference is "IC1020", but UNB's is "IC1002"
+      in interchange "IC1002"
+    samples/errors.edi: invalid, 4 errors
+
+Each segment is under its groups, with its number in the message and a `!` if it has an error.
+`SG30[2]` is the second SG30. Values are in quotes, with their escapes undone. Spaces divide
+elements, and colons divide components. Each error then follows, with its line and column, and the
+file's verdict comes last.
 
 If a message doesn't fit the table, a group may be shown without its first segment, where that
 blames fewer segments. The group is numbered and counts toward its limit, but the lost segment
@@ -39,7 +69,8 @@ A line break inside a segment is usually an error. But some systems export an in
 line, cut every 80 columns. Check those with `--wrapped`, or `-w`. It applies to all the files of a
 run, standard input included, and not to the table.
 
-    tmp/main --table samples/cusdec.table --wrapped samples/wrapped.edi
+    $ tmp/main --table samples/cusdec.table --quiet --wrapped samples/wrapped.edi
+    samples/wrapped.edi: valid, 1 declaration
 
 A line break inside a segment or a UNA is then no error. It's no part of a tag or a value, adds
 nothing to a length, and isn't shown. A break is LF, CR or any run of them, and lines may have any
@@ -86,28 +117,28 @@ digits, `_` and `-`), `M` or `C`, and a format. Missing values, wrong formats, a
 or elements are errors. An empty conditional composite needs nothing, and a required one needs at
 least one value.
 
-- **Spaces.** A required field that holds only spaces, escaped or not, is missing. So is a required
-  composite with no required field, if it holds nothing else. This goes for service segments too.
-  Otherwise spaces count: they make a conditional composite present, have to fit a conditional
-  field's format, and are never trimmed.
-- **Formats.** Write `a` (A to Z and a to z, with no spaces or accents), `n` (a number) or `an`
-  (anything). Then give an exact length, as in `a3`, or the greatest, as in `an..35`. Lengths count
-  characters, with escapes undone.
-- **Numbers** may have a leading minus, and one decimal mark with digits on both sides. Neither
+- **Spaces don't fill a required value.** A required field that holds only spaces, escaped or not, is
+  missing. So is a required composite with no required field, if it holds nothing else. This goes for
+  service segments too. Otherwise spaces count: they make a conditional composite present, have to
+  fit a conditional field's format, and are never trimmed.
+- **A format gives a kind and a length.** The kind is `a` (A to Z and a to z, with no spaces or
+  accents), `n` (a number) or `an` (anything). The length is exact, as in `a3`, or the greatest, as
+  in `an..35`. Lengths count characters, with escapes undone.
+- **A number may have a leading minus,** and one decimal mark with digits on both sides. Neither
   counts toward the length. The mark is the one in the interchange's UNA. With no UNA, or in syntax
   version 4, it's a point or a comma. Service segments allow only digits.
-- **Dates.** The component after a `dated` field gives its form: 101 is YYMMDD, 102 is CCYYMMDD, and
+- **The component after a `dated` field gives the date's form.** 101 is YYMMDD, 102 is CCYYMMDD, and
   203 is CCYYMMDDHHMM. The date and time have to exist.
-- **Which layout.** A segment takes the layout of the innermost group around it that has one for its
-  tag, or else the one without `in`. With neither, its contents aren't checked. A group's first
-  segment is in that group, and guessed groups count. A segment that fits nowhere takes only the
-  layout without `in`, and a message that isn't CUSDEC:D:96B:UN takes none.
+- **A segment takes the layout of the innermost group around it that has one for its tag,** or else
+  the one without `in`. With neither, its contents aren't checked. A group's first segment is in that
+  group, and guessed groups count. A segment that fits nowhere takes only the layout without `in`,
+  and a message that isn't CUSDEC:D:96B:UN takes none.
 
-The table is refused, with the line's number, for:
-- a malformed line, a nested composite, or an empty layout or composite
-- a second layout with the same heading, or one for a service segment
-- an unknown group, or a tag that the table or the named group doesn't hold at any depth
-- `dated` on a field with no next component.
+The table is refused, with the line's number, if it has any of these mistakes.
+- A line is malformed, a composite is inside another, or a layout or composite is empty.
+- A layout has the same heading as another, or is for a service segment.
+- A heading names an unknown group, or a tag that the table or that group doesn't hold at any depth.
+- A `dated` field has no next component.
 
 ## Limits
 ### Mistakes that can pass
@@ -151,7 +182,12 @@ The table is refused, with the line's number, for:
 - **A line break is never one of UNA's six characters.** A file that uses one as its terminator has
   to be checked without the option.
 
-### What can be slow
+### Time and memory
+A message of 999,999 short segments takes a few seconds and under 300 MB, with or without layouts.
+Longer segments take more, so a file of 43 MB takes about 340 MB. With two layout errors in every
+segment, the message takes about 5 s and 1 GB. `--wrapped` adds a second copy of the file in memory,
+and about 40 MB for a million errors.
+
 **Any ambiguous table can be slow,** and no time is promised for one. A table is ambiguous if the
 same segments can be read in more than one way. The verdict and the structure are the same however
 long they take.
@@ -159,21 +195,24 @@ long they take.
 It's slowest where repeat limits decide among the readings, even if no limit is large.
 Take an entry's limit and those of the groups around it, leave out the largest, and multiply the
 rest. At worst, the time for each segment grows with the square of that product, and the memory with
-the product itself. Both also grow with the number of places that a tag has. These were measured:
+the product itself. Both also grow with the number of places that a tag has. These times were
+measured.
 
-- **One large limit, around limits of 9, 5 and 5,** as in test/ambiguous.sh. 30,000 segments take
-  under a second, and a million take about 12 s and 1.1 GB.
-- **Three to five levels of ambiguous groups, with limits from 2 to 99 inside one of 99 or 999.**
-  20,000 segments usually take under a second, but some of 5,000 that were tried took 8 s.
-- **Two large limits, one inside the other,** where a message has more of a tag than either allows.
-  3,600 segments take 2 s at 999. At 9999, 36,000 hadn't finished after 100 s and 750 MB.
+- Where a run of segments can be one repeat of a group or two, 40,000 of them take under a second.
+- With one large limit around limits of 9, 5 and 5, as in test/ambiguous.sh, 30,000 segments take
+  under a second. A million take about 12 s and 1.1 GB.
+- With three to five levels of ambiguous groups, whose limits are from 2 to 99 inside one of 99 or
+  999, 20,000 segments usually take under a second. But some of the 5,000 cases tried took 8 s.
+- Two large limits, one inside the other, are the slowest, if a message has more of a tag than either
+  allows. At 999, 3,600 segments take 2 s. At 9999, 36,000 hadn't finished after 100 s and 750 MB.
 
 ## What's proved
-Each of these is about a run that finishes, and about the table as the program has read it. With
-`--wrapped`, what's said of a file holds once its lines are joined.
+The compiler has proved each of these statements for every input, and `stet prove` proves them again.
+Each is about a run that finishes, and about the table as the program has read it. With `--wrapped`,
+what's said of a file holds once its lines are joined.
 
-They all rely on these steps, which are only tested: reading the command line, the table and the
-files, handing the right table, file and options to the checks, and printing the report.
+They all rely on some steps that are only tested. Those are reading the command line, the table and
+the files, handing the right table, file and options to the checks, and printing the report.
 
 - **Escaped text is never split.** If you escape the separators and release characters in a segment's
   values, the segment ends at its own terminator, and exactly those values are read back, in the
@@ -208,8 +247,8 @@ files, handing the right table, file and options to the checks, and printing the
   group that has one. This covers missing and extra values, formats, numbers and dates. Taking the
   decimal mark from UNA, and counting the characters of an `an` value, are only tested.
 - **A segment never keeps its layout with a required value that's only spaces.** Service segments go
-  through the same check, but which of their values are required is only tested, and so are UNB's
-  character set and syntax version.
+  through the same check, but choosing their layouts and reporting what it finds are only tested. So
+  is the report of a missing character set or syntax version in UNB.
 - **A segment that keeps its layout is never blamed for it.** In an invalid file, finding the group
   that decides its layout is only tested.
 - **Escaping a character never changes whether a value fits its format.**
@@ -227,35 +266,36 @@ files, handing the right table, file and options to the checks, and printing the
 - **The exit code is 0** just if as many files were checked as were named, each was valid, and their
   reports were written. Asking for `--help` also gives 0.
 
-The claims are on `validate`, `check_contents`, `check_elements`, `check_group_header`,
-`read_segments`, `reads_back`, `any_spelling_reads_back`, `check_file` and `main`, and in
-src/wrapping.stet. The terms that they use are defined there, and in src/conformance.stet,
-src/readings.stet, src/sections.stet, src/nesting.stet, src/controls.stet, src/duplicates.stet,
-src/contents.stet, src/format.stet and src/calendar.stet.
+The claims are on `validate`, `check_contents`, `check_elements`, `find_mistakes`,
+`check_message_header`, `check_group_header`, `read_segments`, `reads_back`,
+`any_spelling_reads_back`, `check_file` and `main`, and in src/wrapping.stet.
+`stet prove --list-claims` prints them all.
 
 ## What's checked as it runs
-If one of these fails, the program crashes and doesn't give a verdict.
-- That a table, once it's read, has the shape that the proofs rely on.
-- That each segment of a message that doesn't fit is only put at an entry that it can take.
-- Indexes and sums.
+If one of these checks fails, the program crashes and doesn't give a verdict.
+- A table, once it's read, has the shape that the proofs rely on.
+- Each segment of a message that doesn't fit is only put at an entry that it can take.
+- Every index is in range, and no sum overflows.
 
 ## What's only tested
-- **Reading the table, and printing the structure.** Generated tables and messages of up to 300
-  segments go through both, and the printed lines are compared with a backtracking model's.
-  Each kind of blank is tried at each place in a table's indents.
-- **The checks of syntax,** and the separators that apply without a UNA. Generated files with every
-  envelope, character set and syntax version have to pass, and there are examples of each error.
-  An unusable UNA inside an interchange has to get the report that any other word would.
-- **What's said about an invalid file:** which segments are blamed, their groups, and each error's
-  words, line and column. So is the choice between exit codes 1 and 2. Where no limit is reached,
-  a model that tries every reading checks the segments that are blamed, the guesses and the groups.
-  Another checks which layout each segment takes, in generated tables and damaged messages.
-- **A wrapped file's report.** Damaged files are cut at random, and have to get the joined file's
-  report, with each error moved to its character. Generated files whose breaks are all between
-  segments have to get the same report with `--wrapped` as without it.
-- **That a damaged file gets a report,** and doesn't crash the program or make it run forever.
-- **Speed.** A message of 999,999 short segments takes a few seconds and under 300 MB, with or
-  without layouts. Longer segments take more: about 340 MB for a file of 43 MB. With two layout
-  errors in every segment, it takes about 5 s and 1 GB. Where a run of segments can be one repeat of
-  a group or two, 40,000 of them take under a second.
-  `--wrapped` adds a second copy of the file in memory, and about 40 MB for a million errors.
+These are tried on examples and on generated inputs, so a rare case could still be wrong.
+`stet test --scripts` runs the tests. The examples are sorted by subject, in src/*_examples.tests.
+
+- **The table is read rightly, and the structure is printed rightly.** Generated tables and messages
+  of up to 300 segments go through both steps, and the printed lines are compared with those of a
+  model, which is a slow and simple program for the same job. Each kind of blank is tried at each
+  place in a table's indents.
+- **Errors of syntax are found, and the right separators apply without a UNA.** Generated files with
+  every envelope, character set and syntax version have to pass, and there are examples of each
+  error. An unusable UNA inside an interchange has to get the report that any other word would.
+- **An invalid file gets the right report.** This covers which segments are blamed, their groups,
+  each error's words, line and column, and the choice between exit codes 1 and 2. Where no repeat
+  limit is reached, a model that tries every reading checks the segments that are blamed, the guesses
+  and the groups. Another checks which layout each segment takes, in generated tables and damaged
+  messages.
+- **A wrapped file gets the right report.** Damaged files are cut at random, and have to get the
+  joined file's report, with each error moved to its character. Generated files whose breaks are all
+  between segments have to get the same report with `--wrapped` as without it.
+- **A damaged file gets a report,** and doesn't crash the program or make it run forever.
+- **A large file is checked in seconds,** unless its table is ambiguous. The scripts in test/ try
+  messages of 999,999 segments. The figures under [Limits](#limits) were measured by hand.

@@ -67,6 +67,24 @@ test "an unescaped separator passes if the pieces happen to fit" {
   expect validate(rules.table, valid.replace("Keep dry", "Keep: dry"), rules.layouts).is_valid()
 }
 
+test "the other mistakes that README.md lists among its limits do pass" {
+  input = each(
+    valid.replace("Keep dry", "Café"),
+    valid.replace("UNA:+.? '\n", "").replace("38:1200", "38:1,200"),
+    valid.replace("CST+1+", "CST+-1.5+"),
+    valid.replace("Keep dry", "Keep? dry"),
+    valid.replace("Zinc plated??", "BOLTS 5'MEA").replace("UNT+25", "UNT+26"),
+    valid.replace("137:20270106:102", "137:20271399"),
+  )
+  expect input != valid and validate(rules.table, input, rules.layouts).is_valid()
+}
+
+test "a stray UNB hides the rest of a file that has its own terminator, but the file fails" {
+  findings = validate(rules.table, valid.replace("'", "~").replace("Keep dry", "D~UNB, ROSSO"))
+  expect findings.segments.last()?.tag.starts_with("UNB, ROSSO") == true
+  expect not findings.is_valid()
+}
+
 test "a file whose lines end with CR alone gets the same report" {
   (table, input) = (rules.table, with_errors.replace("\n", "\r"))
   expect report.errors_and_verdict("f", validate(table, input))
