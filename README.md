@@ -247,8 +247,8 @@ the files, handing the right table, file and options to the checks, and printing
   group that has one. This covers missing and extra values, formats, numbers and dates. Taking the
   decimal mark from UNA, and counting the characters of an `an` value, are only tested.
 - **A segment never keeps its layout with a required value that's only spaces.** Service segments go
-  through the same check, but choosing their layouts and reporting what it finds are only tested. So
-  is the report of a missing character set or syntax version in UNB.
+  through the same check, but which of their values are required is only tested. So is the report
+  of a UNB that lacks its character set or syntax version.
 - **A segment that keeps its layout is never blamed for it.** In an invalid file, finding the group
   that decides its layout is only tested.
 - **Escaping a character never changes whether a value fits its format.**
@@ -266,7 +266,7 @@ the files, handing the right table, file and options to the checks, and printing
 - **The exit code is 0** just if as many files were checked as were named, each was valid, and their
   reports were written. Asking for `--help` also gives 0.
 
-The claims are on `validate`, `check_contents`, `check_elements`, `find_mistakes`,
+The claims are on `validate`, `check_contents`, `check_elements`, `check_against`,
 `check_message_header`, `check_group_header`, `read_segments`, `reads_back`,
 `any_spelling_reads_back`, `check_file` and `main`, and in src/wrapping.stet.
 `stet prove --list-claims` prints them all.

@@ -68,15 +68,16 @@ pub spec fn are_empty_from(values: [[u8]], start: Size) -> Bool {
 // Whoever gets the segment has something to read in each required element, and in each required
 // field of an element that's there.
 pub spec fn gives_what_is_required(expected: [Element], elements: [[[u8]]]) -> Bool {
-  every at, element in expected {
-    values = elements.get(at + 1) else []
-    (not element.is_required or any value in values { has_more_than_spaces(value) })
-      and every index, field in element.components {
-        if field.is_required and (element.is_required or not are_empty_from(values, 0)) {
-          index < values.size and has_more_than_spaces(values[index])
-        }
+  every at in 0..expected.size { lacks_nothing(expected[at], elements.get(at + 1) else []) }
+}
+
+pub spec fn lacks_nothing(element: Element, values: [[u8]]) -> Bool {
+  (not element.is_required or any value in values { has_more_than_spaces(value) })
+    and every index, field in element.components {
+      if field.is_required and (element.is_required or not are_empty_from(values, 0)) {
+        index < values.size and has_more_than_spaces(values[index])
       }
-  }
+    }
 }
 
 pub spec fn has_more_than_spaces(value: [u8]) -> Bool {
@@ -95,6 +96,15 @@ pub fn check_elements(expected: [Element], each: Segment) -> List<Problem> {
 pub fn find_mistakes(expected: [Element], each: Segment) -> List<Mistake> {
   claim result.is_empty() == keeps_layout(expected, elements_of(each), each.dialect)
   claim if result.is_empty() { gives_what_is_required(expected, elements_of(each)) }
+  claim every mistake in result {
+    if mistake.is_missing {
+      1 <= mistake.element <= expected.size
+        and not lacks_nothing(
+          expected[mistake.element - 1],
+          elements_of(each).get(mistake.element) else [],
+        )
+    }
+  }
 
   elements = each.elements()
   var found = List<Mistake>()
@@ -114,6 +124,9 @@ pub fn find_mistakes(expected: [Element], each: Segment) -> List<Mistake> {
 
 fn Element.mistakes(self, number: Size, values: [List<u8>], within: Segment) -> List<Mistake> {
   claim result.is_empty() == keeps_element(self, values, within.dialect)
+  claim every mistake in result {
+    mistake.element == number and not (mistake.is_missing and lacks_nothing(self, values))
+  }
 
   if not @is_required and are_empty(values) { return [] }
 

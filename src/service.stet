@@ -4,7 +4,7 @@ import ./format { Format }
 import ./layout { Element, Field, simple }
 import ./settings
 import ./problem { Problem }
-import ./segment { Segment }
+import ./segment { Segment, elements_of }
 
 fn must(name: Str, notation: Str) -> Field {
   parsed = Format.parse(notation, :digits) else panic("the standard's formats are well formed")
@@ -134,10 +134,20 @@ pub fn check_layout(each: Segment) -> List<Problem> {
     old_layouts.get(tag)
   }) else return []
 
-  var mistakes = layout.find_mistakes(expected, each)
+  check_against(expected, each)
+}
 
-  // A missing character set or syntax version was reported when the settings were read.
-  if tag == "UNB" {
+// A missing character set or syntax version was reported when the settings were read, and isn't
+// reported again.
+fn check_against(expected: [Element], each: Segment) -> List<Problem> {
+  spec elements = elements_of(each)
+  claim if each.tag != "UNB".bytes
+      or layout.gives_what_is_required(expected.first_items(1), elements) {
+    result.is_empty() == layout.keeps_layout(expected, elements, each.dialect)
+  }
+
+  var mistakes = layout.find_mistakes(expected, each)
+  if each.tag == "UNB".bytes {
     mistakes.retain(mistake => not (mistake.is_missing and mistake.element == settings.element))
   }
 
