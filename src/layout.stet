@@ -22,7 +22,7 @@ pub type Layouts = Map<List<u8>, Map<Size, List<Element>>>
 // One way in which a segment breaks its layout, in the element with this number.
 pub data Mistake { element: Size, is_missing: Bool = false, text: Text }
 
-pub fn Mistake.problem_in(self, each: Segment) -> Problem {
+pub inline fn Mistake.problem_in(self, each: Segment) -> Problem {
   each.problem_at(0, "{each.tag.utf8_lossy()}'s {@text}")
 }
 

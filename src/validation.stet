@@ -161,7 +161,10 @@ pub fn check_segment(each: Segment) -> List<Problem> {
   claim if result.is_empty() { segment.is_tag(each.tag) }
   claim if result.is_empty() and each.tag == "UNG".bytes { identifier.agrees_with_cusdec(each) }
 
-  syntax.check_syntax(each) + service.check_layout(each) + identifier.check_group_header(each)
+  var problems = syntax.check_syntax(each)
+  problems.append(service.check_layout(each))
+  problems.append(identifier.check_group_header(each))
+  problems
 }
 
 fn check_messages(
