@@ -207,9 +207,9 @@ measured.
   allows. At 999, 3,600 segments take 2 s. At 9999, 36,000 hadn't finished after 100 s and 750 MB.
 
 ## What's proved
-The compiler has proved each of these statements for every input, and `stet prove` proves them again.
-Each is about a run that finishes, and about the table as the program has read it. With `--wrapped`,
-what's said of a file holds once its lines are joined.
+The compiler has proved these statements for every input, apart from the parts that are said to be
+only tested. `stet prove` proves them again. Each is about a run that finishes, and about the table
+as the program has read it. With `--wrapped`, what's said of a file holds once its lines are joined.
 
 They all rely on some steps that are only tested. Those are reading the command line, the table and
 the files, handing the right table, file and options to the checks, and printing the report.
